@@ -1,0 +1,67 @@
+// The operations that an installer can queue, and the batch file that lists them.
+import shlex
+import system
+import ./tree_paths { TreePath, quoted, state_folder }
+
+// A `source` is one of the installer's files. Every other path is in the folder that's updated.
+pub type Operation =
+  | add(source: TreePath, path: TreePath)
+  | replace(source: TreePath, path: TreePath)
+  | make_folder(path: TreePath)
+  | move(from: TreePath, to: TreePath)
+  | delete(path: TreePath)
+  | delete_tree(path: TreePath)
+
+pub data BadLine { number: Int, reason: Text }
+data Invalid { reason: Text }
+
+// Reads a batch file, which has an operation on each line, with words quoted as in a shell.
+pub fn parse(contents: [u8]) -> List<Operation> {
+  // File names needn't be UTF-8, so the whole file is decoded as a name is.
+  text = system.decode_file_name(contents)
+  var operations = List<Operation>()
+  for index, line in text.lines() {
+    parsed = parse_line(line) catch e { fail BadLine { number: index + 1, reason: e.reason } }
+    if parsed is some(operation) { operations.push(operation) }
+  }
+
+  operations
+}
+
+// Returns none for a blank line or a comment.
+fn parse_line(line: Str) -> Operation? {
+  words = shlex.split(line, skip_comments: true)
+    else fail Invalid { reason: "a quote or an escape is left open" }
+
+  match words {
+    [] => none
+    ["add", source, path] => :add(parse_path(source), parse_target(path))
+    ["replace", source, path] => :replace(parse_path(source), parse_target(path))
+    ["mkdir", path] => :make_folder(parse_target(path))
+    ["move", from, to] => :move(parse_target(from), parse_target(to))
+    ["delete", path] => :delete(parse_target(path))
+    ["delete-tree", path] => :delete_tree(parse_target(path))
+    [verb, ..] => fail Invalid { reason: "expected {usage(verb)}" }
+  }
+}
+
+table usage(verb: Str) -> Str {
+  "add"         => "add SOURCE PATH"
+  "replace"     => "replace SOURCE PATH"
+  "mkdir"       => "mkdir PATH"
+  "move"        => "move FROM TO"
+  "delete"      => "delete PATH"
+  "delete-tree" => "delete-tree PATH"
+  else          => "add, replace, mkdir, move, delete or delete-tree"
+}
+
+fn parse_path(word: Str) -> TreePath {
+  TreePath.of(word) else fail Invalid {
+    reason: "{quoted(word)} isn't a relative path of valid names, without . or ..",
+  }
+}
+
+fn parse_target(word: Str) -> TreePath {
+  if word.cut('/').0 == state_folder { fail Invalid { reason: "{state_folder} is reserved" } }
+  parse_path(word)
+}

@@ -1,0 +1,38 @@
+test "reads each operation, with comments, blank lines and quotes" {
+  batch = """
+    # Version 2
+    add new/lib.so lib/lib.so
+    replace app 'bin/my app'  # in use
+
+    mkdir plugins
+    move "old name" new\\ name
+    delete readme
+    delete-tree cache
+    """
+  expect parse(batch) == [
+    :add("new/lib.so", "lib/lib.so"),
+    :replace("app", "bin/my app"),
+    :make_folder("plugins"),
+    :move("old name", "new name"),
+    :delete("readme"),
+    :delete_tree("cache"),
+  ]
+}
+
+test "names the line that's wrong" {
+  expect parse("mkdir a\n\nmove a") fails BadLine { number: 3, reason: "expected move FROM TO" }
+  expect parse("copy a b") fails BadLine { number: 1, .. }
+  expect parse("delete 'a") fails BadLine { number: 1, .. }
+}
+
+test "no operation can name a place outside the folder, or the program's own files" {
+  path = each("/etc/passwd", "../a", "a/../../b", ".", "''", ".finish-updates", ".finish-updates/a")
+  line =
+    each("add a ?", "replace a ?", "mkdir ?", "move ? a", "move a ?", "delete ?", "delete-tree ?")
+  expect parse(line.replace("?", path)) fails BadLine { number: 1, .. }
+}
+
+test "a name that isn't UTF-8 keeps its bytes" {
+  expect parse(concat(["delete ", [0xff]])) is [:delete(path)]
+    and system.raw_name_bytes(path) == [0xff]
+}
