@@ -1,0 +1,117 @@
+// Reduces any number of operations to their net effect: at most one change for each item.
+import ./forecast { BatchId, Item, ItemId, Spot, top }
+import ./stamps { Stamp }
+import ./tree_paths { quoted }
+
+// A path, and the batch that's blocked if it can't be changed.
+pub data Place { path: Text, batch: BatchId }
+
+// The file or the empty folder that was prepared for one of a batch's operations.
+pub data Staged { batch: BatchId, operation: Size, is_folder: Bool }
+
+// Changes happen together: each `from` is a path in the old tree, and each `to` is one in the new.
+pub type Change =
+  | delete(stamp: Stamp, from: Place)
+  | move(stamp: Stamp, from: Place, to: Place)
+  | add(staged: Staged, to: Place)
+
+pub fn Change.describe(self) -> Text {
+  match self {
+    :delete(_, from) => "delete {quoted(from.path)}"
+    :move(_, from, to) => "move {quoted(from.path)} {quoted(to.path)}"
+    :add(staged, to) => "{if staged.is_folder { "mkdir" } else { "add" }} {quoted(to.path)}"
+  }
+}
+
+pub fn shorten(items: [Item]) -> List<Change> {
+  items_to_change(items).map(id => change_for(items, id))
+}
+
+fn items_to_change(items: [Item]) -> List<ItemId> {
+  require every id in 0..items.size { is_in_tree(items, id) }
+
+  // Every item ends where the operations, run in order, left it.
+  claim every id in 0..items.size { spot_after(items, result, id) == items[id].spot } by {
+    ends_at_its_spot(items, result, id)
+  }
+
+  // Work that cancels out is left out, and nothing is handled twice.
+  claim every id in result { id < items.size and items[id].spot != items[id].start }
+  claim every at in 1..result.size { result[at - 1] < result[at] }
+
+  var changed = List<ItemId>()
+  for id in 0..items.size {
+    invariant every other in 0..id { changed.has(other) == needs_change(items, other) }
+
+    if needs_change(items, id) { changed.push(id) }
+  }
+
+  changed
+}
+
+// A deleted item needs no change of its own if the folder that it started in is deleted too.
+fn needs_change(items: [Item], id: ItemId) -> Bool {
+  item = items[id]
+  if item.spot is none and item.start is some(start) {
+    return start.folder == top or items[start.folder].spot is not none
+  }
+
+  item.spot != item.start
+}
+
+// A folder is found before what's in it, and no item is left in a folder that's deleted.
+fn is_in_tree(items: [Item], id: ItemId) -> Bool {
+  if items[id].start is some(start) and start.folder >= id { return false }
+  spot = items[id].spot else return true
+  spot.folder == top or (spot.folder < items.size and items[spot.folder].spot is not none)
+}
+
+// Where an item ends if only the `changed` ones are handled. Any other stays in its folder, and
+// is gone if that is.
+spec fn spot_after(items: [Item], changed: [ItemId], id: ItemId) -> Spot? {
+  decreases id
+
+  item = items.get(id) else return none
+  if changed.has(id) { return item.spot }
+  start = item.start else return none
+  is_gone = top < start.folder < id and spot_after(items, changed, start.folder) is none
+  if is_gone { none } else { item.start }
+}
+
+proof fn ends_at_its_spot(items: [Item], changed: [ItemId], id: ItemId) {
+  require id < items.size
+  require every other in 0..items.size { is_in_tree(items, other) }
+  require every other in 0..items.size { changed.has(other) == needs_change(items, other) }
+  claim spot_after(items, changed, id) == items[id].spot
+  decreases id
+
+  if items[id].start is some(start) { ends_at_its_spot(items, changed, start.folder) }
+}
+
+fn change_for(items: [Item], id: ItemId) -> Change {
+  item = items[id]
+  match item.source {
+    :added(batch, operation) => {
+      :add(Staged { batch, operation, is_folder: item.kind is :folder }, destination(items, id))
+    }
+    :found(path, stamp) => {
+      from = Place { path, batch: item.taken_by else panic("only a batch takes an item away") }
+      if item.spot is none {
+        :delete(stamp, from)
+      } else {
+        :move(stamp, from, destination(items, id))
+      }
+    }
+  }
+}
+
+fn destination(items: [Item], id: ItemId) -> Place {
+  var names = List<Text>(), current = id
+  while items[current].spot is some(spot) {
+    names.push(spot.name)
+    current = spot.folder
+  }
+
+  batch = items[id].moved_by else panic("only a batch moves an item")
+  Place { path: names.reversed().join("/"), batch }
+}
