@@ -1,0 +1,94 @@
+// The queue of accepted batches, and what has become of each.
+import ./forecast { BatchId }
+import ./operations { Operation }
+import ./stamps { Doomed }
+
+// `doomed` has the files that the batch would have destroyed when it was queued.
+pub data Work { operations: List<Operation>, doomed: Doomed }
+
+pub type State = waiting(Work) | applied | canceled | blocked(reason: Text)
+
+// `needs` has the earlier batches that this one relies on.
+pub data Batch { name: Text, needs: List<BatchId>, state: State }
+
+pub type CancelError = not_waiting | relied_on(by: BatchId)
+
+pub type Queue { pub readonly batches: List<Batch> = [] }
+  // No batch is applied, or left waiting, once one that it relies on is canceled or blocked.
+  claim every id, batch in @batches {
+    every need in batch.needs { need < id and can_follow(@batches[need].state, batch.state) }
+  }
+
+table can_follow(needed: State, later: State) -> Bool {
+  _           | :canceled or :blocked(_) => true
+  :applied    | _                        => true
+  :waiting(_) | :waiting(_)              => true
+  _           | _                        => false
+}
+
+pub fn Queue.new() -> Queue { Queue {} }
+
+pub fn Batch.is_waiting(self) -> Bool { @state is :waiting(_) }
+
+// A name can be used again once its batch is settled, so this finds the latest.
+pub fn Queue.find(self, name: Str) -> BatchId? {
+  @batches.find_last_where(batch => batch.name == name)
+}
+
+pub fn Queue.add(edit self, name: Str, needs: [BatchId], take work: Work) {
+  require every need in needs { need < @batches.size and @batches[need].is_waiting() }
+
+  @batches.push(Batch { name, needs, state: :waiting(work) })
+}
+
+// Canceling twice succeeds, so that a caller who never got the answer can ask again.
+pub fn Queue.cancel(edit self, id: BatchId) {
+  require id < @batches.size
+  claim succeeds
+    == ((old @batches)[id].state is :waiting(_) | :canceled
+      and not any later in old @batches { later.is_waiting() and later.needs.has(id) })
+  claim if succeeds { @batches[id].state is :canceled } else { identical(self, old self) }
+  claim every other, batch in old @batches { other == id or identical(@batches[other], batch) }
+
+  if @batches[id].state is :applied | :blocked(_) { fail CancelError.not_waiting }
+  if @batches.find_last_where(batch => batch.is_waiting() and batch.needs.has(id)) is some(later) {
+    fail CancelError.relied_on(later)
+  }
+
+  @batches[id].state = :canceled
+}
+
+// Blocks the waiting batches that have a reason, and all those that rely on them.
+pub fn Queue.block(edit self, reasons: Map<BatchId, Text>) {
+  var batches = replace(edit @batches, [])
+  spec before = batches
+  for id in 0..batches.size {
+    invariant batches.size == before.size
+    invariant every at in id..batches.size { identical(batches[at], before[at]) }
+    invariant every at in 0..id {
+      if before[at].state is :applied { batches[at].state is :applied }
+    }
+
+    invariant every at in 0..id {
+      every need in batches[at].needs {
+        need < at and can_follow(batches[need].state, batches[at].state)
+      }
+    }
+
+    if not batches[id].is_waiting() { continue }
+    lost = batches[id].needs.first_where(need => batches[need].state is :canceled | :blocked(_))
+    if lost is some(need) {
+      batches[id].state = :blocked("it relies on {batches[need].name}, which is blocked")
+    } else if reasons.get(id) is some(reason) {
+      batches[id].state = :blocked(reason)
+    }
+  }
+
+  @batches = batches
+}
+
+pub fn Queue.apply_waiting(edit self) {
+  @batches = @batches.map(batch => {
+    if batch.is_waiting() { Batch { ..batch, state: :applied } } else { batch }
+  })
+}
