@@ -1,4 +1,5 @@
 // The queue of accepted batches, and what has become of each.
+import json { Json }
 import ./forecast { BatchId }
 import ./operations { Operation }
 import ./stamps { Doomed }
@@ -19,6 +20,8 @@ pub type Queue { pub readonly batches: List<Batch> = [] }
     every need in batch.needs { need < id and can_follow(@batches[need].state, batch.state) }
   }
 
+pub Queue is Json
+
 table can_follow(needed: State, later: State) -> Bool {
   _           | :canceled or :blocked(_) => true
   :applied    | _                        => true
@@ -29,6 +32,9 @@ table can_follow(needed: State, later: State) -> Bool {
 pub fn Queue.new() -> Queue { Queue {} }
 
 pub fn Batch.is_waiting(self) -> Bool { @state is :waiting(_) }
+
+// The reason that's given for a batch that relies on this one.
+pub fn Batch.blocks_dependent(self) -> Text { "it relies on {@name}, which is blocked" }
 
 // A name can be used again once its batch is settled, so this finds the latest.
 pub fn Queue.find(self, name: Str) -> BatchId? {
@@ -78,7 +84,7 @@ pub fn Queue.block(edit self, reasons: Map<BatchId, Text>) {
     if not batches[id].is_waiting() { continue }
     lost = batches[id].needs.first_where(need => batches[need].state is :canceled | :blocked(_))
     if lost is some(need) {
-      batches[id].state = :blocked("it relies on {batches[need].name}, which is blocked")
+      batches[id].state = :blocked(batches[need].blocks_dependent())
     } else if reasons.get(id) is some(reason) {
       batches[id].state = :blocked(reason)
     }

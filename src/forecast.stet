@@ -4,7 +4,7 @@ import file_details
 import io
 import ./operations { Operation }
 import ./refusals { Problem, Refusal, problem_of }
-import ./stamps { Doomed, Stamp }
+import ./stamps { Stamp }
 import ./tree_paths
 
 pub type BatchId = Size
@@ -34,7 +34,9 @@ pub data Item {
 data Listing { items: Map<Text, ItemId> = Map(), changed_by: Map<Text, BatchId> = Map() }
 
 // The earlier batches that a batch relies on, and the files on the disk that it destroys.
-pub data Footprint { needs: Set<BatchId> = Set(), doomed: Doomed = Map() }
+pub data Footprint { needs: Set<BatchId> = Set(), destroyed: List<FoundFile> = [] }
+
+pub data FoundFile { path: Text, stamp: Stamp }
 
 // A batch that's being tried. `left` has each spot that an item has left, in order.
 data Trial { footprint: Footprint = Footprint {}, left: List<(ItemId, Spot?)> = [] }
@@ -134,7 +136,7 @@ fn Forecast.delete_tree(edit self, first: ItemId) {
     pending.append(@children(id))
     if @items[id].source is :found(path, stamp) {
       if @items[id].kind is :mount { fail Problem.mounted.at(path) }
-      if not stamp.is_folder { @trial.footprint.doomed[stamp.inode] = stamp }
+      if not stamp.is_folder { @trial.footprint.destroyed.push(FoundFile { path, stamp }) }
     }
 
     @relocate(id, none)

@@ -1,0 +1,53 @@
+import server/scenarios { check_concurrent, read_file, run_command, write_file }
+import ./scenes { complaint, files_in, printed, queue, sample_files, try_queue }
+
+const untouched = "a=A b=B d/e/y=Y d/x=X"
+
+fn with_app(scene: fn()) {
+  scenarios.run(main, autostart: false, files: sample_files, scene)
+}
+
+test "a batch is checked against the earlier ones, and changes nothing yet" with scenarios {
+  with_app(() => {
+    expect run_command("status app") == printed([])
+    queue("one", "delete a; mkdir a")
+    queue("two", "add v2 a/new")
+    expect try_queue("three", "replace v3 a") == complaint(1, "three is refused: a is a folder")
+    expect try_queue("two", "delete b") == complaint(1, "two is already waiting")
+    expect run_command("status app") == printed(["waiting one", "waiting two"])
+    expect files_in("app") == untouched
+  })
+}
+
+test "a batch with a bad line, a bad name or a missing source isn't queued" with scenarios {
+  with_app(() => {
+    expect try_queue("one", "delete a; move b") == complaint(2, "line 2: expected move FROM TO")
+    expect try_queue("'o ne'", "delete a").exit_code == 2
+    expect try_queue("one", "add v2 c; add v9 f").exit_code == 3
+    expect run_command("status app") == printed([])
+    expect files_in("app/.finish-updates") == ""
+  })
+}
+
+test "a damaged queue is reported, and not written over" with scenarios {
+  with_app(() => {
+    queue("one", "delete a")
+    write_file("app/.finish-updates/state.json", "[")
+    expect try_queue("two", "delete b").exit_code == 3
+    expect read_file("app/.finish-updates/state.json") == "["
+  })
+}
+
+table Concurrent | arguments: Str {
+  queue_one      | "queue app one batch"
+  queue_two      | "queue app two batch"
+}
+
+test "two commands at once act as if one ran after the other" with scenarios {
+  with_app(() => {
+    write_file("batch", "add v2 c")
+    first = each(Concurrent.all)
+    second = each(Concurrent.all)
+    check_concurrent(first.arguments, second.arguments, reads: ["status app"])
+  })
+}

@@ -1,0 +1,44 @@
+// Checks the waiting batches again, since the folder may have changed after they were queued.
+import io
+import ./batches { Queue }
+import ./forecast { BatchId, Footprint, Forecast }
+import ./refusals { Problem, Refusal }
+import ./stamps { Doomed, may_destroy }
+
+// `future` is the folder after the batches that still fit, and `misfits` says why the others don't.
+pub data Review { future: Forecast, misfits: Map<BatchId, Text> }
+
+pub fn review(root: io.Folder, queue: Queue) -> Review {
+  var future = Forecast(root), misfits = Map<BatchId, Text>()
+  for id, batch in queue.batches {
+    :waiting(work) = batch.state else continue
+    if batch.needs.first_where(need => misfits.has(need)) is some(need) {
+      misfits[id] = queue.batches[need].blocks_dependent()
+      continue
+    }
+
+    _ = future.apply(id, work.operations, footprint => {
+      check_needs(queue, batch.needs, footprint)
+      check_doomed(work.doomed, footprint)
+    }) catch Refusal(refusal) {
+      misfits[id] = refusal.reason
+    }
+  }
+
+  Review { future, misfits }
+}
+
+// A batch gains a need if an earlier one didn't fit when it was queued, and fits again now.
+fn check_needs(queue: Queue, accepted: [BatchId], footprint: Footprint) {
+  if footprint.needs.difference(Set.of(accepted)).keys().first() is some(need) {
+    fail Refusal { reason: "it overlaps {queue.batches[need].name}, and was checked without it" }
+  }
+}
+
+fn check_doomed(accepted: Doomed, footprint: Footprint) {
+  claim succeeds == every file in footprint.destroyed { may_destroy(accepted, file.stamp, false) }
+
+  for file in footprint.destroyed {
+    if not may_destroy(accepted, file.stamp, false) { fail Problem.newer.at(file.path) }
+  }
+}

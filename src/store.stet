@@ -1,0 +1,66 @@
+// The program's own files. They're inside the folder that's updated, so that a rename can reach
+// them.
+import file_details
+import io
+import json { Json }
+import unix { Process }
+import ./batches { Queue }
+import ./forecast { BatchId }
+import ./tree_paths { state_folder }
+
+const state_path = ".finish-updates/state.json"
+
+pub data Saved { queue: Queue }
+
+pub Saved is Json { is_saved = true }
+
+pub data Unusable { reason: Text }
+
+// Other commands on the same folder wait until this is dropped.
+pub type Store { pub readonly root: io.Folder, pub saved: Saved, lock: io.Lock }
+
+// Returns none, and creates nothing, if no batch was ever queued for the folder.
+pub fn open(path: Path) -> Store? {
+  root = io.Folder.open_to_edit(path)
+  if root.exists(state_folder) { lock_and_load(root) } else { none }
+}
+
+pub fn open_or_create(path: Path) -> Store {
+  root = io.Folder.open_to_edit(path)
+  root.make_folders(state_folder, mode: 0o700)
+  lock_and_load(root)
+}
+
+fn lock_and_load(take root: io.Folder) -> Store {
+  own = root.subfolder(state_folder)
+
+  // Whoever can write the queue decides what this user deletes.
+  metadata = file_details.metadata_of(own)
+  if metadata.user != Process.user() or (metadata.mode & 0o022) != 0 {
+    fail Unusable { reason: "{state_folder} is another user's, or others can write to it" }
+  }
+
+  lock = own.lock()
+
+  // A run that was killed may have saved a state that a power cut would still undo.
+  own.sync()
+  saved = load(root)
+  Store { root, saved, lock }
+}
+
+fn load(root: io.Folder) -> Saved {
+  contents = root.read(state_path) catch io.Error { reason: :missing, .. } {
+    return Saved { queue: Queue() }
+  }
+
+  json.decode_saved<Saved>(contents) catch e {
+    fail Unusable { reason: "{state_path} is damaged: {e}" }
+  }
+}
+
+pub fn Store.save(self) { @root.save(state_path, json.encode(@saved)) }
+
+// This folder holds what a batch adds, from when it's queued until it's settled.
+pub fn batch_folder(batch: BatchId) -> Text { "{state_folder}/batch-{batch}" }
+
+pub fn staged_path(batch: BatchId, operation: Size) -> Text { "{batch_folder(batch)}/{operation}" }
