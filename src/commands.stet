@@ -1,6 +1,7 @@
 // What each command does. Each returns the lines to print.
 import ./batches { Batch, Work }
 import ./operations { Operation }
+import ./plan { shorten }
 import ./refusals { Refusal }
 import ./review { review }
 import ./staging
@@ -24,6 +25,33 @@ pub fn queue(folder: Path, name: Str, operations: [Operation], sources: Path) ->
   queued.add(name, footprint.needs.keys(), Work { operations, doomed })
   opened.save()
   ["queued {name}"]
+}
+
+pub fn cancel(folder: Path, name: Str) -> List<Text> {
+  unknown = Refusal { reason: "no batch is named {name}" }
+  var opened = store.open(folder) else fail unknown
+  edit queued = opened.saved.queue
+  id = queued.find(name) else fail unknown
+  queued.cancel(id) catch e {
+    why = match e {
+      :not_waiting => "it's no longer waiting"
+      :relied_on(later) => "{queued.batches[later].name} relies on it"
+    }
+
+    fail Refusal { reason: "{name} can't be canceled: {why}" }
+  }
+
+  opened.save()
+  opened.sweep()
+  ["canceled {name}"]
+}
+
+pub fn show_plan(folder: Path) -> List<Text> {
+  opened = store.open(folder) else return []
+  queued = opened.saved.queue
+  reviewed = review(opened.root, queued)
+  shorten(reviewed.future.items).map(change => change.describe())
+    + reviewed.misfits.map((id, reason) => "would block {queued.batches[id].name}: {reason}")
 }
 
 pub fn status(folder: Path) -> List<Text> {

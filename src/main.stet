@@ -13,7 +13,9 @@ data Options { command: Command }
 type Command =
   // check a batch, and add it
   | queue(folder: cli.File, name: Name, batch: cli.FileOrDash, Sources)
-  | status(folder: cli.File)  // list every batch
+  | cancel(folder: cli.File, name: Name)  // withdraw a waiting batch
+  | plan(folder: cli.File)                // show the net effect
+  | status(folder: cli.File)              // list every batch
 
 data Sources {
   from: cli.File?,  // the folder that has the batch's new files, if it isn't the current one
@@ -39,6 +41,8 @@ fn run(command: Command) -> List<Text> {
       from: Path = if sources.from is some(named) { named.path() } else { "." }
       commands.queue(folder.path(), name, listed, from)
     }
+    :cancel(folder, name) => commands.cancel(folder.path(), name)
+    :plan(folder) => commands.show_plan(folder.path())
     :status(folder) => commands.status(folder.path())
   }
 }

@@ -1,4 +1,4 @@
-import server/scenarios { check_concurrent, read_file, run_command, write_file }
+import server/scenarios { check_concurrent, read_file, remove_file, run_command, write_file }
 import ./scenes { complaint, files_in, printed, queue, sample_files, try_queue }
 
 const untouched = "a=A b=B d/e/y=Y d/x=X"
@@ -38,14 +38,62 @@ test "a damaged queue is reported, and not written over" with scenarios {
   })
 }
 
+test "a batch can't be canceled while a later one relies on it" with scenarios {
+  with_app(() => {
+    queue("rescue", "move d/x x")
+    queue("other", "add v2 c")
+    queue("cleanup", "delete-tree d")
+    expect run_command("cancel app rescue")
+      == complaint(1, "rescue can't be canceled: cleanup relies on it")
+    for name in ["other", "cleanup", "rescue"] {
+      expect run_command("cancel app {name}") == printed(["canceled {name}"])
+    }
+
+    expect run_command("cancel app absent") == complaint(1, "no batch is named absent")
+    expect run_command("plan app") == printed([])
+    expect files_in("app/.finish-updates/batch-1") == ""
+  })
+}
+
+test "the plan leaves out the batches that no longer fit" with scenarios {
+  with_app(() => {
+    queue("one", "delete a")
+    queue("two", "move b a")
+    queue("three", "move d t; move t n")
+    expect run_command("plan app") == printed(["delete a", "move b a", "move d n"])
+    write_file("app/a", "newer")
+    expect run_command("plan app") == printed([
+      "move d n",
+      "would block one: a has changed since the batch was queued",
+      "would block two: it relies on one, which is blocked",
+    ])
+  })
+}
+
+test "a batch doesn't act on the work of one that it wasn't checked against" with scenarios {
+  with_app(() => {
+    queue("one", "move a d/a; add v2 c")
+    write_file("app/c", "in the way")
+    queue("two", "delete-tree d")
+    remove_file("app/c")
+    expect run_command("plan app") == printed([
+      "move a d/a",
+      "add c",
+      "would block two: it overlaps one, and was checked without it",
+    ])
+  })
+}
+
 table Concurrent | arguments: Str {
   queue_one      | "queue app one batch"
   queue_two      | "queue app two batch"
+  cancel_base    | "cancel app base"
 }
 
 test "two commands at once act as if one ran after the other" with scenarios {
   with_app(() => {
-    write_file("batch", "add v2 c")
+    queue("base", "mkdir n")
+    write_file("batch", "add v2 n/c")
     first = each(Concurrent.all)
     second = each(Concurrent.all)
     check_concurrent(first.arguments, second.arguments, reads: ["status app"])

@@ -60,6 +60,21 @@ fn load(root: io.Folder) -> Saved {
 
 pub fn Store.save(self) { @root.save(state_path, json.encode(@saved)) }
 
+// Removes the files that the saved state no longer needs. What can't be removed only wastes space,
+// so it gets a warning, and is tried again the next time.
+pub fn Store.sweep(self) {
+  var needed = Set<Text>()
+  for id, batch in @saved.queue.batches {
+    if batch.is_waiting() { _ = needed.add(batch_folder(id)) }
+  }
+
+  for name in @root.list_names(state_folder) {
+    path = "{state_folder}/{name}"
+    if not name.starts_with("batch-") or needed.has(path) { continue }
+    @root.remove_tree(path) catch e { Log.line("finish-updates: warning: couldn't remove {e}") }
+  }
+}
+
 // This folder holds what a batch adds, from when it's queued until it's settled.
 pub fn batch_folder(batch: BatchId) -> Text { "{state_folder}/batch-{batch}" }
 
