@@ -79,3 +79,6 @@ pub fn Store.sweep(self) {
 pub fn batch_folder(batch: BatchId) -> Text { "{state_folder}/batch-{batch}" }
 
 pub fn staged_path(batch: BatchId, operation: Size) -> Text { "{batch_folder(batch)}/{operation}" }
+
+// This folder holds one attempt's steps, and the files that it has taken from their paths.
+pub fn run_folder(run: Int) -> Text { "{state_folder}/run-{run}" }

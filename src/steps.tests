@@ -1,0 +1,52 @@
+import file_details
+import system { FakeDisk }
+import ./forecast { Forecast }
+import ./operations { parse }
+
+fn sample_disk() -> FakeDisk {
+  var disk = FakeDisk.new()
+  for name in ["a", "b", "d/x"] { disk.write_file("app/{name}", name) }
+  disk
+}
+
+with Fs, Disk, FileInfo, FileControl = sample_disk()
+
+fn steps_for(root: io.Folder, batch: Str) -> Steps {
+  root.make_folders(run_folder(1))
+  var future = Forecast(root)
+  _ = future.apply(0, parse(batch.replace("; ", "\n")), _ => {})
+  Steps.of(root, future.items, 1)
+}
+
+test "a swap happens once, however often each half is repeated" {
+  root = io.Folder.open_to_edit("app")
+  steps = steps_for(root, "move a t; move b a; move t b")
+  for _ in 0..2 { steps.lift(root) }
+  for _ in 0..2 { steps.place(root) }
+  expect root.read_text("a") == "b" and root.read_text("b") == "a"
+}
+
+test "a deletion that's repeated leaves the newer file at its path" {
+  root = io.Folder.open_to_edit("app")
+  steps = steps_for(root, "delete a")
+  steps.lift(root)
+  root.save("a", "newer")
+  steps.lift(root)
+  expect root.read_text("a") == "newer"
+}
+
+test "a newer file is an obstacle, even inside a deleted folder" {
+  root = io.Folder.open_to_edit("app")
+  steps = steps_for(root, "delete a; delete-tree d")
+  path = each("a", "d/x", "d/new")
+  root.save(path, "newer")
+  expect steps.lift(root) fails Obstacle { problem: :newer, .. }
+  expect root.read_text(path) == "newer"
+}
+
+test "lifting one name of a file doesn't make its other names look newer" {
+  root = io.Folder.open_to_edit("app")
+  for link in ["c", "d/y"] { file_details.make_hard_link_in(root, "a", link) }
+  steps_for(root, "delete a; delete c; delete-tree d").lift(root)
+  expect root.list_names() == [".finish-updates", "b"]
+}
