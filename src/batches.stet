@@ -36,6 +36,8 @@ pub fn Batch.is_waiting(self) -> Bool { @state is :waiting(_) }
 // The reason that's given for a batch that relies on this one.
 pub fn Batch.blocks_dependent(self) -> Text { "it relies on {@name}, which is blocked" }
 
+pub fn Queue.has_waiting(self) -> Bool { @batches.any(batch => batch.is_waiting()) }
+
 // A name can be used again once its batch is settled, so this finds the latest.
 pub fn Queue.find(self, name: Str) -> BatchId? {
   @batches.find_last_where(batch => batch.name == name)

@@ -5,10 +5,12 @@ import ./plan { shorten }
 import ./refusals { Refusal }
 import ./review { review }
 import ./staging
-import ./store
+import ./startup
+import ./store { Store }
 
 pub fn queue(folder: Path, name: Str, operations: [Operation], sources: Path) -> List<Text> {
   var opened = store.open_or_create(folder)
+  check_idle(opened)
   edit queued = opened.saved.queue
   if queued.find(name) is some(other) and queued.batches[other].is_waiting() {
     fail Refusal { reason: "{name} is already waiting" }
@@ -30,6 +32,7 @@ pub fn queue(folder: Path, name: Str, operations: [Operation], sources: Path) ->
 pub fn cancel(folder: Path, name: Str) -> List<Text> {
   unknown = Refusal { reason: "no batch is named {name}" }
   var opened = store.open(folder) else fail unknown
+  check_idle(opened)
   edit queued = opened.saved.queue
   id = queued.find(name) else fail unknown
   queued.cancel(id) catch e {
@@ -48,15 +51,33 @@ pub fn cancel(folder: Path, name: Str) -> List<Text> {
 
 pub fn show_plan(folder: Path) -> List<Text> {
   opened = store.open(folder) else return []
+  check_idle(opened)
   queued = opened.saved.queue
   reviewed = review(opened.root, queued)
   shorten(reviewed.future.items).map(change => change.describe())
     + reviewed.misfits.map((id, reason) => "would block {queued.batches[id].name}: {reason}")
 }
 
+// The result is given again until there's a new one, since a start can be cut off just before it
+// prints.
+pub fn finish(folder: Path) -> List<Text> {
+  var opened = store.open(folder) else return []
+  startup.finish(edit opened)
+  saved = opened.saved
+  saved.queue.batches[saved.result_start..].map(batch => describe(batch))
+}
+
 pub fn status(folder: Path) -> List<Text> {
   opened = store.open(folder) else return []
-  opened.saved.queue.batches.map(batch => describe(batch))
+  var lines = opened.saved.queue.batches.map(batch => describe(batch))
+  if opened.saved.phase is not :idle { lines.push(interrupted) }
+  lines
+}
+
+const interrupted = "an update was interrupted: run finish to complete it"
+
+fn check_idle(opened: Store) {
+  if opened.saved.phase is not :idle { fail Refusal { reason: interrupted } }
 }
 
 fn describe(batch: Batch) -> Text {

@@ -5,6 +5,7 @@ import system
 import ./commands
 import ./operations { BadLine }
 import ./refusals { Refusal }
+import ./steps { Obstacle }
 import ./store { Unusable }
 
 // Queues file operations for a folder, and performs their net effect at the next start.
@@ -15,6 +16,7 @@ type Command =
   | queue(folder: cli.File, name: Name, batch: cli.FileOrDash, Sources)
   | cancel(folder: cli.File, name: Name)  // withdraw a waiting batch
   | plan(folder: cli.File)                // show the net effect
+  | finish(folder: cli.File)              // perform it, and list the results
   | status(folder: cli.File)              // list every batch
 
 data Sources {
@@ -43,6 +45,7 @@ fn run(command: Command) -> List<Text> {
     }
     :cancel(folder, name) => commands.cancel(folder.path(), name)
     :plan(folder) => commands.show_plan(folder.path())
+    :finish(folder) => commands.finish(folder.path())
     :status(folder) => commands.status(folder.path())
   }
 }
@@ -58,6 +61,7 @@ fn main() -> u8 {
       Refusal(refusal) => report(refused, refusal.reason)
       BadLine(line) => report(bad_input, "line {line.number}: {line.reason}")
       Unusable(unusable) => report(failed, unusable.reason)
+      Obstacle(obstacle) => report(failed, obstacle.problem.at(obstacle.path).reason)
       io.Error(error) => report(failed, "{error}")
     }
   }

@@ -84,10 +84,50 @@ test "a batch doesn't act on the work of one that it wasn't checked against" wit
   })
 }
 
+test "a start lists each batch as applied, canceled or blocked" with scenarios {
+  with_app(() => {
+    queue("one", "replace v2 a; move d/e/y y; delete-tree d; add v3 d")
+    queue("two", "mkdir n; add v2 n/f")
+    queue("three", "delete b; add v2 c")
+    queue("four", "move y t; mkdir y; move t y/y")
+    _ = run_command("cancel app two")
+    write_file("app/b", "newer")
+    remove_file("v2")  // The installer's own files aren't needed again.
+
+    result = printed([
+      "applied one",
+      "canceled two",
+      "blocked three: b has changed since the batch was queued",
+      "applied four",
+    ])
+    for _ in 0..2 {
+      expect run_command("finish app") == result
+      expect files_in("app") == "a=2 b=newer d=3 y/y=Y"
+    }
+
+    expect files_in("app/.finish-updates").starts_with("state.json=")
+    expect run_command("cancel app one")
+      == complaint(1, "one can't be canceled: it's no longer waiting")
+  })
+}
+
+test "the next start has its own result, and status has them all" with scenarios {
+  with_app(() => {
+    expect run_command("finish app") == printed([])
+    for name in ["a", "b"] {
+      queue(name, "delete {name}")
+      expect run_command("finish app") == printed(["applied {name}"])
+    }
+
+    expect run_command("status app") == printed(["applied a", "applied b"])
+  })
+}
+
 table Concurrent | arguments: Str {
   queue_one      | "queue app one batch"
   queue_two      | "queue app two batch"
   cancel_base    | "cancel app base"
+  finish         | "finish app"
 }
 
 test "two commands at once act as if one ran after the other" with scenarios {

@@ -10,7 +10,18 @@ import ./tree_paths { state_folder }
 
 const state_path = ".finish-updates/state.json"
 
-pub data Saved { queue: Queue }
+// In any phase but `idle`, the folder is partly updated.
+pub type Phase = idle | lifting | placing
+
+pub data Saved {
+  queue: Queue,
+  phase: Phase = :idle,
+  run: Int = 0,  // counts the attempts to carry out a plan
+
+  // The batches that were settled by the last start that had any.
+  result_start: BatchId = 0,
+  result_end: BatchId = 0,
+}
 
 pub Saved is Json { is_saved = true }
 
@@ -63,6 +74,9 @@ pub fn Store.save(self) { @root.save(state_path, json.encode(@saved)) }
 // Removes the files that the saved state no longer needs. What can't be removed only wastes space,
 // so it gets a warning, and is tried again the next time.
 pub fn Store.sweep(self) {
+  // In any other phase, a run's folder may have the only copy of a file that's to be kept.
+  proved require @saved.phase is :idle
+
   var needed = Set<Text>()
   for id, batch in @saved.queue.batches {
     if batch.is_waiting() { _ = needed.add(batch_folder(id)) }
@@ -70,7 +84,7 @@ pub fn Store.sweep(self) {
 
   for name in @root.list_names(state_folder) {
     path = "{state_folder}/{name}"
-    if not name.starts_with("batch-") or needed.has(path) { continue }
+    if needed.has(path) or not (name.starts_with("batch-") or name.starts_with("run-")) { continue }
     @root.remove_tree(path) catch e { Log.line("finish-updates: warning: couldn't remove {e}") }
   }
 }
