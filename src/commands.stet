@@ -1,12 +1,13 @@
 // What each command does. Each returns the lines to print.
 import ./batches { Batch, Work }
+import ./forecast { BatchId }
 import ./operations { Operation }
 import ./plan { shorten }
 import ./refusals { Refusal }
 import ./review { review }
 import ./staging
 import ./startup
-import ./store { Store }
+import ./store { Saved, Store }
 
 pub fn queue(folder: Path, name: Str, operations: [Operation], sources: Path) -> List<Text> {
   var opened = store.open_or_create(folder)
@@ -17,7 +18,7 @@ pub fn queue(folder: Path, name: Str, operations: [Operation], sources: Path) ->
   }
 
   id = queued.batches.size
-  var reviewed = review(opened.root, queued)
+  var reviewed = review(opened.root, queued, opened.saved.renamed)
   footprint = reviewed.future.apply(id, operations, _ => {}) catch Refusal(refusal) {
     fail Refusal { reason: "{name} is refused: {refusal.reason}" }
   }
@@ -53,7 +54,7 @@ pub fn show_plan(folder: Path) -> List<Text> {
   opened = store.open(folder) else return []
   check_idle(opened)
   queued = opened.saved.queue
-  reviewed = review(opened.root, queued)
+  reviewed = review(opened.root, queued, opened.saved.renamed)
   shorten(reviewed.future.items).map(change => change.describe())
     + reviewed.misfits.map((id, reason) => "would block {queued.batches[id].name}: {reason}")
 }
@@ -63,13 +64,12 @@ pub fn show_plan(folder: Path) -> List<Text> {
 pub fn finish(folder: Path) -> List<Text> {
   var opened = store.open(folder) else return []
   startup.finish(edit opened)
-  saved = opened.saved
-  saved.queue.batches[saved.result_start..].map(batch => describe(batch))
+  list_batches(opened.saved, first: opened.saved.result_start)
 }
 
 pub fn status(folder: Path) -> List<Text> {
   opened = store.open(folder) else return []
-  var lines = opened.saved.queue.batches.map(batch => describe(batch))
+  var lines = list_batches(opened.saved, first: 0)
   if opened.saved.phase is not :idle { lines.push(interrupted) }
   lines
 }
@@ -78,6 +78,16 @@ const interrupted = "an update was interrupted: run finish to complete it"
 
 fn check_idle(opened: Store) {
   if opened.saved.phase is not :idle { fail Refusal { reason: interrupted } }
+}
+
+fn list_batches(saved: Saved, first: BatchId) -> List<Text> {
+  var lines = List<Text>()
+  for id in first..saved.queue.batches.size {
+    lines.push(describe(saved.queue.batches[id]))
+    if saved.notes.get(id) is some(notes) { lines.append(notes.map(note => "  {note}")) }
+  }
+
+  lines
 }
 
 fn describe(batch: Batch) -> Text {

@@ -5,7 +5,6 @@ import system
 import ./commands
 import ./operations { BadLine }
 import ./refusals { Refusal }
-import ./steps { Obstacle }
 import ./store { Unusable }
 
 // Queues file operations for a folder, and performs their net effect at the next start.
@@ -61,7 +60,6 @@ fn main() -> u8 {
       Refusal(refusal) => report(refused, refusal.reason)
       BadLine(line) => report(bad_input, "line {line.number}: {line.reason}")
       Unusable(unusable) => report(failed, unusable.reason)
-      Obstacle(obstacle) => report(failed, obstacle.problem.at(obstacle.path).reason)
       io.Error(error) => report(failed, "{error}")
     }
   }

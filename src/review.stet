@@ -8,7 +8,8 @@ import ./stamps { Doomed, may_destroy }
 // `future` is the folder after the batches that still fit, and `misfits` says why the others don't.
 pub data Review { future: Forecast, misfits: Map<BatchId, Text> }
 
-pub fn review(root: io.Folder, queue: Queue) -> Review {
+// `renamed` has the inodes that this program has renamed since the batches were queued.
+pub fn review(root: io.Folder, queue: Queue, renamed: Set<Int>) -> Review {
   var future = Forecast(root), misfits = Map<BatchId, Text>()
   for id, batch in queue.batches {
     :waiting(work) = batch.state else continue
@@ -19,7 +20,7 @@ pub fn review(root: io.Folder, queue: Queue) -> Review {
 
     _ = future.apply(id, work.operations, footprint => {
       check_needs(queue, batch.needs, footprint)
-      check_doomed(work.doomed, footprint)
+      check_doomed(work.doomed, renamed, footprint)
     }) catch Refusal(refusal) {
       misfits[id] = refusal.reason
     }
@@ -35,10 +36,14 @@ fn check_needs(queue: Queue, accepted: [BatchId], footprint: Footprint) {
   }
 }
 
-fn check_doomed(accepted: Doomed, footprint: Footprint) {
-  claim succeeds == every file in footprint.destroyed { may_destroy(accepted, file.stamp, false) }
+fn check_doomed(accepted: Doomed, renamed: Set<Int>, footprint: Footprint) {
+  claim succeeds == every file in footprint.destroyed {
+    may_destroy(accepted, file.stamp, renamed.has(file.stamp.inode))
+  }
 
   for file in footprint.destroyed {
-    if not may_destroy(accepted, file.stamp, false) { fail Problem.newer.at(file.path) }
+    if not may_destroy(accepted, file.stamp, renamed.has(file.stamp.inode)) {
+      fail Problem.newer.at(file.path)
+    }
   }
 }

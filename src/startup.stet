@@ -1,21 +1,43 @@
 // Settles every waiting batch. Each phase is saved before it begins, so the next start resumes it.
+//
+// A run goes from idle to lifting, placing and idle again. One that meets an obstacle goes back by
+// unplacing and restoring, and a new run is planned for the batches that are still waiting.
 import json
+import ./forecast { BatchId }
 import ./review { review }
-import ./steps { Steps }
-import ./store { Phase, Store, run_folder }
+import ./steps { Obstacle, Steps }
+import ./store { Phase, Saved, Store, kept_path, run_folder }
+import ./tree_paths { quoted }
 
 pub fn finish(edit opened: Store) {
+  claim if succeeds {
+    opened.saved.phase is :idle and not opened.saved.queue.has_waiting()
+  }
+
+  earlier_run = opened.saved.run
   while opened.saved.phase is not :idle or opened.saved.queue.has_waiting() {
-    opened.saved.phase = advance(edit opened)
+    opened.saved.phase = advance(edit opened) catch Obstacle(obstacle) {
+      // A plan from an earlier start may only be out of date. The next review finds which batches
+      // that affects, if any. Any other obstacle blocks its batch, so that this loop ends.
+      is_stale = opened.saved.run == earlier_run
+        and obstacle.problem is :newer | :missing | :taken | :below_non_folder
+      if not is_stale {
+        reason = obstacle.problem.at(obstacle.path).reason
+        opened.saved.queue.block(Map.of_pairs([(obstacle.batch, reason)]))
+      }
+
+      way_back(opened.saved.phase)
+    }
+
+    // Once restoring has begun, the slots no longer show what was lifted.
+    if opened.saved.phase is :restoring {
+      opened.saved.renamed.add_all(load_steps(opened).lifted_inodes(opened.root))
+    }
+
     opened.save()
   }
 
-  if opened.saved.result_end < opened.saved.queue.batches.size {
-    opened.saved.result_start = opened.saved.result_end
-    opened.saved.result_end = opened.saved.queue.batches.size
-    opened.save()
-  }
-
+  record_result(edit opened)
   opened.sweep()
 }
 
@@ -35,11 +57,47 @@ fn advance(edit opened: Store) -> Phase {
       opened.saved.queue.apply_waiting()
       :idle
     }
+    :unplacing => {
+      for step in load_steps(opened).unplace(opened.root) {
+        note = "{quoted(step.place.path)} was changed during the update, and is left as it is"
+        add_note(edit opened.saved, step.place.batch, note)
+      }
+
+      :restoring
+    }
+    :restoring => {
+      for step in load_steps(opened).restore(opened.root) {
+        note =
+          "the old {quoted(step.place.path)} couldn't go back, and is now {kept_path(step.slot)}"
+        add_note(edit opened.saved, step.place.batch, note)
+      }
+
+      :idle
+    }
   }
 }
 
+table way_back(phase: Phase) -> Phase {
+  :idle                  => :idle
+  :lifting or :restoring => :restoring
+  :placing or :unplacing => :unplacing
+}
+
+fn add_note(edit saved: Saved, batch: BatchId, note: Str) {
+  saved.notes.get_or_insert(batch, []).push(note)
+}
+
+fn record_result(edit opened: Store) {
+  edit saved = opened.saved
+  if saved.result_end == saved.queue.batches.size { return }
+  saved.result_start = saved.result_end
+  saved.result_end = saved.queue.batches.size
+  saved.renamed = Set()
+  opened.save()
+}
+
 fn prepare_run(edit opened: Store) {
-  reviewed = review(opened.root, opened.saved.queue)
+  reviewed = review(opened.root, opened.saved.queue, opened.saved.renamed)
   opened.saved.queue.block(reviewed.misfits)
   opened.saved.run += 1
   planned = Steps.of(opened.root, reviewed.future.items, opened.saved.run)

@@ -11,8 +11,8 @@ import ./forecast { BatchId, Item }
 import ./plan { Place, shorten }
 import ./refusals { Problem, problem_of }
 import ./stamps { Doomed, Stamp, may_destroy, stamp_at }
-import ./store { run_folder, staged_path }
-import ./tree_paths { depth, parent }
+import ./store { kept_path, run_folder, staged_path }
+import ./tree_paths { depth, parent, state_folder }
 
 pub type Fate = deleted | moved | added
 
@@ -64,23 +64,68 @@ pub fn Steps.of(root: io.Folder, items: [Item], run: Int) -> Steps {
 
 pub fn Steps.lift(self, root: io.Folder) {
   var renamed = @lifted_inodes(root)
-  in_waves(root, @lifts.reversed(), step => {
+  in_waves(root, @lifts.reversed(), step => attempt(step, () => {
     if root.exists(step.slot) { return }
     @check_unchanged(root, step, step.place.path, renamed)
     root.rename_new(step.place.path, step.slot, durable: false)
     _ = renamed.add(step.stamp.inode)
-  })
+  }))
 
   // A newer file may have arrived between a check and its rename. None can arrive in a slot.
   for step in @lifts {
     attempt(step, () => @check_unchanged(root, step, step.slot, renamed))
   }
+
+  // From here on, an empty slot means that its item has been placed.
+  for step in @placements {
+    if not root.exists(step.slot) {
+      fail Obstacle { batch: step.place.batch, problem: :missing, path: step.slot }
+    }
+  }
 }
 
 pub fn Steps.place(self, root: io.Folder) {
-  in_waves(root, @placements, step => {
-    if root.exists(step.slot) { root.rename_new(step.slot, step.place.path, durable: false) }
+  in_waves(root, @placements, step => attempt(step, () => put_out(root, step)))
+}
+
+// Undoes `place`. Returns the steps that it couldn't undo, as someone has changed their items
+// since.
+pub fn Steps.unplace(self, root: io.Folder) -> List<Step> {
+  in_waves(
+    root,
+    @placements.reversed(),
+    step => attempt(step, () => {
+      if not root.exists(step.slot) and is_as_placed(root, step) {
+        root.rename_new(step.place.path, step.slot, durable: false)
+      }
+    }) catch Obstacle(_) {},
+  )
+
+  @placements.filter(step => not root.exists(step.slot))
+}
+
+// Undoes `lift`. An item that can't go back, as when a newer file has its path, is set aside for
+// good. Returns the steps of those.
+pub fn Steps.restore(self, root: io.Folder) -> List<Step> {
+  in_waves(root, @lifts, step => attempt(step, () => put_out(root, step)) catch Obstacle(_) {
+    root.rename_new(step.slot, kept_path(step.slot))
   })
+
+  root.sync(state_folder)  // An interrupted call may have set something aside.
+  @lifts.filter(step => root.exists(kept_path(step.slot)))
+}
+
+fn put_out(root: io.Folder, step: Step) {
+  if root.exists(step.slot) { root.rename_new(step.slot, step.place.path, durable: false) }
+}
+
+fn is_as_placed(root: io.Folder, step: Step) -> Bool {
+  now = stamp_at(root, step.place.path) else return false
+  if not step.stamp.matches(now, was_renamed: true) { return false }
+
+  // What this run put in a new folder has been taken back, so anything that's left is someone
+  // else's.
+  not (step.fate is :added and now.is_folder) or root.list_names(step.place.path).is_empty()
 }
 
 pub fn Steps.lifted_inodes(self, root: io.Folder) -> Set<Int> {
@@ -100,11 +145,11 @@ fn Steps.check_unchanged(self, root: io.Folder, step: Step, path: Str, renamed: 
 
 // Takes the steps one depth at a time, and syncs after each. Steps at one depth don't affect each
 // other's paths, so it doesn't matter which of them a power cut undoes.
-fn in_waves(root: io.Folder, steps: [Step], take_step: fn(Step) fails Obstacle | io.Error) {
+fn in_waves<E>(root: io.Folder, steps: [Step], take_step: fn(Step) fails E) {
   for wave in steps.chunks_by(step => depth(step.place.path)) {
     var folders = Set<Text>()
     for step in wave {
-      attempt(step, () => take_step(step))
+      take_step(step)
       for path in [step.place.path, step.slot] { _ = folders.add(parent(path)) }
     }
 

@@ -6,17 +6,23 @@ import json { Json }
 import unix { Process }
 import ./batches { Queue }
 import ./forecast { BatchId }
-import ./tree_paths { state_folder }
+import ./tree_paths { last_name, parent, state_folder }
 
 const state_path = ".finish-updates/state.json"
 
 // In any phase but `idle`, the folder is partly updated.
-pub type Phase = idle | lifting | placing
+pub type Phase = idle | lifting | placing | unplacing | restoring
 
 pub data Saved {
   queue: Queue,
   phase: Phase = :idle,
   run: Int = 0,  // counts the attempts to carry out a plan
+
+  // The inodes that an attempt lifted and put back, which sets their change times.
+  renamed: Set<Int> = Set(),
+
+  // What couldn't be undone of each batch.
+  notes: Map<BatchId, List<Text>> = Map(),
 
   // The batches that were settled by the last start that had any.
   result_start: BatchId = 0,
@@ -96,3 +102,8 @@ pub fn staged_path(batch: BatchId, operation: Size) -> Text { "{batch_folder(bat
 
 // This folder holds one attempt's steps, and the files that it has taken from their paths.
 pub fn run_folder(run: Int) -> Text { "{state_folder}/run-{run}" }
+
+// Where the item in a run's slot is set aside. `sweep` leaves such a name alone.
+pub fn kept_path(slot: Str) -> Text {
+  "{state_folder}/kept-{last_name(parent(slot))}-{last_name(slot)}"
+}

@@ -1,0 +1,35 @@
+// Helpers for the tests that call the commands on a fake disk. They update the folder "app".
+import io
+import system { FakeDisk }
+import ./commands
+import ./operations { parse }
+import ./scenes { sample_files }
+import ./tree_paths { state_folder }
+
+pub const untouched = "a=A b=B d/ d/e/ d/e/y=Y d/x=X"
+
+pub fn sample_disk() -> FakeDisk {
+  var disk = FakeDisk.new()
+  for (path, contents) in sample_files { disk.write_file(path, contents) }
+  disk
+}
+
+// A batch is written on one line, with "; " between its operations.
+pub fn queue(name: Str, batch: Str) {
+  _ = commands.queue("app", name, parse(batch.replace("; ", "\n")), ".")
+}
+
+// Lists every folder, and every file with its contents.
+pub fn tree() -> Text {
+  root = io.Folder.open_to_read("app")
+  entries = root.walk("", path => path != state_folder).filter(entry => entry.name != state_folder)
+  listed = entries.map(entry => {
+    if entry.stat.kind is :folder {
+      "{entry.name}/"
+    } else {
+      "{entry.name}={root.read_text(entry.name)}"
+    }
+  })
+
+  listed.sorted().join(" ")
+}

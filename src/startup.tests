@@ -1,0 +1,102 @@
+import file_details
+import io
+import system { FakeLog }
+import unix { FakeProcess }
+import ./commands
+import ./disks { queue, sample_disk, tree }
+import ./refusals { Refusal }
+
+with Fs, Disk, FileInfo, FileControl = sample_disk(),
+  Process = FakeProcess.new(),
+  Log = FakeLog.new()
+
+// Starts an update, and stops it once a phase's work is done, before that's saved.
+fn interrupt_after(last: Phase) {
+  var opened = store.open("app") else panic("a batch was queued")
+  loop {
+    next = advance(edit opened)
+    if opened.saved.phase == last and last is not :idle { return }
+    opened.saved.phase = next
+    opened.save()
+    if last is :idle { return }
+  }
+}
+
+test "a batch that the system refuses halfway is undone, and the others are applied" {
+  queue("before", "replace v2 a")
+  queue("refused", "delete b; mkdir b; move d/x b/x; " + each("delete d/e/y", "add v2 d/e/y2"))
+  queue("dependent", "add v3 b/new")
+  queue("after", "add v3 c")
+  file_details.chmod("app/d/e", 0o555)
+
+  result = commands.finish("app")
+  expect result is [
+    "applied before",
+    _,
+    "blocked dependent: it relies on refused, which is blocked",
+    "applied after",
+  ]
+  expect result[1].starts_with("blocked refused: d/e/y")
+    and result[1].ends_with("permission denied")
+  expect tree() == "a=2 b=B c=3 d/ d/e/ d/e/y=Y d/x=X"
+  expect io.list_names("app/.finish-updates") == ["state.json"]
+}
+
+test "a resumed deletion leaves a newer file at the same path" {
+  queue("remove", "delete a; delete-tree d")
+  interrupt_after(each(Phase.lifting, :placing))
+  for name in ["a", "d"] { io.save("app/{name}", "newer") }
+  expect commands.finish("app") == ["applied remove"]
+  expect tree() == "a=newer b=B d=newer"
+}
+
+test "a resumed replacement keeps both the newer file and the old one" {
+  queue("update", "replace v2 a; replace v2 b")
+  interrupt_after(:lifting)
+  io.save("app/b", "newer")
+  expect commands.finish("app") == [
+    "blocked update: b has changed since the batch was queued",
+    "  the old b couldn't go back, and is now .finish-updates/kept-run-1-1",
+  ]
+  expect tree() == "a=A b=newer d/ d/e/ d/e/y=Y d/x=X"
+  expect io.read_text("app/.finish-updates/kept-run-1-1") == "B"
+}
+
+test "a plan that's out of date blocks only the batch that would destroy the newer file" {
+  queue("rename", "move d n")
+  queue("remove", "delete-tree n")
+  interrupt_after(:idle)
+  io.save("app/d/new", "newer")
+  expect commands.finish("app")
+    == ["applied rename", "blocked remove: d/new has changed since the batch was queued"]
+  expect tree() == "a=A b=B n/ n/e/ n/e/y=Y n/new=newer n/x=X"
+}
+
+test "undoing a batch leaves a new folder that someone has put a file in" {
+  queue("install", "mkdir n; add v2 n/ours; add v2 d/e/z")
+  file_details.chmod("app/d/e", 0o555)
+  expect interrupt_after(:placing) fails Obstacle { problem: :denied, .. }
+  io.save("app/n/theirs", "newer")
+  expect commands.finish("app") == [
+    "blocked install: d/e/z can't be changed: permission denied",
+    "  n was changed during the update, and is left as it is",
+  ]
+  expect tree() == "{disks.untouched} n/ n/theirs=newer"
+}
+
+test "a batch whose staged file is lost is blocked" {
+  queue("update", "replace v2 a")
+  if each(false, true) { interrupt_after(:idle) }
+  io.remove("app/.finish-updates/batch-0/0")
+  expect commands.finish("app") == ["blocked update: .finish-updates/batch-0/0 doesn't exist"]
+  expect tree() == disks.untouched
+}
+
+test "the queue can't change while an update is half done" {
+  queue("update", "replace v2 a")
+  interrupt_after(:lifting)
+  expect queue("other", "add v3 a") fails Refusal { .. }
+  expect commands.cancel("app", "update") fails Refusal { .. }
+  expect commands.status("app")
+    == ["waiting update", "an update was interrupted: run finish to complete it"]
+}
