@@ -109,7 +109,8 @@ fn steps_path(run: Int) -> Text { "{run_folder(run)}/steps.json" }
 
 fn load_steps(opened: Store) -> Steps {
   path = steps_path(opened.saved.run)
-  json.decode_saved<Steps>(opened.root.read(path)) catch e {
+  contents = opened.root.read(path)
+  json.decode_saved<Steps>(contents) catch e {
     fail store.Unusable { reason: "{path} is damaged: {e}" }
   }
 }

@@ -65,7 +65,7 @@ pub fn Steps.of(root: io.Folder, items: [Item], run: Int) -> Steps {
 pub fn Steps.lift(self, root: io.Folder) {
   var renamed = @lifted_inodes(root)
   in_waves(root, @lifts.reversed(), step => attempt(step, () => {
-    if root.exists(step.slot) { return }
+    if root.exists(step.slot) { return drop_second_name(root, step) }
     @check_unchanged(root, step, step.place.path, renamed)
     root.rename_new(step.place.path, step.slot, durable: false)
     _ = renamed.add(step.stamp.inode)
@@ -91,15 +91,9 @@ pub fn Steps.place(self, root: io.Folder) {
 // Undoes `place`. Returns the steps that it couldn't undo, as someone has changed their items
 // since.
 pub fn Steps.unplace(self, root: io.Folder) -> List<Step> {
-  in_waves(
-    root,
-    @placements.reversed(),
-    step => attempt(step, () => {
-      if not root.exists(step.slot) and is_as_placed(root, step) {
-        root.rename_new(step.place.path, step.slot, durable: false)
-      }
-    }) catch Obstacle(_) {},
-  )
+  in_waves(root, @placements.reversed(), step => {
+    attempt(step, () => take_back(root, step)) catch Obstacle(_) {}
+  })
 
   @placements.filter(step => not root.exists(step.slot))
 }
@@ -108,7 +102,8 @@ pub fn Steps.unplace(self, root: io.Folder) -> List<Step> {
 // good. Returns the steps of those.
 pub fn Steps.restore(self, root: io.Folder) -> List<Step> {
   in_waves(root, @lifts, step => attempt(step, () => put_out(root, step)) catch Obstacle(_) {
-    root.rename_new(step.slot, kept_path(step.slot))
+    kept = kept_path(step.slot)
+    if not root.exists(kept) { root.rename_new(step.slot, kept) }
   })
 
   root.sync(state_folder)  // An interrupted call may have set something aside.
@@ -116,7 +111,30 @@ pub fn Steps.restore(self, root: io.Folder) -> List<Step> {
 }
 
 fn put_out(root: io.Folder, step: Step) {
-  if root.exists(step.slot) { root.rename_new(step.slot, step.place.path, durable: false) }
+  if not root.exists(step.slot) { return }
+  root.rename_new(step.slot, step.place.path, durable: false) catch e {
+    if not (e.reason is :exists and has_both_names(root, step)) { fail e }
+  }
+}
+
+fn take_back(root: io.Folder, step: Step) {
+  if root.exists(step.slot) { return drop_second_name(root, step) }
+  if is_as_placed(root, step) { root.rename_new(step.place.path, step.slot, durable: false) }
+}
+
+// On some disks, a power cut during a rename between folders leaves the item under both names.
+fn has_both_names(root: io.Folder, step: Step) -> Bool {
+  root.stat(step.slot) is some(held)
+    and root.stat(step.place.path) is some(other)
+    and held.is_same_file(other)
+}
+
+// Completes such a rename into a slot, by moving the name that's left over next to the slot.
+fn drop_second_name(root: io.Folder, step: Step) {
+  if not has_both_names(root, step) { return }
+  var number = 0
+  while root.exists("{step.slot}.{number}") { number += 1 }
+  root.rename_new(step.place.path, "{step.slot}.{number}", durable: false)
 }
 
 fn is_as_placed(root: io.Folder, step: Step) -> Bool {

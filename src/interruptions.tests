@@ -1,0 +1,94 @@
+// Cuts the power at each change to the disk, and again during the starts that recover.
+import file_details
+import io
+import system { FakeLog }
+import unix { FakeProcess }
+import ./commands
+import ./disks { queue, sample_disk, tree }
+import ./stamps { stamp_at }
+
+with Fs, Disk, FileInfo, FileControl = sample_disk(),
+  Process = FakeProcess.new(),
+  Log = FakeLog.new()
+
+// ext4, XFS and Btrfs commit a rename together with the change time that it sets. FakeDisk can lose
+// the rename and keep the time, which no program could tell from a reinstall by `cp -a`. This
+// leaves out that one fault, by not letting a rename set the time.
+data JournaledTimes {}
+
+JournaledTimes is FileInfo {
+  forward stat_of, id_of, open_parent, read_folder, read_names, read_link_in, disk_space
+  forward get_attribute, read_attributes, check_access, has_writer_in, real_path_of
+  forward take_cause, forget_causes, are_new_files_private
+
+  fn stat(self, at: system.At, follow: Bool) -> FileInfo.stat {
+    answer = FileInfo.stat(at, follow)
+    :ok(metadata) = answer else return answer
+    :ok(unix.Metadata { ..metadata, changed: metadata.modified })
+  }
+}
+
+const updated = "a/ a/old=A b=2 d/ d/e/ d/e/x=3 d/y=Y"
+
+// A file becomes a folder, two folders trade places, and files are replaced at two depths.
+fn queue_update() {
+  queue("one", "move a t; mkdir a; move t a/old; replace v2 b")
+  queue("two", "move d/e t; move d t/e; move t d; replace v3 d/e/x")
+}
+
+// Returns true if the start ended before the power failed.
+fn start_until_power_cut(changes: Int, loss_seed: Int) -> Bool {
+  Disk.power_loss_after = changes
+  _ = commands.finish("app") catch io.Error(_) { [] }
+  has_ended = Disk.power_loss_after > 0
+  Disk.restart(loss_seed)
+  has_ended
+}
+
+test "one power cut, at any point" with FileInfo = JournaledTimes {} {
+  set_time_limit(120s)
+  queue_update()
+  changes = each(0..=80)
+  has_ended = start_until_power_cut(changes, loss_seed: each(0..8))
+  if changes == 80 { expect has_ended }  // So no point was left out.
+
+  expect commands.finish("app") == ["applied one", "applied two"]
+  Disk.restart(0)
+  expect tree() == updated
+  expect io.list_names("app/.finish-updates") == ["state.json"]
+}
+
+type Changes = Int where 0 <= it <= 40
+
+test "any number of power cuts, even while a blocked batch is undone" (cuts: List<(Changes, u8)>)
+    with FileInfo = JournaledTimes {} {
+  io.make_folders("app/p/locked")
+  queue_update()
+  queue("refused", "delete d/y; add v2 p/locked/f")
+  file_details.chmod("app/p/locked", 0o555)
+  io.sync_tree("app")
+
+  for (changes, loss_seed) in cuts { _ = start_until_power_cut(changes, loss_seed) }
+  expect commands.finish("app") == [
+    "applied one",
+    "applied two",
+    "blocked refused: p/locked/f can't be changed: permission denied",
+  ]
+  expect tree() == "{updated} p/ p/locked/"
+}
+
+test "a disk that loses a rename and keeps its change time blocks the batch, and loses nothing" {
+  queue("update", "replace v2 a")
+  stamp = stamp_at(io.Folder.open_to_read("app"), "a") else panic("it's in the sample")
+  _ = start_until_power_cut(each(0..50), loss_seed: each(0..4))
+
+  now = stamp_at(io.Folder.open_to_read("app"), "a")
+  was_lifted = io.exists("app/.finish-updates/run-1/0")
+  if now?.inode == stamp.inode and now != stamp and not was_lifted {
+    expect commands.finish("app") == ["blocked update: a has changed since the batch was queued"]
+    expect io.read_text("app/a") == "A"
+  } else {
+    expect commands.finish("app") == ["applied update"]
+    expect io.read_text("app/a") == "2"
+  }
+}
