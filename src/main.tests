@@ -1,4 +1,8 @@
-import server/scenarios { check_concurrent, read_file, remove_file, run_command, write_file }
+import sim
+import server/scenarios {
+  check_all_or_nothing, check_concurrent, power_loss, read_file, remove_file, run_command,
+  write_file,
+}
 import ./scenes { complaint, files_in, printed, queue, sample_files, try_queue }
 
 const untouched = "a=A b=B d/e/y=Y d/x=X"
@@ -137,5 +141,46 @@ test "two commands at once act as if one ran after the other" with scenarios {
     first = each(Concurrent.all)
     second = each(Concurrent.all)
     check_concurrent(first.arguments, second.arguments, reads: ["status app"])
+  })
+}
+
+test "whatever fails, a batch is queued or canceled whole, or not at all" with scenarios {
+  with_app(() => {
+    queue("base", "add v2 c")
+    write_file("batch", "mkdir n\nreplace v3 a")
+    check_all_or_nothing(each("queue app one batch", "cancel app base"), reads: [
+      "status app", "plan app",
+    ])
+  })
+}
+
+test "whatever fails during a start, the next one finishes the job" with scenarios {
+  with_app(() => {
+    queue("one", "replace v2 a; move d/e/y y; delete-tree d")
+    queue("two", "move b d; mkdir b; add v3 b/new")
+
+    // interruptions.tests cuts the power.
+    _ = simulate(except: [:power_loss], () => run_command("finish app"))
+    expect run_command("finish app") == printed(["applied one", "applied two"])
+    power_loss()
+    expect files_in("app") == "a=2 b/new=3 d=B y=Y"
+  })
+}
+
+test "a newer file survives, whenever it arrives during a start" with scenarios {
+  set_time_limit(120s)
+  with_app(() => {
+    queue("one", each("delete a", "replace v2 a"))
+    operation = each(1..=260)
+    (result, arrival) = sim.pause_at_file_operation(
+      operation,
+      1m,
+      () => run_command("finish app"),
+      _ => write_file("app/a", "newer"),
+    )
+
+    if operation == 260 { expect arrival is none }  // So no operation was left out.
+    expect result.exit_code == 0
+    if arrival is not none { expect read_file("app/a") == "newer" }
   })
 }
