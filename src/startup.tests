@@ -100,3 +100,22 @@ test "the queue can't change while an update is half done" {
   expect commands.status("app")
     == ["waiting update", "an update was interrupted: run finish to complete it"]
 }
+
+test "losing the saved state doesn't lose the files that a run is holding" {
+  queue("rename", "move a c")
+  interrupt_after(:lifting)
+  io.remove("app/.finish-updates/state.json")
+  expect commands.finish("app") fails store.Unusable { .. }
+  expect io.read_text("app/.finish-updates/run-1/0") == "A"
+}
+
+test "a deleted tree that can't be cleared away doesn't hold up later updates" {
+  file_details.chmod("app/d/e", 0o555)
+  for (name, batch) in [("one", "delete-tree d"), ("two", "delete a")] {
+    queue(name, batch)
+    expect commands.finish("app") == ["applied {name}"]
+  }
+
+  expect tree() == "b=B"
+  expect Log.lines.any(line => line.contains("warning: couldn't remove"))
+}

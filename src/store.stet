@@ -67,6 +67,11 @@ fn lock_and_load(take root: io.Folder) -> Store {
 
 fn load(root: io.Folder) -> Saved {
   contents = root.read(state_path) catch io.Error { reason: :missing, .. } {
+    // Starting afresh would sweep away the files that an interrupted run is holding.
+    if root.list_names(state_folder).any(name => name.starts_with("run-")) {
+      fail Unusable { reason: "{state_path} is missing, and an update may be half done" }
+    }
+
     return Saved { queue: Queue() }
   }
 
