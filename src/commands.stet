@@ -25,6 +25,8 @@ pub fn queue(folder: Path, name: Str, operations: [Operation], sources: Path) ->
 
   staging.stage(opened.root, id, operations, sources)
   doomed = Map.of(footprint.destroyed, file => (file.stamp.inode, file.stamp))
+
+  // allow(slow-guard): it looks once at each batch that this one needs.
   queued.add(name, footprint.needs.keys(), Work { operations, doomed })
   opened.save()
   ["queued {name}"]

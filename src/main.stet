@@ -1,11 +1,39 @@
 // The command line of finish-updates, and its exit codes.
 import cli
+import file_changes
+import file_details
 import io
 import system
 import ./commands
 import ./operations { BadLine }
 import ./refusals { Refusal }
 import ./store { Unusable }
+
+// Files are only removed, saved or created in the state folder. Anywhere else, the only change is a
+// rename that can't replace anything.
+claim before io.Folder.remove_tree(_, path, _) { is_own(path) }
+claim before io.Folder.save(_, path, _, _, _) { is_own(path) }
+claim before io.Folder.create_new(_, path, _, _, _) { is_own(path) }
+claim before io.Folder.make_folders(_, path, _, _) { path == ".finish-updates" or is_own(path) }
+
+claim never uses files except [
+  files.read,
+  io.Folder.open_to_edit,
+  io.Folder.lock,
+  io.Folder.sync,
+  io.Folder.sync_tree,
+  file_changes.sync_reachable,
+  io.Folder.rename_new,
+  io.Folder.remove_tree,
+  io.Folder.save,
+  io.Folder.make_folders,
+  io.Folder.create_new,
+  io.File.add,
+  io.File.close,
+  file_details.set_metadata,
+]
+
+spec fn is_own(path: Str) -> Bool { path.starts_with(".finish-updates/") }
 
 // Queues file operations for a folder, and performs their net effect at the next start.
 data Options { command: Command }
