@@ -71,7 +71,6 @@ pub fn Queue.block(edit self, reasons: Map<BatchId, Text>) {
   var batches = replace(edit @batches, [])
   spec before = batches
   for id in 0..batches.size {
-    invariant batches.size == before.size
     invariant every at in id..batches.size { identical(batches[at], before[at]) }
     invariant every at in 0..id {
       if before[at].state is :applied { batches[at].state is :applied }

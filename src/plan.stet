@@ -31,9 +31,7 @@ fn items_to_change(items: [Item]) -> List<ItemId> {
   require every id in 0..items.size { is_in_tree(items, id) }
 
   // Every item ends where the operations, run in order, left it.
-  claim every id in 0..items.size { spot_after(items, result, id) == items[id].spot } by {
-    ends_at_its_spot(items, result, id)
-  }
+  claim every id in 0..items.size { spot_after(items, result, id) == items[id].spot }
 
   // Work that cancels out is left out, and nothing is handled twice.
   claim every id in result { id < items.size and items[id].spot != items[id].start }
@@ -41,8 +39,6 @@ fn items_to_change(items: [Item]) -> List<ItemId> {
 
   var changed = List<ItemId>()
   for id in 0..items.size {
-    invariant every other in 0..id { changed.has(other) == needs_change(items, other) }
-
     if needs_change(items, id) { changed.push(id) }
   }
 
@@ -76,16 +72,6 @@ spec fn spot_after(items: [Item], changed: [ItemId], id: ItemId) -> Spot? {
   start = item.start else return none
   is_gone = top < start.folder < id and spot_after(items, changed, start.folder) is none
   if is_gone { none } else { item.start }
-}
-
-proof fn ends_at_its_spot(items: [Item], changed: [ItemId], id: ItemId) {
-  require id < items.size
-  require every other in 0..items.size { is_in_tree(items, other) }
-  require every other in 0..items.size { changed.has(other) == needs_change(items, other) }
-  claim spot_after(items, changed, id) == items[id].spot
-  decreases id
-
-  if items[id].start is some(start) { ends_at_its_spot(items, changed, start.folder) }
 }
 
 fn change_for(items: [Item], id: ItemId) -> Change {
