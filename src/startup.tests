@@ -119,3 +119,33 @@ test "a deleted tree that can't be cleared away doesn't hold up later updates" {
   expect tree() == "b=B"
   expect Log.lines.any(line => line.contains("warning: couldn't remove"))
 }
+
+test "undoing a replacement leaves a newer file that has taken the new one's place" {
+  queue("update", "replace v2 a; add v2 d/e/z")
+  file_details.chmod("app/d/e", 0o555)
+  expect interrupt_after(:placing) fails Obstacle { problem: :denied, .. }
+  Fs.write_file("app/a", "newer")
+  expect commands.finish("app") == [
+    "blocked update: d/e/z can't be changed: permission denied",
+    "  a was changed during the update, and is left as it is",
+    "  the old a couldn't go back, and is now .finish-updates/kept-run-1-0",
+  ]
+  expect tree() == "a=newer b=B d/ d/e/ d/e/y=Y d/x=X"
+}
+
+test "a link that's planted during an interruption isn't followed" {
+  queue("install", "move a d/e/a")
+  interrupt_after(:lifting)
+  io.rename("app/d/e", "outside")
+  file_details.make_symlink("../../outside", "app/d/e")
+  expect commands.finish("app") == ["blocked install: d/e isn't a folder"]
+  expect io.list_names("outside") == ["y"] and io.read_text("app/a") == "A"
+}
+
+test "a folder that can't be read blocks only the batches that look in it" {
+  queue("inside", "delete d/e/y")
+  queue("beside", "delete d/x")
+  file_details.chmod("app/d/e", 0)
+  expect commands.finish("app")
+    == ["blocked inside: d/e can't be changed: permission denied", "applied beside"]
+}

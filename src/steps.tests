@@ -50,3 +50,21 @@ test "lifting one name of a file doesn't make its other names look newer" {
   steps_for(root, "delete a; delete c; delete-tree d").lift(root)
   expect root.list_names() == [".finish-updates", "b"]
 }
+
+test "a lift that a power cut left under both names is completed" {
+  root = io.Folder.open_to_edit("app")
+  steps = steps_for(root, "move a c")
+  for _ in 0..2 {
+    slot = steps.lifts[0].slot
+    if root.exists(slot) {
+      file_details.make_hard_link_in(root, slot, "a")
+    } else {
+      file_details.make_hard_link_in(root, "a", slot)
+    }
+
+    steps.lift(root)
+  }
+
+  steps.place(root)
+  expect not root.exists("a") and root.read_text("c") == "a"
+}
