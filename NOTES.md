@@ -16,3 +16,24 @@
 5. The result is true: an applied batch happened in full, and a canceled or blocked one left my
    files as they were, unless the result names the exception.
 6. Nothing outside the folder is changed, whatever paths or links a batch names.
+
+## Other rules
+- A batch relies on an earlier one if it looks at a name that the earlier one filled or freed.
+- A batch that doesn't fit when it's queued is refused, and isn't in any result.
+- Only `finish` blocks a batch, and that's final. Until then, a batch that has stopped fitting is
+  left out when new ones are checked. If it fits again, a new one that overlaps it is blocked.
+- Deleting a file that has gone since the batch was queued blocks the batch.
+- A move takes whatever is at its path at startup, even a newer file, since that destroys nothing.
+- If someone changes a path while an update is half done, their file stays. An old file that can't
+  go back is kept as .finish-updates/kept-…, which the result names, until a person removes it.
+- While an update is half done, `queue`, `cancel` and `plan` are refused.
+- `finish` repeats its last result until another batch is queued.
+- A batch's name has letters, digits and `._+-~@`, and can be used again once it's settled.
+  Canceling a canceled batch succeeds.
+- Links are moved and deleted as files, and never followed, even in a SOURCE. Another mount below
+  the folder can't be entered, moved or deleted.
+- A new file gets its source's permission bits, without the set-ID bits, and belongs to the user who
+  queued it. It inherits nothing from the file that it replaces. A new folder follows the umask.
+- .finish-updates belongs to the first user who queues, and commands by any other are refused.
+- A deleted file that can't be cleared out of .finish-updates gets a warning at each start. Its
+  batch is still applied.
