@@ -1,4 +1,5 @@
 // Helpers for the tests that call the commands on a fake disk. They update the folder "app".
+import file_details
 import io
 import system { FakeDisk }
 import ./commands
@@ -32,4 +33,14 @@ pub fn tree() -> Text {
   })
 
   listed.sorted().join(" ")
+}
+
+// Writes over a file as `cp -a` does with another of the same size and modification time, so that
+// only its change time tells.
+pub fn reinstall(path: Str, contents: Str) {
+  root = io.Folder.open_to_edit("app")
+  before = file_details.metadata_in(root, path) else panic("there's no file to write over")
+  expect contents.size == before.size
+  root.open_to_write(path).write_at(0, contents)
+  file_details.set_metadata(root, path, modified: before.modified)
 }

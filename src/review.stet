@@ -3,13 +3,12 @@ import io
 import ./batches { Queue }
 import ./forecast { BatchId, Footprint, Forecast }
 import ./refusals { Problem, Refusal }
-import ./stamps { Doomed, may_destroy }
+import ./stamps { Doomed, OwnTimes, is_as_accepted, may_destroy }
 
 // `future` is the folder after the batches that still fit, and `misfits` says why the others don't.
 pub data Review { future: Forecast, misfits: Map<BatchId, Text> }
 
-// `renamed` has the inodes that this program has renamed since the batches were queued.
-pub fn review(root: io.Folder, queue: Queue, renamed: Set<Int>) -> Review {
+pub fn review(root: io.Folder, queue: Queue, own: OwnTimes) -> Review {
   var future = Forecast(root), misfits = Map<BatchId, Text>()
   for id, batch in queue.batches {
     :waiting(work) = batch.state else continue
@@ -20,7 +19,7 @@ pub fn review(root: io.Folder, queue: Queue, renamed: Set<Int>) -> Review {
 
     _ = future.apply(id, work.operations, footprint => {
       check_needs(queue, batch.needs, footprint)
-      check_doomed(work.doomed, renamed, footprint)
+      check_doomed(work.doomed, own, footprint)
     }) catch Refusal(refusal) {
       misfits[id] = refusal.reason
     }
@@ -36,14 +35,12 @@ fn check_needs(queue: Queue, accepted: [BatchId], footprint: Footprint) {
   }
 }
 
-fn check_doomed(accepted: Doomed, renamed: Set<Int>, footprint: Footprint) {
+fn check_doomed(accepted: Doomed, own: OwnTimes, footprint: Footprint) {
   claim succeeds == every file in footprint.destroyed {
-    may_destroy(accepted, file.stamp, renamed.has(file.stamp.inode))
+    file.stamp.is_folder or is_as_accepted(accepted, file.stamp, own)
   }
 
   for file in footprint.destroyed {
-    if not may_destroy(accepted, file.stamp, renamed.has(file.stamp.inode)) {
-      fail Problem.newer.at(file.path)
-    }
+    if not may_destroy(accepted, file.stamp, own) { fail Problem.newer.at(file.path) }
   }
 }

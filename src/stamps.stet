@@ -23,34 +23,55 @@ pub fn stamp_at(root: io.Folder, path: Str) -> Stamp? {
   file_details.metadata_in(root, path).map(metadata => Stamp.of(metadata))
 }
 
-// Whether `now` is of the same folder, or of the same file with nothing done to it. A rename sets
-// `changed`, so that can't be compared once this program has renamed the file by any of its names.
-pub fn Stamp.matches(self, now: Stamp, was_renamed: Bool) -> Bool {
-  claim if self == now { result }
-  claim if result and not now.is_folder and not was_renamed { self == now }
-  claim if result and not now.is_folder { Stamp { ..self, changed: now.changed } == now }
+// Whether `now` is of the same folder, or of the same file if `changed` is left out.
+pub fn Stamp.resembles(self, now: Stamp) -> Bool {
+  claim if not now.is_folder { result == (now == Stamp { ..self, changed: now.changed }) }
+  claim if now.is_folder { result == (@is_folder and @inode == now.inode) }
 
   if @inode != now.inode or @is_folder != now.is_folder { return false }
-  if @is_folder { return true }
-  @size == now.size and @modified == now.modified and (was_renamed or @changed == now.changed)
+  @is_folder or (@size == now.size and @modified == now.modified)
+}
+
+// Whether `now` is of the same folder, or of the same file with nothing done to it but this
+// program's renames.
+pub fn Stamp.matches(self, now: Stamp, own: OwnTimes) -> Bool {
+  @resembles(now)
+    and (@is_folder or @changed == now.changed or own.by_inode.get(now.inode) == now.changed)
 }
 
 // The files that may be destroyed, by inode. An empty folder holds nothing, so none is listed.
 pub type Doomed = Map<Int, Stamp>
 
-pub fn may_destroy(doomed: Doomed, now: Stamp, was_renamed: Bool) -> Bool {
-  claim if not now.is_folder and not was_renamed { result == (doomed.get(now.inode) == now) }
+pub fn may_destroy(doomed: Doomed, now: Stamp, own: OwnTimes) -> Bool {
+  claim if not now.is_folder { result == is_as_accepted(doomed, now, own) }
 
-  now.is_folder or (doomed.get(now.inode) is some(known) and known.matches(now, was_renamed))
+  now.is_folder or (doomed.get(now.inode) is some(known) and known.matches(now, own))
 }
 
-test "a file that was written over is newer, even with its size and time put back" {
-  time = FileTime.from_seconds(1)
-  old_file = Stamp { is_folder: false, inode: 7, size: 3, modified: time, changed: time }
-  doomed = Map.of_pairs([(7, old_file)])
-  touched = Stamp { ..old_file, changed: FileTime.from_seconds(2) }
-  expect may_destroy(doomed, old_file, was_renamed: false)
-  expect not may_destroy(doomed, touched, was_renamed: false)
-  expect may_destroy(doomed, touched, was_renamed: true)
-  expect not may_destroy(doomed, Stamp { ..touched, size: 4 }, was_renamed: true)
+// The file is exactly as it was recorded, or exactly as this program's last rename left it.
+pub spec fn is_as_accepted(doomed: Doomed, now: Stamp, own: OwnTimes) -> Bool {
+  known = doomed.get(now.inode) else return false
+  now == known
+    or (own.by_inode.get(now.inode) is some(changed) and now == Stamp { ..known, changed })
+}
+
+// A rename sets `changed` too. These are the times that this program's renames have set, on files
+// that it may yet destroy.
+pub data OwnTimes {
+  by_inode: Map<Int, FileTime> = Map(),
+
+  // The files that someone else was seen to change during this run. A later rename hides that.
+  rewritten: Set<Int> = Set(),
+}
+
+// Takes `now` for what a rename has just left of the file `known`.
+pub fn OwnTimes.note(edit self, known: Stamp, now: Stamp) {
+  if known.resembles(now) and not @rewritten.has(now.inode) { @by_inode[now.inode] = now.changed }
+}
+
+// Judges a file that a start may have renamed, between `earliest` and `latest`, without living to
+// save the time.
+pub fn OwnTimes.recover(edit self, known: Stamp, now: Stamp, earliest: FileTime, latest: FileTime) {
+  if known.inode != now.inode or known.matches(now, self) { return }
+  if earliest <= now.changed <= latest { @note(known, now) } else { _ = @rewritten.add(now.inode) }
 }

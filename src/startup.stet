@@ -5,6 +5,7 @@
 import json
 import ./forecast { BatchId }
 import ./review { review }
+import ./stamps { OwnTimes, stamp_at }
 import ./steps { Obstacle, Steps }
 import ./store { Phase, Saved, Store, kept_path, run_folder }
 import ./tree_paths { quoted }
@@ -14,6 +15,7 @@ pub fn finish(edit opened: Store) {
     opened.saved.phase is :idle and not opened.saved.queue.has_waiting()
   }
 
+  if opened.saved.phase is not :idle { recover_times(edit opened) }
   earlier_run = opened.saved.run
   while opened.saved.phase is not :idle or opened.saved.queue.has_waiting() {
     opened.saved.phase = advance(edit opened) catch Obstacle(obstacle) {
@@ -41,6 +43,15 @@ pub fn finish(edit opened: Store) {
   opened.sweep()
 }
 
+fn recover_times(edit opened: Store) {
+  steps = load_steps(opened)
+  planned = stamp_at(opened.root, steps_path(opened.saved.run)) else return
+  lifted = opened.saved.renamed.union(steps.lifted_inodes(opened.root))
+  before = opened.saved.own_times
+  steps.recover_times(opened.root, began: planned.changed, lifted, edit opened.saved.own_times)
+  if opened.saved.own_times != before { opened.save() }
+}
+
 // Does the current phase's work, and returns the next phase.
 fn advance(edit opened: Store) -> Phase {
   match opened.saved.phase {
@@ -49,16 +60,17 @@ fn advance(edit opened: Store) -> Phase {
       :lifting
     }
     :lifting => {
-      load_steps(opened).lift(opened.root)
+      load_steps(opened).lift(opened.root, edit opened.saved.own_times)
       :placing
     }
     :placing => {
-      load_steps(opened).place(opened.root)
+      load_steps(opened).place(opened.root, edit opened.saved.own_times)
+      opened.saved.own_times = OwnTimes {}
       opened.saved.queue.apply_waiting()
       :idle
     }
     :unplacing => {
-      for step in load_steps(opened).unplace(opened.root) {
+      for step in load_steps(opened).unplace(opened.root, edit opened.saved.own_times) {
         note = "{quoted(step.place.path)} was changed during the update, and is left as it is"
         add_note(edit opened.saved, step.place.batch, note)
       }
@@ -66,7 +78,7 @@ fn advance(edit opened: Store) -> Phase {
       :restoring
     }
     :restoring => {
-      for step in load_steps(opened).restore(opened.root) {
+      for step in load_steps(opened).restore(opened.root, edit opened.saved.own_times) {
         note =
           "the old {quoted(step.place.path)} couldn't go back, and is now {kept_path(step.slot)}"
         add_note(edit opened.saved, step.place.batch, note)
@@ -93,13 +105,16 @@ fn record_result(edit opened: Store) {
   saved.result_start = saved.result_end
   saved.result_end = saved.queue.batches.size
   saved.renamed = Set()
+  saved.own_times = OwnTimes {}
   opened.save()
 }
 
 fn prepare_run(edit opened: Store) {
-  reviewed = review(opened.root, opened.saved.queue, opened.saved.renamed)
+  reviewed = review(opened.root, opened.saved.queue, opened.saved.own_times)
   opened.saved.queue.block(reviewed.misfits)
   opened.saved.run += 1
+  opened.saved.renamed = Set()
+  opened.saved.own_times.rewritten = Set()
   planned = Steps.of(opened.root, reviewed.future.items, opened.saved.run)
   opened.root.make_folders(run_folder(opened.saved.run))
   opened.root.save(steps_path(opened.saved.run), json.encode(planned))

@@ -7,10 +7,11 @@
 import file_changes
 import io
 import json { Json }
+import system { FileTime }
 import ./forecast { BatchId, Item }
 import ./plan { Place, shorten }
 import ./refusals { Problem, problem_of }
-import ./stamps { Doomed, Stamp, may_destroy, stamp_at }
+import ./stamps { Doomed, OwnTimes, Stamp, may_destroy, stamp_at }
 import ./store { kept_path, run_folder, staged_path }
 import ./tree_paths { depth, parent, state_folder }
 
@@ -20,7 +21,14 @@ pub type Fate = deleted | moved | added
 pub data Step { fate: Fate, place: Place, slot: Text, stamp: Stamp }
 
 // In both lists, the shallowest paths come first.
-pub data Steps { lifts: List<Step> = [], placements: List<Step> = [], doomed: Doomed = Map() }
+pub data Steps {
+  lifts: List<Step> = [],
+  placements: List<Step> = [],
+  doomed: Doomed = Map(),
+
+  // The doomed inodes that have several names. Renaming one sets the change time of them all.
+  linked: Set<Int> = Set(),
+}
 
 pub Steps is Json { is_saved = true }
 
@@ -57,23 +65,33 @@ pub fn Steps.of(root: io.Folder, items: [Item], run: Int) -> Steps {
     }
   }
 
+  steps.linked = linked_inodes(items, steps.doomed)
   steps.lifts.sort_by_int(step => depth(step.place.path))
   steps.placements.sort_by_int(step => depth(step.place.path))
   steps
 }
 
-pub fn Steps.lift(self, root: io.Folder) {
-  var renamed = @lifted_inodes(root)
+fn linked_inodes(items: [Item], doomed: Doomed) -> Set<Int> {
+  var seen = Set<Int>(), linked = Set<Int>()
+  for item in items {
+    if item.source is :found(_, stamp) and doomed.has(stamp.inode) and not seen.add(stamp.inode) {
+      _ = linked.add(stamp.inode)
+    }
+  }
+
+  linked
+}
+
+pub fn Steps.lift(self, root: io.Folder, edit own: OwnTimes) {
   in_waves(root, @lifts.reversed(), step => attempt(step, () => {
-    if root.exists(step.slot) { return drop_second_name(root, step) }
-    @check_unchanged(root, step, step.place.path, renamed)
-    root.rename_new(step.place.path, step.slot, durable: false)
-    _ = renamed.add(step.stamp.inode)
+    if root.exists(step.slot) { return @drop_second_name(root, step, edit own) }
+    @check_unchanged(root, step, step.place.path, own)
+    @rename(root, step, step.place.path, step.slot, edit own)
   }))
 
   // A newer file may have arrived between a check and its rename. None can arrive in a slot.
   for step in @lifts {
-    attempt(step, () => @check_unchanged(root, step, step.slot, renamed))
+    attempt(step, () => @check_unchanged(root, step, step.slot, own))
   }
 
   // From here on, an empty slot means that its item has been placed.
@@ -84,15 +102,15 @@ pub fn Steps.lift(self, root: io.Folder) {
   }
 }
 
-pub fn Steps.place(self, root: io.Folder) {
-  in_waves(root, @placements, step => attempt(step, () => put_out(root, step)))
+pub fn Steps.place(self, root: io.Folder, edit own: OwnTimes) {
+  in_waves(root, @placements, step => attempt(step, () => @put_out(root, step, edit own)))
 }
 
 // Undoes `place`. Returns the steps that it couldn't undo, as someone has changed their items
 // since.
-pub fn Steps.unplace(self, root: io.Folder) -> List<Step> {
+pub fn Steps.unplace(self, root: io.Folder, edit own: OwnTimes) -> List<Step> {
   in_waves(root, @placements.reversed(), step => {
-    attempt(step, () => take_back(root, step)) catch Obstacle(_) {}
+    attempt(step, () => @take_back(root, step, edit own)) catch Obstacle(_) {}
   })
 
   @placements.filter(step => not root.exists(step.slot))
@@ -100,26 +118,87 @@ pub fn Steps.unplace(self, root: io.Folder) -> List<Step> {
 
 // Undoes `lift`. An item that can't go back, as when a newer file has its path, is set aside for
 // good. Returns the steps of those.
-pub fn Steps.restore(self, root: io.Folder) -> List<Step> {
-  in_waves(root, @lifts, step => attempt(step, () => put_out(root, step)) catch Obstacle(_) {
-    kept = kept_path(step.slot)
-    if not root.exists(kept) { root.rename_new(step.slot, kept) }
+pub fn Steps.restore(self, root: io.Folder, edit own: OwnTimes) -> List<Step> {
+  in_waves(root, @lifts, step => {
+    attempt(step, () => @put_out(root, step, edit own)) catch Obstacle(_) {
+      kept = kept_path(step.slot)
+      if not root.exists(kept) {
+        @rename(root, step, step.slot, kept, edit own, durable: true)
+      }
+    }
   })
 
   root.sync(state_folder)  // An interrupted call may have set something aside.
   @lifts.filter(step => root.exists(kept_path(step.slot)))
 }
 
-fn put_out(root: io.Folder, step: Step) {
+fn Steps.put_out(self, root: io.Folder, step: Step, edit own: OwnTimes) {
   if not root.exists(step.slot) { return }
-  root.rename_new(step.slot, step.place.path, durable: false) catch e {
+  @rename(root, step, step.slot, step.place.path, edit own) catch e {
     if not (e.reason is :exists and has_both_names(root, step)) { fail e }
   }
 }
 
-fn take_back(root: io.Folder, step: Step) {
-  if root.exists(step.slot) { return drop_second_name(root, step) }
-  if is_as_placed(root, step) { root.rename_new(step.place.path, step.slot, durable: false) }
+fn Steps.take_back(self, root: io.Folder, step: Step, edit own: OwnTimes) {
+  if root.exists(step.slot) { return @drop_second_name(root, step, edit own) }
+  if is_as_placed(root, step) { @rename(root, step, step.place.path, step.slot, edit own) }
+}
+
+// Renames the step's item. If it may yet be destroyed, and someone could write to it first, this
+// notes the change time that the rename sets.
+fn Steps.rename(
+  self,
+  root: io.Folder,
+  step: Step,
+  from: Str,
+  to: Str,
+  edit own: OwnTimes,
+  durable: Bool = false,
+) {
+  is_linked = @linked.has(step.stamp.inode)
+  if is_linked and stamp_in_reach(root, from) is some(now) and not step.stamp.matches(now, own) {
+    _ = own.rewritten.add(now.inode)
+  }
+
+  root.rename_new(from, to, durable)
+  is_exposed = is_linked or (step.may_be_destroyed() and to == step.place.path)
+  if is_exposed and stamp_in_reach(root, to) is some(now) { own.note(step.stamp, now) }
+}
+
+fn Step.may_be_destroyed(self) -> Bool { @fate is :deleted and not @stamp.is_folder }
+
+// Finds the change times that an interrupted start set, and hadn't saved. Each of its renames also
+// set the time of the slot's folder, which nobody else changes, so a later time is someone else's.
+// That only holds until the next rename, so what this finds has to be saved first.
+pub fn Steps.recover_times(
+  self,
+  root: io.Folder,
+  began: FileTime,
+  lifted: Set<Int>,
+  edit own: OwnTimes,
+) {
+  for step in @lifts + @placements {
+    if not lifted.has(step.stamp.inode) { continue }
+    is_linked = @linked.has(step.stamp.inode)
+    if not is_linked and not step.may_be_destroyed() { continue }
+    is_held = root.exists(step.slot)
+    if is_held and not is_linked { continue }
+    now = stamp_in_reach(root, if is_held { step.slot } else { step.place.path }) else continue
+    folder = stamp_at(root, parent(step.slot)) else continue
+    latest = if is_linked { FileTime.of(folder.changed.moment() + tick) } else { folder.changed }
+    own.recover(step.stamp, now, earliest: began, latest)
+  }
+}
+
+// ext4 sets a renamed file's time before that of the folder that it leaves, but up to a tick of the
+// kernel's clock after that of the one that it enters. A linked file's time is noted both ways.
+const tick = 10ms
+
+// Returns none if the path leads nowhere, or through a link or a folder that can't be entered.
+fn stamp_in_reach(root: io.Folder, path: Str) -> Stamp? {
+  stamp_at(root, path) catch e {
+    if problem_of(e.reason) is none { fail e } else { none }
+  }
 }
 
 // On some disks, a power cut during a rename between folders leaves the item under both names.
@@ -130,16 +209,16 @@ fn has_both_names(root: io.Folder, step: Step) -> Bool {
 }
 
 // Completes such a rename into a slot, by moving the name that's left over next to the slot.
-fn drop_second_name(root: io.Folder, step: Step) {
+fn Steps.drop_second_name(self, root: io.Folder, step: Step, edit own: OwnTimes) {
   if not has_both_names(root, step) { return }
   var number = 0
   while root.exists("{step.slot}.{number}") { number += 1 }
-  root.rename_new(step.place.path, "{step.slot}.{number}", durable: false)
+  @rename(root, step, step.place.path, "{step.slot}.{number}", edit own)
 }
 
 fn is_as_placed(root: io.Folder, step: Step) -> Bool {
   now = stamp_at(root, step.place.path) else return false
-  if not step.stamp.matches(now, was_renamed: true) { return false }
+  if not step.stamp.resembles(now) { return false }
 
   // What this run put in a new folder has been taken back, so anything that's left is someone
   // else's.
@@ -151,13 +230,17 @@ pub fn Steps.lifted_inodes(self, root: io.Folder) -> Set<Int> {
 }
 
 // Checks that the step's item is at `path`, and that a deleted folder has only doomed files in it.
-fn Steps.check_unchanged(self, root: io.Folder, step: Step, path: Str, renamed: Set<Int>) {
+fn Steps.check_unchanged(self, root: io.Folder, step: Step, path: Str, own: OwnTimes) {
   now = stamp_at(root, path) else fail step.obstacle(:missing)
-  if not step.stamp.matches(now, renamed.has(now.inode)) { fail step.obstacle(:newer) }
+
+  // The change time only matters for a doomed file, before its rename hides it.
+  is_at_risk = @doomed.has(step.stamp.inode) and path == step.place.path
+  is_same = if is_at_risk { step.stamp.matches(now, own) } else { step.stamp.resembles(now) }
+  if not is_same { fail step.obstacle(:newer) }
   if step.fate is not :deleted or not now.is_folder { return }
   for entry in root.walk(path, _ => true) {
     inner = stamp_at(root, "{path}/{entry.name}") else continue
-    if not may_destroy(@doomed, inner, renamed.has(inner.inode)) { fail step.obstacle(:newer) }
+    if not may_destroy(@doomed, inner, own) { fail step.obstacle(:newer) }
   }
 }
 

@@ -20,39 +20,44 @@ fn steps_for(root: io.Folder, batch: Str) -> Steps {
 
 test "a swap happens once, however often each half is repeated" {
   root = io.Folder.open_to_edit("app")
+  var own = OwnTimes {}
   steps = steps_for(root, "move a t; move b a; move t b")
-  for _ in 0..2 { steps.lift(root) }
-  for _ in 0..2 { steps.place(root) }
+  for _ in 0..2 { steps.lift(root, edit own) }
+  for _ in 0..2 { steps.place(root, edit own) }
   expect root.read_text("a") == "b" and root.read_text("b") == "a"
 }
 
 test "a deletion that's repeated leaves the newer file at its path" {
   root = io.Folder.open_to_edit("app")
+  var own = OwnTimes {}
   steps = steps_for(root, "delete a")
-  steps.lift(root)
+  steps.lift(root, edit own)
   root.save("a", "newer")
-  steps.lift(root)
+  steps.lift(root, edit own)
   expect root.read_text("a") == "newer"
 }
 
 test "a newer file is an obstacle, even inside a deleted folder" {
   root = io.Folder.open_to_edit("app")
+  var own = OwnTimes {}
   steps = steps_for(root, "delete a; delete-tree d")
   path = each("a", "d/x", "d/new")
   root.save(path, "newer")
-  expect steps.lift(root) fails Obstacle { problem: :newer, .. }
+  expect steps.lift(root, edit own) fails Obstacle { problem: :newer, .. }
   expect root.read_text(path) == "newer"
 }
 
 test "lifting one name of a file doesn't make its other names look newer" {
   root = io.Folder.open_to_edit("app")
+  var own = OwnTimes {}
   for link in ["c", "d/y"] { file_details.make_hard_link_in(root, "a", link) }
-  steps_for(root, "delete a; delete c; delete-tree d").lift(root)
+  steps_for(root, "delete a; delete c; delete-tree d").lift(root, edit own)
   expect root.list_names() == [".finish-updates", "b"]
 }
 
 test "a lift that a power cut left under both names is completed" {
   root = io.Folder.open_to_edit("app")
+  var own = OwnTimes {}
   steps = steps_for(root, "move a c")
   for _ in 0..2 {
     slot = steps.lifts[0].slot
@@ -62,9 +67,9 @@ test "a lift that a power cut left under both names is completed" {
       file_details.make_hard_link_in(root, "a", slot)
     }
 
-    steps.lift(root)
+    steps.lift(root, edit own)
   }
 
-  steps.place(root)
+  steps.place(root, edit own)
   expect not root.exists("a") and root.read_text("c") == "a"
 }

@@ -6,6 +6,7 @@ import json { Json }
 import unix { Process }
 import ./batches { Queue }
 import ./forecast { BatchId }
+import ./stamps { OwnTimes }
 import ./tree_paths { last_name, parent, state_folder }
 
 const state_path = ".finish-updates/state.json"
@@ -18,8 +19,10 @@ pub data Saved {
   phase: Phase = :idle,
   run: Int = 0,  // counts the attempts to carry out a plan
 
-  // The inodes that an attempt lifted and put back, which sets their change times.
+  // The inodes that this run had lifted when it began to put them back.
   renamed: Set<Int> = Set(),
+
+  own_times: OwnTimes = OwnTimes {},
 
   // What couldn't be undone of each batch.
   notes: Map<BatchId, List<Text>> = Map(),

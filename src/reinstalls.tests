@@ -1,0 +1,95 @@
+// A file is written over in a way that only its change time shows, after a start has renamed it and
+// so set that time too.
+import file_details
+import io
+import system { FakeLog }
+import unix { FakeProcess }
+import ./commands
+import ./disks { queue, sample_disk, tree }
+
+with Fs, Disk, FileInfo, FileControl = sample_disk(),
+  Process = FakeProcess.new(),
+  Log = FakeLog.new()
+
+const refused = "blocked refused: d/e/f can't be changed: permission denied"
+
+// This batch is only found out once everything has been lifted, which then has to be put back.
+fn queue_refused() {
+  queue("refused", "add v2 d/e/f")
+  file_details.chmod("app/d/e", 0o555)
+  Fs.time += 1_000_000_000
+}
+
+// Kills a start after so many changes to the disk, and lets a second pass. Returns true if the
+// start had ended by then.
+fn start_until_killed(changes: Int) -> Bool {
+  Disk.power_loss_after = changes
+  _ = commands.finish("app") catch io.Error(_) { [] }
+  has_ended = Disk.power_loss_after > 0
+  Disk.power_loss_after = -1  // The power stays on, so nothing that was written is lost.
+  Disk.kill_process()
+  Fs.time += 1_000_000_000
+  has_ended
+}
+
+fn holds(path: Str, contents: Str) -> Bool {
+  root = io.Folder.open_to_read("app")
+  root.exists(path) and root.read_text(path) == contents
+}
+
+test "a file that was put back and then reinstalled is never deleted" {
+  set_time_limit(120s)
+  queue("remove", each("delete a; delete b", "replace v2 a; delete b"))
+  queue_refused()
+  changes = each(0..=120)
+  has_ended = start_until_killed(changes)
+  if changes == 120 { expect has_ended }  // So no point was left out.
+  if not holds("b", "B") { return }
+
+  // The second kill comes after further renames, which mustn't make the reinstall look older.
+  contents = each("B", "N")
+  disks.reinstall("b", contents)
+  _ = start_until_killed(each(0, 6, 7, 8, 9, 10))
+  expect commands.finish("app")[0] == "blocked remove: b has changed since the batch was queued"
+  expect tree() == "a=A b={contents} d/ d/e/ d/e/y=Y d/x=X"
+}
+
+test "a file that was only put back is deleted, wherever the start is killed" {
+  set_time_limit(120s)
+  if each(false, true) {
+    for link in ["c", "m", "d/z"] {
+      file_details.make_hard_link_in(io.Folder.open_to_edit("app"), "a", link)
+    }
+
+    queue("links", "delete c; move m n; delete d/z")
+  } else {
+    queue("links", "add v3 n")
+  }
+
+  kept = if holds("m", "A") { "A" } else { "3" }
+  queue("remove", "delete a; replace v2 b")
+  queue_refused()
+  changes = each(0..=140)
+  has_ended = start_until_killed(changes)
+  if changes == 140 { expect has_ended }
+  _ = start_until_killed(each(0, 7, 9))
+  expect commands.finish("app") == ["applied links", "applied remove", refused]
+  expect tree() == "b=2 d/ d/e/ d/e/y=Y d/x=X n={kept}"
+}
+
+test "a file that's rewritten after another of its names was renamed is never deleted" {
+  set_time_limit(120s)
+  file_details.make_hard_link_in(io.Folder.open_to_edit("app"), "a", "d/z")
+  queue("other", each("delete d/z", "move d/z z"))
+  queue("remove", "delete a")
+  queue_refused()
+  changes = each(0..=120)
+  has_ended = start_until_killed(changes)
+  if changes == 120 { expect has_ended }
+  if not holds("a", "A") { return }
+
+  disks.reinstall("a", "N")
+  _ = start_until_killed(each(0..24))
+  expect commands.finish("app")[1] == "blocked remove: a has changed since the batch was queued"
+  expect holds("a", "N")
+}
