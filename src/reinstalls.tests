@@ -93,3 +93,25 @@ test "a file that's rewritten after another of its names was renamed is never de
   expect commands.finish("app")[1] == "blocked remove: a has changed since the batch was queued"
   expect holds("a", "N")
 }
+
+test "undoing a batch never destroys a file that was reinstalled over the one that it added" {
+  set_time_limit(120s)
+  queue("install", "add v2 c; add v2 d/e/f")
+  file_details.chmod("app/d/e", 0o555)
+  changes = each(0..=80)
+  has_ended = start_until_killed(changes)
+  if changes == 80 { expect has_ended }
+  is_reinstalled = holds("c", "2") and each(false, true)
+  if is_reinstalled { disks.reinstall("c", "N") }
+
+  _ = start_until_killed(each(0, 7, 9))
+  blocked = "blocked install: d/e/f can't be changed: permission denied"
+  if is_reinstalled {
+    expect commands.finish("app")
+      == [blocked, "  c was changed during the update, and is left as it is"]
+    expect holds("c", "N")
+  } else {
+    expect commands.finish("app") == [blocked]
+    expect tree() == disks.untouched
+  }
+}

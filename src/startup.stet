@@ -71,7 +71,9 @@ fn advance(edit opened: Store) -> Phase {
     }
     :unplacing => {
       for step in load_steps(opened).unplace(opened.root, edit opened.saved.own_times) {
-        note = "{quoted(step.place.path)} was changed during the update, and is left as it is"
+        kept = kept_path(step.slot)
+        outcome = if opened.root.exists(kept) { "now {kept}" } else { "left as it is" }
+        note = "{quoted(step.place.path)} was changed during the update, and is {outcome}"
         add_note(edit opened.saved, step.place.batch, note)
       }
 

@@ -149,3 +149,25 @@ test "a folder that can't be read blocks only the batches that look in it" {
   expect commands.finish("app")
     == ["blocked inside: d/e can't be changed: permission denied", "applied beside"]
 }
+
+test "a newer file that was taken back by mistake, just before a kill, is returned or kept" {
+  queue("install", "add v2 c; add v2 d/e/z")
+  file_details.chmod("app/d/e", 0o555)
+  expect interrupt_after(:placing) fails Obstacle { problem: :denied, .. }
+  io.save("app/c", "newer")
+  io.rename("app/c", "app/.finish-updates/batch-0/0")
+  {
+    var opened = store.open("app") else panic("a batch was queued")
+    opened.saved.queue.block(Map.of_pairs([(0, "why")]))
+    opened.saved.phase = :unplacing
+    opened.save()
+  }
+
+  is_taken = each(false, true)
+  if is_taken { io.save("app/c", "newest") }
+  path = if is_taken { ".finish-updates/kept-batch-0-0" } else { "c" }
+  outcome = if is_taken { "now {path}" } else { "left as it is" }
+  expect commands.finish("app")
+    == ["blocked install: why", "  c was changed during the update, and is {outcome}"]
+  expect io.Folder.open_to_read("app").read_text(path) == "newer"
+}

@@ -119,17 +119,18 @@ pub fn Steps.unplace(self, root: io.Folder, edit own: OwnTimes) -> List<Step> {
 // Undoes `lift`. An item that can't go back, as when a newer file has its path, is set aside for
 // good. Returns the steps of those.
 pub fn Steps.restore(self, root: io.Folder, edit own: OwnTimes) -> List<Step> {
-  in_waves(root, @lifts, step => {
-    attempt(step, () => @put_out(root, step, edit own)) catch Obstacle(_) {
-      kept = kept_path(step.slot)
-      if not root.exists(kept) {
-        @rename(root, step, step.slot, kept, edit own, durable: true)
-      }
-    }
-  })
-
+  in_waves(root, @lifts, step => @put_back(root, step, edit own))
   root.sync(state_folder)  // An interrupted call may have set something aside.
   @lifts.filter(step => root.exists(kept_path(step.slot)))
+}
+
+fn Steps.put_back(self, root: io.Folder, step: Step, edit own: OwnTimes) {
+  attempt(step, () => @put_out(root, step, edit own)) catch Obstacle(_) {
+    kept = kept_path(step.slot)
+    if not root.exists(kept) {
+      @rename(root, step, step.slot, kept, edit own, durable: true)
+    }
+  }
 }
 
 fn Steps.put_out(self, root: io.Folder, step: Step, edit own: OwnTimes) {
@@ -140,8 +141,21 @@ fn Steps.put_out(self, root: io.Folder, step: Step, edit own: OwnTimes) {
 }
 
 fn Steps.take_back(self, root: io.Folder, step: Step, edit own: OwnTimes) {
-  if root.exists(step.slot) { return @drop_second_name(root, step, edit own) }
-  if is_as_placed(root, step) { @rename(root, step, step.place.path, step.slot, edit own) }
+  was_placed = not root.exists(step.slot)
+  if was_placed {
+    now = stamp_at(root, step.place.path) else return
+    if step.fate is :added and not step.stamp.matches(now, own) { return }
+    if not is_intact(root, step, step.place.path) { return }
+    @rename(root, step, step.place.path, step.slot, edit own)
+  } else {
+    @drop_second_name(root, step, edit own)
+  }
+
+  // A newer file may have arrived between the check and the rename, even in an earlier start. In
+  // the slot of an added one, it would be swept away.
+  if (was_placed or step.fate is :added) and not is_intact(root, step, step.slot) {
+    @put_back(root, step, edit own)
+  }
 }
 
 // Renames the step's item. If it may yet be destroyed, and someone could write to it first, this
@@ -165,7 +179,8 @@ fn Steps.rename(
   if is_exposed and stamp_in_reach(root, to) is some(now) { own.note(step.stamp, now) }
 }
 
-fn Step.may_be_destroyed(self) -> Bool { @fate is :deleted and not @stamp.is_folder }
+// An added file is destroyed if its batch is undone.
+fn Step.may_be_destroyed(self) -> Bool { @fate is not :moved and not @stamp.is_folder }
 
 // Finds the change times that an interrupted start set, and hadn't saved. Each of its renames also
 // set the time of the slot's folder, which nobody else changes, so a later time is someone else's.
@@ -178,7 +193,7 @@ pub fn Steps.recover_times(
   edit own: OwnTimes,
 ) {
   for step in @lifts + @placements {
-    if not lifted.has(step.stamp.inode) { continue }
+    if step.fate is not :added and not lifted.has(step.stamp.inode) { continue }
     is_linked = @linked.has(step.stamp.inode)
     if not is_linked and not step.may_be_destroyed() { continue }
     is_held = root.exists(step.slot)
@@ -216,13 +231,13 @@ fn Steps.drop_second_name(self, root: io.Folder, step: Step, edit own: OwnTimes)
   @rename(root, step, step.place.path, "{step.slot}.{number}", edit own)
 }
 
-fn is_as_placed(root: io.Folder, step: Step) -> Bool {
-  now = stamp_at(root, step.place.path) else return false
+fn is_intact(root: io.Folder, step: Step, path: Str) -> Bool {
+  now = stamp_at(root, path) else return false
   if not step.stamp.resembles(now) { return false }
 
   // What this run put in a new folder has been taken back, so anything that's left is someone
   // else's.
-  not (step.fate is :added and now.is_folder) or root.list_names(step.place.path).is_empty()
+  not (step.fate is :added and now.is_folder) or root.list_names(path).is_empty()
 }
 
 pub fn Steps.lifted_inodes(self, root: io.Folder) -> Set<Int> {

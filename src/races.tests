@@ -1,0 +1,67 @@
+// Another program changes a file between a start's last look at it and its rename, or just after.
+import file_details
+import io
+import system { FakeLog, OpenFile }
+import unix { FakeProcess }
+import ./commands
+import ./disks { queue, sample_disk }
+
+with Fs, Disk, FileInfo, FileControl = sample_disk(),
+  Process = FakeProcess.new(),
+  Log = FakeLog.new()
+
+type Install = in_place | as_new_file
+
+// Installs a newer "a" at one of the moments just before and just after each rename.
+type Installer { install: Install, moments_left: Int }
+
+fn Installer.pass_moment(edit self) {
+  @moments_left -= 1
+  if @moments_left != 0 { return }
+  install_newer(@install) catch e { panic("{e}") }
+}
+
+fn install_newer(install: Install) {
+  root = io.Folder.open_to_edit("app")
+  if install is :as_new_file { _ = FileControl.remove_in(root.handle, "a") }
+  root.open_to_write("a").write_at(0, "newer")
+}
+
+Installer is FileControl {
+  forward reopen, check_write_access_in, open_append, append, set_crash_log, set_crash_file
+  forward make_pipe_in, remove_in, remove_folder_in, swap_in, link_in, symlink_in, any_link_in
+  forward chmod_in, chown_in, set_times_in, flock, sync_filesystem, send_to_drive, set_attribute
+  forward clone_file
+
+  fn rename_new_in(
+    edit self,
+    from_folder: OpenFile,
+    from: [u8],
+    to_folder: OpenFile,
+    to: [u8],
+  ) -> FileControl.rename_new_in {
+    @pass_moment()
+    answer = FileControl.rename_new_in(from_folder, from, to_folder, to)
+    @pass_moment()
+    answer
+  }
+}
+
+test "a newer file stays at its path, whichever rename it races with" {
+  update = each("delete a", "replace v2 a", "delete a; move b a")
+  if each(false, true) {
+    queue("refused", "{update}; add v2 d/e/f")
+  } else {
+    queue("update", update)
+    queue("refused", "add v2 d/e/f")
+  }
+
+  file_details.chmod("app/d/e", 0o555)
+
+  moment = each(1..=25)
+  var installer = Installer { install: each(Install.all), moments_left: moment }
+  with FileControl = edit installer { _ = commands.finish("app") }
+  has_installed = installer.moments_left <= 0
+  if moment == 25 { expect not has_installed }  // So no rename was left out.
+  if has_installed { expect io.read_text("app/a") == "newer" }
+}
