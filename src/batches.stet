@@ -45,6 +45,7 @@ pub fn Queue.find(self, name: Str) -> BatchId? {
 
 pub fn Queue.add(edit self, name: Str, needs: [BatchId], take work: Work) {
   require every need in needs { need < @batches.size and @batches[need].is_waiting() }
+  claim identical(@batches, old @batches + [Batch { name, needs, state: :waiting(old work) }])
 
   @batches.push(Batch { name, needs, state: :waiting(work) })
 }
@@ -68,10 +69,14 @@ pub fn Queue.cancel(edit self, id: BatchId) {
 
 // Blocks the waiting batches that have a reason, and all those that rely on them.
 pub fn Queue.block(edit self, reasons: Map<BatchId, Text>) {
+  claim @batches.size == (old @batches).size
+  claim every id, was in old @batches { is_blocked_rightly(@batches, id, was, reasons) }
+
   var batches = replace(edit @batches, [])
   spec before = batches
   for id in 0..batches.size {
     invariant every at in id..batches.size { identical(batches[at], before[at]) }
+    invariant every at in 0..id { is_blocked_rightly(batches, at, before[at], reasons) }
     invariant every at in 0..id {
       if before[at].state is :applied { batches[at].state is :applied }
     }
@@ -94,7 +99,32 @@ pub fn Queue.block(edit self, reasons: Map<BatchId, Text>) {
   @batches = batches
 }
 
+// A batch that `was` waiting is blocked if it has a reason or relies on a blocked one, and says
+// which. Any other is as it was.
+spec fn is_blocked_rightly(
+  batches: [Batch],
+  id: Int,
+  was: Batch,
+  reasons: Map<BatchId, Text>,
+) -> Bool {
+  now = batches.get(id) else return false
+  relies_on_blocked = any need in was.needs { batches.get(need)?.state is some(:blocked(_)) }
+  if not was.is_waiting() or not (relies_on_blocked or reasons.has(id)) {
+    return identical(now, was)
+  }
+
+  now.name == was.name
+    and now.needs == was.needs
+    and now.state is :blocked(reason)
+    and (relies_on_blocked or reasons.get(id) == reason)
+}
+
 pub fn Queue.apply_waiting(edit self) {
+  claim @batches.size == (old @batches).size
+  claim every id, was in old @batches {
+    identical(@batches[id], if was.is_waiting() { Batch { ..was, state: :applied } } else { was })
+  }
+
   @batches = @batches.map(batch => {
     if batch.is_waiting() { Batch { ..batch, state: :applied } } else { batch }
   })

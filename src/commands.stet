@@ -79,6 +79,8 @@ pub fn status(folder: Path) -> List<Text> {
 const interrupted = "an update was interrupted: run finish to complete it"
 
 fn check_idle(opened: Store) {
+  claim succeeds == (opened.saved.phase is :idle)
+
   if opened.saved.phase is not :idle { fail Refusal { reason: interrupted } }
 }
 
@@ -93,6 +95,8 @@ fn list_batches(saved: Saved, first: BatchId) -> List<Text> {
 }
 
 fn describe(batch: Batch) -> Text {
+  claim result.starts_with("applied ") == (batch.state is :applied)
+
   match batch.state {
     :waiting(_) => "waiting {batch.name}"
     :applied => "applied {batch.name}"

@@ -4,9 +4,11 @@ import file_changes
 import file_details
 import io
 import system
+import ./batches
 import ./commands
 import ./operations { BadLine }
 import ./refusals { Refusal }
+import ./startup
 import ./store { Unusable }
 
 // Files are only removed, saved or created in the state folder. Anywhere else, the only change is a
@@ -15,6 +17,12 @@ claim before io.Folder.remove_tree(_, path, _) { is_own(path) }
 claim before io.Folder.save(_, path, _, _, _) { is_own(path) }
 claim before io.Folder.create_new(_, path, _, _, _) { is_own(path) }
 claim before io.Folder.make_folders(_, path, _, _) { path == ".finish-updates" or is_own(path) }
+
+// Only a start marks a batch as applied or blocked, and no batch comes or goes during a run.
+claim never uses batches.Queue.apply_waiting except [startup.advance]
+claim never uses batches.Queue.block except [startup.finish]
+claim before batches.Queue.add(_, _, _, _) { last commands.check_idle returned _ }
+claim before batches.Queue.cancel(_, _) { last commands.check_idle returned _ }
 
 claim never uses files except [
   files.read,

@@ -9,6 +9,26 @@ import ./stamps { Doomed, OwnTimes, is_as_accepted, may_destroy }
 pub data Review { future: Forecast, misfits: Map<BatchId, Text> }
 
 pub fn review(root: io.Folder, queue: Queue, own: OwnTimes) -> Review {
+  // A waiting batch is a misfit only if it was refused or relies on a misfit. Otherwise it's in
+  // the forecast.
+  claim if succeeds {
+    every id, batch in queue.batches {
+      if result.misfits.has(id) {
+        batch.is_waiting()
+          and (Forecast.apply(batch: id) failed _
+            or batch.needs.any(need => result.misfits.has(need)))
+      } else {
+        not batch.is_waiting() or Forecast.apply(batch: id) returned _
+      }
+    }
+  }
+
+  claim before Forecast.apply(_, id, operations, _) {
+    id < queue.batches.size
+      and queue.batches[id].state is :waiting(work)
+      and work.operations == operations
+  }
+
   var future = Forecast(root), misfits = Map<BatchId, Text>()
   for id, batch in queue.batches {
     :waiting(work) = batch.state else continue

@@ -3,6 +3,7 @@
 // A run goes from idle to lifting, placing and idle again. One that meets an obstacle goes back by
 // unplacing and restoring, and a new run is planned for the batches that are still waiting.
 import json
+import ./batches { Queue }
 import ./forecast { BatchId }
 import ./review { review }
 import ./stamps { OwnTimes, stamp_at }
@@ -13,6 +14,19 @@ import ./tree_paths { quoted }
 pub fn finish(edit opened: Store) {
   claim if succeeds {
     opened.saved.phase is :idle and not opened.saved.queue.has_waiting()
+  }
+
+  // A batch is only blocked by a review, or for an obstacle that it met.
+  claim before Queue.block(_, reasons) {
+    (last review returned reviewed and identical(reasons, reviewed.misfits))
+      or any advance failed Obstacle(obstacle) { reasons.keys() == [obstacle.batch] }
+  }
+
+  // After an obstacle, a run only goes back, so what it planned for a blocked batch isn't placed.
+  claim before Store.save(saving) {
+    advance never called
+      or (last advance returned next and saving.saved.phase == next)
+      or any advance(stopped) failed _ { saving.saved.phase == way_back(stopped.saved.phase) }
   }
 
   if opened.saved.phase is not :idle { recover_times(edit opened) }
@@ -54,6 +68,24 @@ fn recover_times(edit opened: Store) {
 
 // Does the current phase's work, and returns the next phase.
 fn advance(edit opened: Store) -> Phase {
+  // Batches are marked as applied only once everything has been placed.
+  claim before Queue.apply_waiting(_) {
+    old opened.saved.phase is :placing and Steps.place returned _
+  }
+
+  // No phase is skipped, or left before its work is done.
+  claim if succeeds {
+    match old opened.saved.phase {
+      :idle => result is :lifting and prepare_run returned _
+      :lifting => result is :placing and Steps.lift returned _
+      :placing => result is :idle and Steps.place returned _
+      :unplacing => result is :restoring and Steps.unplace returned _
+      :restoring => result is :idle and Steps.restore returned _
+    }
+  }
+
+  claim opened.saved.phase == old opened.saved.phase
+
   match opened.saved.phase {
     :idle => {
       prepare_run(edit opened)
@@ -97,6 +129,10 @@ table way_back(phase: Phase) -> Phase {
   :placing or :unplacing => :unplacing
 }
 
+claim every phase: Phase {
+  if phase is not :idle { way_back(phase) is :unplacing | :restoring }
+}
+
 fn add_note(edit saved: Saved, batch: BatchId, note: Str) {
   saved.notes.get_or_insert(batch, []).push(note)
 }
@@ -112,6 +148,13 @@ fn record_result(edit opened: Store) {
 }
 
 fn prepare_run(edit opened: Store) {
+  // The plan has the batches that the review let through, and the others are blocked.
+  claim before Steps.of(_, items, _) {
+    last review returned reviewed
+      and identical(items, reviewed.future.items)
+      and any Queue.block(_, reasons) returned _ { identical(reasons, reviewed.misfits) }
+  }
+
   reviewed = review(opened.root, opened.saved.queue, opened.saved.own_times)
   opened.saved.queue.block(reviewed.misfits)
   opened.saved.run += 1

@@ -83,6 +83,10 @@ fn linked_inodes(items: [Item], doomed: Doomed) -> Set<Int> {
 }
 
 pub fn Steps.lift(self, root: io.Folder, edit own: OwnTimes) {
+  claim if succeeds {
+    every step in @placements { io.Folder.exists(path: step.slot) returned true }
+  }
+
   in_waves(root, @lifts.reversed(), step => attempt(step, () => {
     if root.exists(step.slot) { return @drop_second_name(root, step, edit own) }
     @check_unchanged(root, step, step.place.path, own)
@@ -103,7 +107,23 @@ pub fn Steps.lift(self, root: io.Folder, edit own: OwnTimes) {
 }
 
 pub fn Steps.place(self, root: io.Folder, edit own: OwnTimes) {
-  in_waves(root, @placements, step => attempt(step, () => @put_out(root, step, edit own)))
+  claim if succeeds {
+    every step in @placements { Steps.put_out(step: step) returned _ }
+  }
+
+  claim if succeeds {
+    after Steps.put_out returned _ { sync_wave returned _ }
+  }
+
+  all = waves(@placements)
+  for at, wave in all {
+    invariant every done in all[..at] {
+      every step in done { Steps.put_out(step: step) returned _ }
+    }
+
+    for step in wave { attempt(step, () => @put_out(root, step, edit own)) }
+    sync_wave(root, wave)
+  }
 }
 
 // Undoes `place`. Returns the steps that it couldn't undo, as someone has changed their items
@@ -134,6 +154,12 @@ fn Steps.put_back(self, root: io.Folder, step: Step, edit own: OwnTimes) {
 }
 
 fn Steps.put_out(self, root: io.Folder, step: Step, edit own: OwnTimes) {
+  claim if succeeds {
+    io.Folder.exists(path: step.slot) returned false
+      or io.Folder.rename_new(from: step.slot, to: step.place.path) returned _
+      or has_both_names(step: step) returned true
+  }
+
   if not root.exists(step.slot) { return }
   @rename(root, step, step.slot, step.place.path, edit own) catch e {
     if not (e.reason is :exists and has_both_names(root, step)) { fail e }
@@ -259,17 +285,31 @@ fn Steps.check_unchanged(self, root: io.Folder, step: Step, path: Str, own: OwnT
   }
 }
 
-// Takes the steps one depth at a time, and syncs after each. Steps at one depth don't affect each
+// Steps are taken one depth at a time, with a sync after each. Steps at one depth don't affect each
 // other's paths, so it doesn't matter which of them a power cut undoes.
-fn in_waves<E>(root: io.Folder, steps: [Step], take_step: fn(Step) fails E) {
-  for wave in steps.chunks_by(step => depth(step.place.path)) {
-    var folders = Set<Text>()
-    for step in wave {
-      take_step(step)
-      for path in [step.place.path, step.slot] { _ = folders.add(parent(path)) }
-    }
+fn waves(steps: [Step]) -> List<[Step]> {
+  claim every step in steps {
+    any wave in result { wave.has(step) }
+  }
 
-    file_changes.sync_reachable(root, folders.keys())
+  steps.chunks_by(step => depth(step.place.path))
+}
+
+fn sync_wave(root: io.Folder, wave: [Step]) {
+  claim if succeeds { file_changes.sync_reachable returned _ }
+
+  var folders = Set<Text>()
+  for step in wave {
+    for path in [step.place.path, step.slot] { _ = folders.add(parent(path)) }
+  }
+
+  file_changes.sync_reachable(root, folders.keys())
+}
+
+fn in_waves<E>(root: io.Folder, steps: [Step], take_step: fn(Step) fails E) {
+  for wave in waves(steps) {
+    for step in wave { take_step(step) }
+    sync_wave(root, wave)
   }
 }
 
