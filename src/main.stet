@@ -8,6 +8,7 @@ import ./batches
 import ./commands
 import ./operations { BadLine }
 import ./refusals { Refusal }
+import ./staging
 import ./startup
 import ./store { Unusable }
 
@@ -17,6 +18,15 @@ claim before io.Folder.remove_tree(_, path, _) { is_own(path) }
 claim before io.Folder.save(_, path, _, _, _) { is_own(path) }
 claim before io.Folder.create_new(_, path, _, _, _) { is_own(path) }
 claim before io.Folder.make_folders(_, path, _, _) { path == ".finish-updates" or is_own(path) }
+claim before io.Folder.rename_new(_, _, _, _, into) { into is none }
+
+// Those paths start at the one folder that's opened for changes, or in its state folder.
+claim before io.Folder.open_to_edit(_) { io.Folder.open_to_edit never called }
+claim before io.Folder.subfolder(_, path) { path == ".finish-updates" or is_own(path) }
+
+// The only file that's written or given a mode is a copy that has just been created there.
+claim never uses io.File.add except [staging.copy_in, io.Folder.save]
+claim never uses file_details.set_metadata except [staging.copy_in]
 
 // Only a start marks a batch as applied or blocked, and no batch comes or goes during a run.
 claim never uses batches.Queue.apply_waiting except [startup.advance]
@@ -41,7 +51,10 @@ claim never uses files except [
   file_details.set_metadata,
 ]
 
-spec fn is_own(path: Str) -> Bool { path.starts_with(".finish-updates/") }
+// Without two dots in a row, a path can't climb back out.
+spec fn is_own(path: Str) -> Bool {
+  path.starts_with(".finish-updates/") and not path.contains("..")
+}
 
 // Queues file operations for a folder, and performs their net effect at the next start.
 data Options { command: Command }

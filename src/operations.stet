@@ -62,6 +62,14 @@ fn parse_path(word: Str) -> TreePath {
 }
 
 fn parse_target(word: Str) -> TreePath {
+  // No batch can name a place above the folder, or the program's own files.
+  claim if succeeds {
+    result == word
+      and (every name in word.split('/') { name is not "" | "." | ".." })
+      and word != ".finish-updates"
+      and not word.starts_with(".finish-updates/")
+  }
+
   if word.cut('/').0 == state_folder { fail Invalid { reason: "{state_folder} is reserved" } }
   parse_path(word)
 }

@@ -29,6 +29,16 @@ pub fn stage(root: io.Folder, batch: BatchId, operations: [Operation], sources: 
 }
 
 fn copy_in(source: io.File, root: io.Folder, path: Str) {
+  claim before io.File.add(file, _) {
+    any io.Folder.create_new returned made { made.name == file.name }
+  }
+
+  claim before file_details.set_metadata<io.File>(file, below, _, _, _, _, _) {
+    below.is_empty() and any io.Folder.create_new returned made { made.name == file.name }
+  }
+
+  claim file_details.set_metadata<io.Folder> never called
+
   staged = root.create_new(path, replacing: none, mode: 0o600)
   source.fail_if_changed(() => source.read_with(chunk => staged.add(chunk)))
 

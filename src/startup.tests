@@ -171,3 +171,15 @@ test "a newer file that was taken back by mistake, just before a kill, is return
     == ["blocked install: why", "  c was changed during the update, and is {outcome}"]
   expect io.Folder.open_to_read("app").read_text(path) == "newer"
 }
+
+test "only the folders of runs and of settled batches are cleared away" {
+  queue("first", "add v2 c")
+  queue("second", "add v3 f")
+  for name in ["run-7/0", "batch-9/0", "kept-run-1-0", "run-notes", "batch-.."] {
+    Fs.write_file("app/.finish-updates/{name}", "x")
+  }
+
+  _ = commands.cancel("app", "first")
+  expect io.list_names("app/.finish-updates")
+    == ["batch-..", "batch-1", "kept-run-1-0", "run-notes", "state.json"]
+}

@@ -91,15 +91,35 @@ pub fn Store.sweep(self) {
   // In any other phase, a run's folder may have the only copy of a file that's to be kept.
   proved require @saved.phase is :idle
 
-  var needed = Set<Text>()
-  for id, batch in @saved.queue.batches {
-    if batch.is_waiting() { _ = needed.add(batch_folder(id)) }
+  // So it spares what's been set aside, and what a waiting batch adds.
+  claim before io.Folder.remove_tree(_, path, _) {
+    last Store.leftover_path returned leftover and leftover == path
   }
 
   for name in @root.list_names(state_folder) {
-    path = "{state_folder}/{name}"
-    if needed.has(path) or not (name.starts_with("batch-") or name.starts_with("run-")) { continue }
+    path = @leftover_path(name) else continue
     @root.remove_tree(path) catch e { Log.line("finish-updates: warning: couldn't remove {e}") }
+  }
+}
+
+// If a name in the state folder is that of a run or of a settled batch, returns that one's folder.
+fn Store.leftover_path(self, name: Str) -> Text? {
+  claim if result is some(path) {
+    any number: Size {
+      path == run_folder(number)
+        or (path == batch_folder(number)
+          and not (number < @saved.queue.batches.size
+            and @saved.queue.batches[number].is_waiting()))
+    }
+  }
+
+  (kind, digits) = name.cut('-')
+  number = try Size.of(try (try digits).to_int())
+  is_needed = @saved.queue.batches.get(number) is some(batch) and batch.is_waiting()
+  match kind {
+    "run" => run_folder(number)
+    "batch" if not is_needed => batch_folder(number)
+    else => none
   }
 }
 
