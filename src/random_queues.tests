@@ -1,0 +1,70 @@
+// Makes random trees and batches, on a fake disk and in the plain model alike.
+import io
+import random
+import ./disks
+import ./plain_model { Batch, Effect, Node, Tree, Words, after, run }
+import ./refusals { Refusal }
+
+// With so few names, operations often meet each other's work. One begins with another.
+const names: List<Text> = ["a", "ab", "c", "d"]
+
+pub fn pick(edit rng: random.Rng, choices: [Text]) -> Text { choices[rng.below(choices.size)] }
+
+// A path in one of the tree's folders, which may be taken.
+pub fn random_path(edit rng: random.Rng, tree: Tree) -> Text {
+  folders = tree.keys().filter(path => tree[path].contents is none).map(path => "{path}/")
+  folder = pick(edit rng, folders + [""])
+  folder + pick(edit rng, names)
+}
+
+// Creates the folder "app". Each file holds its own id.
+pub fn random_tree(edit rng: random.Rng) -> Tree {
+  root = io.Folder.open_or_create("app")
+  var tree: Tree = Map()
+  for number in 0..rng.below(16) {
+    path = random_path(edit rng, tree)
+    if tree.has(path) { continue }
+    id = "old{number}"
+    is_folder = rng.below(2) == 0
+    if is_folder { root.make_folders(path) } else { root.save(path, id) }
+    tree[path] = Node { id, contents: if is_folder { none } else { some(id) } }
+  }
+
+  tree
+}
+
+// Mostly fits the tree.
+fn random_operation(edit rng: random.Rng, tree: Tree, source: Str) -> Words {
+  fresh = random_path(edit rng, tree)
+  known = pick(edit rng, tree.keys() + [fresh])
+  match rng.below(12) {
+    0 | 1 => ["add", source, fresh]
+    2 | 3 => ["mkdir", fresh]
+    4 => ["replace", source, known]
+    5 => ["delete", known]
+    6 => ["delete-tree", known]
+    else => ["move", known, fresh]
+  }
+}
+
+// Tries to queue a random batch after those that lead to `future`, and expects it to be accepted
+// just if it fits. Each file that it adds holds its own id.
+pub fn queue_random(edit rng: random.Rng, edit future: Tree, name: Str) -> (Batch, Effect)? {
+  var batch = Batch { name, operations: [] }, tree = copy future
+  for index in 0..=rng.below(3) {
+    id = "{name}.{index}"
+    io.save("./{id}", id)
+    words = random_operation(edit rng, tree, source: id)
+    if after(tree, words, id) is some(next) { tree = next }
+    batch.operations.push(words)
+  }
+
+  text = batch.operations.map(words => words.join(" ")).join("; ")
+  effect = run(edit future, batch) else {
+    expect disks.queue(name, text) fails Refusal { .. }
+    return none
+  }
+
+  disks.queue(name, text)
+  (batch, effect)
+}
