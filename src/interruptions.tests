@@ -5,28 +5,12 @@ import system { FakeLog }
 import unix { FakeProcess }
 import ./commands
 import ./disks { queue, sample_disk, tree }
+import ./faults { JournaledTimes, start_until_power_cut }
 import ./stamps { stamp_at }
 
 with Fs, Disk, FileInfo, FileControl = sample_disk(),
   Process = FakeProcess.new(),
   Log = FakeLog.new()
-
-// ext4, XFS and Btrfs commit a rename together with the change time that it sets. FakeDisk can lose
-// the rename and keep the time, which no program could tell from a reinstall by `cp -a`. This
-// leaves out that one fault, by not letting a rename set the time.
-data JournaledTimes {}
-
-JournaledTimes is FileInfo {
-  forward stat_of, id_of, open_parent, read_folder, read_names, read_link_in, disk_space
-  forward get_attribute, read_attributes, check_access, has_writer_in, real_path_of
-  forward take_cause, forget_causes, are_new_files_private
-
-  fn stat(self, at: system.At, follow: Bool) -> FileInfo.stat {
-    answer = FileInfo.stat(at, follow)
-    :ok(metadata) = answer else return answer
-    :ok(unix.Metadata { ..metadata, changed: metadata.modified })
-  }
-}
 
 const updated = "a/ a/old=A b=2 d/ d/e/ d/e/x=3 d/y=Y"
 
@@ -34,15 +18,6 @@ const updated = "a/ a/old=A b=2 d/ d/e/ d/e/x=3 d/y=Y"
 fn queue_update() {
   queue("one", "move a t; mkdir a; move t a/old; replace v2 b")
   queue("two", "move d/e t; move d t/e; move t d; replace v3 d/e/x")
-}
-
-// Returns true if the start ended before the power failed.
-fn start_until_power_cut(changes: Int, loss_seed: Int) -> Bool {
-  Disk.power_loss_after = changes
-  _ = commands.finish("app") catch io.Error(_) { [] }
-  has_ended = Disk.power_loss_after > 0
-  Disk.restart(loss_seed)
-  has_ended
 }
 
 test "one power cut, at any point" with FileInfo = JournaledTimes {} {

@@ -1,8 +1,9 @@
 // Makes random trees and batches, on a fake disk and in the plain model alike.
+import file_details
 import io
 import random
 import ./disks
-import ./plain_model { Batch, Effect, Node, Tree, Words, after, run }
+import ./plain_model { Batch, Effect, Node, Tree, Words, after, is_within, run }
 import ./refusals { Refusal }
 
 // With so few names, operations often meet each other's work. One begins with another.
@@ -67,4 +68,43 @@ pub fn queue_random(edit rng: random.Rng, edit future: Tree, name: Str) -> (Batc
 
   disks.queue(name, text)
   (batch, effect)
+}
+
+// Another program changes the tree. A file that it writes holds `id`, and counts as a new one.
+pub fn meddle(edit rng: random.Rng, edit tree: Tree, id: Str) {
+  root = io.Folder.open_to_edit("app")
+  path = random_path(edit rng, tree)
+  node = tree.get(path) else {
+    is_folder = rng.below(3) == 0
+    if is_folder { root.make_folders(path) } else { root.save(path, id) }
+    tree[path] = Node { id, contents: if is_folder { none } else { some(id) } }
+    return
+  }
+
+  if node.contents is none or rng.below(3) == 0 {
+    root.remove_tree(path)
+    tree.retain((other, _) => not is_within(other, path))
+  } else {
+    root.save(path, id)
+    tree[path] = Node { id, contents: id }
+  }
+}
+
+// Gives a file another name, if the one that's drawn is free.
+pub fn link_random(edit rng: random.Rng, edit tree: Tree, id: Str) {
+  files = tree.keys().filter(path => tree[path].contents is not none)
+  path = random_path(edit rng, tree)
+  if files.is_empty() or tree.has(path) { return }
+  file = pick(edit rng, files)
+  file_details.make_hard_link_in(io.Folder.open_to_edit("app"), file, path)
+  tree[path] = Node { ..tree[file], id }
+}
+
+// Forbids changes in one of the folders, if there are any, and returns its id.
+pub fn lock_random(edit rng: random.Rng, tree: Tree) -> Text? {
+  folders = tree.keys().filter(path => tree[path].contents is none)
+  if folders.is_empty() { return none }
+  path = pick(edit rng, folders)
+  file_details.set_metadata(io.Folder.open_to_edit("app"), path, mode: 0o555)
+  tree[path].id
 }

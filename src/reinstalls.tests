@@ -6,6 +6,7 @@ import system { FakeLog }
 import unix { FakeProcess }
 import ./commands
 import ./disks { queue, sample_disk, tree }
+import ./faults { start_until_killed }
 
 with Fs, Disk, FileInfo, FileControl = sample_disk(),
   Process = FakeProcess.new(),
@@ -18,18 +19,6 @@ fn queue_refused() {
   queue("refused", "add v2 d/e/f")
   file_details.chmod("app/d/e", 0o555)
   Fs.time += 1_000_000_000
-}
-
-// Kills a start after so many changes to the disk, and lets a second pass. Returns true if the
-// start had ended by then.
-fn start_until_killed(changes: Int) -> Bool {
-  Disk.power_loss_after = changes
-  _ = commands.finish("app") catch io.Error(_) { [] }
-  has_ended = Disk.power_loss_after > 0
-  Disk.power_loss_after = -1  // The power stays on, so nothing that was written is lost.
-  Disk.kill_process()
-  Fs.time += 1_000_000_000
-  has_ended
 }
 
 fn holds(path: Str, contents: Str) -> Bool {

@@ -1,0 +1,45 @@
+// Helpers that interrupt a start on a fake disk.
+import io
+import system { FakeDisk }
+import unix
+import ./commands
+
+with Fs, Disk, FileInfo, FileControl = FakeDisk.new()
+
+// ext4, XFS and Btrfs commit a rename together with the change time that it sets. FakeDisk can lose
+// the rename and keep the time, which no program could tell from a reinstall by `cp -a`. This
+// leaves out that one fault, by not letting a rename set the time.
+pub data JournaledTimes {}
+
+pub JournaledTimes is FileInfo {
+  forward stat_of, id_of, open_parent, read_folder, read_names, read_link_in, disk_space
+  forward get_attribute, read_attributes, check_access, has_writer_in, real_path_of
+  forward take_cause, forget_causes, are_new_files_private
+
+  fn stat(self, at: system.At, follow: Bool) -> FileInfo.stat {
+    answer = FileInfo.stat(at, follow)
+    :ok(metadata) = answer else return answer
+    :ok(unix.Metadata { ..metadata, changed: metadata.modified })
+  }
+}
+
+// Returns true if the start ended before the power failed.
+pub fn start_until_power_cut(changes: Int, loss_seed: Int) -> Bool {
+  Disk.power_loss_after = changes
+  _ = commands.finish("app") catch io.Error(_) { [] }
+  has_ended = Disk.power_loss_after > 0
+  Disk.restart(loss_seed)
+  has_ended
+}
+
+// Kills a start after so many changes to the disk, and lets a second pass. Returns true if the
+// start had ended by then.
+pub fn start_until_killed(changes: Int) -> Bool {
+  Disk.power_loss_after = changes
+  _ = commands.finish("app") catch io.Error(_) { [] }
+  has_ended = Disk.power_loss_after > 0
+  Disk.power_loss_after = -1  // The power stays on, so nothing that was written is lost.
+  Disk.kill_process()
+  Fs.time += 1_000_000_000
+  has_ended
+}

@@ -1,0 +1,101 @@
+// Random queues that meet outside changes, a folder that can't be changed, and interruptions.
+import io
+import random
+import sim
+import system { FakeDisk, FakeLog }
+import unix { FakeProcess }
+import ./commands
+import ./disks
+import ./faults { JournaledTimes, start_until_killed, start_until_power_cut }
+import ./plain_model { Batch, Effect, Tree, run, shown }
+import ./random_queues { link_random, lock_random, meddle, queue_random, random_tree }
+
+with Fs, Disk, FileInfo, FileControl = FakeDisk.new(),
+  Process = FakeProcess.new(),
+  Log = FakeLog.new()
+
+// `tree` is the folder at startup, and `locked` is the id of a folder that can't be changed.
+data Scene { tree: Tree, waiting: List<(Batch, Effect)>, locked: Text? }
+
+type Twist = outside_changes | hard_links
+
+fn set_scene(seed: u32, twist: Twist) -> Scene {
+  var rng = random.new(seed), waiting = List<(Batch, Effect)>()
+  var tree = random_tree(edit rng)
+  if twist is :hard_links {
+    for number in 0..6 { link_random(edit rng, edit tree, "link{number}") }
+  }
+
+  var future = copy tree
+  for number in 0..10 {
+    waiting.push(queue_random(edit rng, edit future, "b{number}") else continue)
+  }
+
+  if twist is :outside_changes {
+    for number in 0..rng.below(4) { meddle(edit rng, edit tree, "new{number}") }
+  }
+
+  locked = if rng.below(3) == 0 { none } else { lock_random(edit rng, tree) }
+  io.sync_tree("app")
+  Fs.time += 1_000_000_000
+  Scene { tree, waiting, locked }
+}
+
+// A batch has to be blocked if it relies on a blocked one, no longer fits or would destroy a newer
+// file. It may also be if it changes the locked folder, since later work may or may not cancel that
+// out. Any other has to be applied, and the tree has to be what those make it.
+fn Scene.check(self, result: [Text]) {
+  expect result.size == @waiting.size
+  var tree = copy @tree, blocked = List<Effect>()
+  for at, (batch, accepted) in @waiting {
+    var next = copy tree
+    effect = run(edit next, batch)
+    if blocked.any(other => accepted.relies_on(other))
+        or not (effect is some(now) and accepted.destroyed.has_all(now.destroyed))
+        or (result[at].ends_with("permission denied") and @changes_locked(tree, next, effect)) {
+      expect result[at].starts_with("blocked {batch.name}: ")
+      blocked.push(accepted)
+    } else {
+      expect result[at] == "applied {batch.name}"
+      tree = next
+    }
+  }
+
+  expect disks.tree() == shown(tree)
+}
+
+// Whether a batch changes a name in the locked folder, or moves or deletes that folder itself.
+fn Scene.changes_locked(self, before: Tree, after: Tree, effect: Effect?) -> Bool {
+  locked = @locked else return false
+  changed = effect?.changed else return false
+  changed.any((name, id) => name.folder == locked or id == locked)
+    or (before.any((_, node) => node.id == locked)
+      and not after.any((_, node) => node.id == locked))
+}
+
+// Plays a scene twice: with one start, and then after some that `interrupt` cuts short.
+fn check_interrupted(seed: u32, twist: Twist, interrupt: fn(Int)) {
+  scene = set_scene(seed, twist)
+  result = commands.finish("app")
+  scene.check(result)
+
+  io.rename("app", "uninterrupted")
+  _ = set_scene(seed, twist)
+  var rng = random.new(seed)
+  for _ in 0..=rng.below(12) { interrupt(rng.below(40)) }
+  expect commands.finish("app") == result
+  scene.check(result)
+}
+
+test "just the right batches are blocked, however often the start is killed" (seed: u32) {
+  set_time_limit(120s)
+  check_interrupted(seed, each(Twist.all), changes => { _ = start_until_killed(changes) })
+}
+
+test "just the right batches are blocked, however often the power is cut" (seed: u32)
+    with FileInfo = JournaledTimes {} {
+  set_time_limit(120s)
+  check_interrupted(seed, :outside_changes, changes => {
+    _ = start_until_power_cut(changes, loss_seed: Sim.below(256))
+  })
+}
