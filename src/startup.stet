@@ -157,7 +157,9 @@ fn prepare_run(edit opened: Store) {
 
   reviewed = review(opened.root, opened.saved.queue, opened.saved.own_times)
   opened.saved.queue.block(reviewed.misfits)
-  opened.saved.run += 1
+  opened.saved.run = opened.saved.run.checked_add(1)
+    else fail store.Unusable { reason: "the saved count of runs is damaged" }
+
   opened.saved.renamed = Set()
   opened.saved.own_times.rewritten = Set()
   planned = Steps.of(opened.root, reviewed.future.items, opened.saved.run)

@@ -183,3 +183,11 @@ test "only the folders of runs and of settled batches are cleared away" {
   expect io.list_names("app/.finish-updates")
     == ["batch-..", "batch-1", "kept-run-1-0", "run-notes", "state.json"]
 }
+
+test "a damaged count of runs is reported" {
+  queue("update", "replace v2 a")
+  state = io.read_text("app/.finish-updates/state.json")
+  io.save("app/.finish-updates/state.json", state.replace(`"run":0`, `"run":9223372036854775807`))
+  expect commands.finish("app") fails store.Unusable { .. }
+  expect tree() == disks.untouched
+}

@@ -7,8 +7,8 @@ import unix { FakeProcess }
 import ./commands
 import ./disks
 import ./faults { JournaledTimes, start_until_killed, start_until_power_cut }
-import ./plain_model { Batch, Effect, Tree, run, shown }
-import ./random_queues { link_random, lock_random, meddle, queue_random, random_tree }
+import ./plain_model { Batch, Effect, Node, Tree, is_within, run, shown }
+import ./random_queues { link_random, lock_random, meddle, pick, queue_random, random_tree }
 
 with Fs, Disk, FileInfo, FileControl = FakeDisk.new(),
   Process = FakeProcess.new(),
@@ -98,4 +98,76 @@ test "just the right batches are blocked, however often the power is cut" (seed:
   check_interrupted(seed, :outside_changes, changes => {
     _ = start_until_power_cut(changes, loss_seed: Sim.below(256))
   })
+}
+
+// Reads a folder as the model's tree, in which each file's id is its contents.
+fn read_tree(with_own_files: Bool = false) -> Tree {
+  root = io.Folder.open_to_read("app")
+  entries =
+    root.walk("", _ => true).filter(entry => with_own_files or not entry.name.starts_with("."))
+
+  Map.of_pairs(entries.map(entry => {
+    contents = if entry.stat.kind is :folder { none } else { some(root.read_text(entry.name)) }
+    (copy entry.name, Node { id: copy contents else "", contents })
+  }))
+}
+
+fn files_of(tree: Tree) -> Set<Text> {
+  Set.of(tree.values().filter_map(node => copy node.contents))
+}
+
+// Reinstalls a file, or changes the tree some other way.
+fn change_midway(edit rng: random.Rng, edit tree: Tree, number: Int) {
+  path = pick(edit rng, tree.keys() + [""])
+  if rng.below(2) == 0 and tree.get(path)?.contents is some(before) {
+    id = "N{number}".pad_end(before.size, '_')
+    disks.reinstall(path, id)
+    tree[path] = Node { id, contents: id }
+  } else {
+    meddle(edit rng, edit tree, "late{number}")
+  }
+}
+
+test "no file is lost or left behind, whatever others change between starts" (seed: u32) {
+  set_time_limit(120s)
+  scene = set_scene(seed, :outside_changes)
+  var rng = random.new(seed), owed = files_of(scene.tree), removed = Set<Text>()
+  for number in 0..=rng.below(12) {
+    _ = start_until_killed(rng.below(40))
+    if rng.below(2) == 0 { continue }
+
+    // The other program may change the locked folder too.
+    Fs.ignores_modes = true
+    var tree = read_tree()
+    before = files_of(tree)
+    change_midway(edit rng, edit tree, number)
+    Fs.ignores_modes = false
+    owed.add_all(files_of(tree).difference(before))
+    removed.add_all(before.difference(files_of(tree)))
+    Fs.time += 1_000_000_000
+  }
+
+  result = commands.finish("app")
+  for (batch, accepted) in scene.waiting {
+    if not result.has("applied {batch.name}") { continue }
+    owed.extend(
+      batch.operations.filter(words => words[0] is "add" | "replace").map(words => words[1])
+    )
+    removed.add_all(accepted.destroyed)
+  }
+
+  // A file that's been set aside only counts if the result says where it is.
+  var found = read_tree(with_own_files: true)
+  found.retain((path, _) => {
+    not path.starts_with(".")
+      or result.any(line => line.cut_text(" is now ").1 is some(kept) and is_within(path, kept))
+  })
+
+  expect files_of(found).has_all(owed.difference(removed))
+
+  // Anything else is of a batch that wasn't applied, or should be gone, so the result has to say
+  // so.
+  if not result.any(line => line.starts_with("  ")) {
+    expect files_of(found) == owed.difference(removed)
+  }
 }
