@@ -24,6 +24,10 @@ pub fn Change.describe(self) -> Text {
 }
 
 pub fn shorten(items: [Item]) -> List<Change> {
+  claim any items_to_change(_) returned picked {
+    result.size == picked.size and every at, id in picked { carries_out(result[at], items, id) }
+  }
+
   items_to_change(items).map(id => change_for(items, id))
 }
 
@@ -74,7 +78,39 @@ spec fn spot_after(items: [Item], changed: [ItemId], id: ItemId) -> Spot? {
   if is_gone { none } else { item.start }
 }
 
+// The change takes the item from where it was found, or from its staged copy, to where it ends.
+spec fn carries_out(change: Change, items: [Item], id: ItemId) -> Bool {
+  item = items.get(id) else return false
+  match change {
+    :delete(stamp, from) => item.source == :found(from.path, stamp) and item.spot is none
+    :move(stamp, from, to) => item.source == :found(from.path, stamp)
+      and item.spot is not none
+      and ends_at(items, id, to.path)
+    :add(staged, to) =>
+      item.source == :added(staged.batch, staged.operation) and ends_at(items, id, to.path)
+  }
+}
+
+// The path is the item's name, after those of the folders that it will be in.
+spec fn ends_at(items: [Item], id: ItemId, path: Str) -> Bool {
+  any names: List<Text> {
+    path == names.reversed().join("/")
+      and climb(items, id, names) is some(end)
+      and items.get(end)?.spot is none
+  }
+}
+
+// Returns the folder that's reached from an item if it and those above it have these names.
+spec fn climb(items: [Item], id: ItemId, names: [Text]) -> ItemId? {
+  name = names.last() else return id
+  below = climb(items, id, names[..names.size - 1]) else return none
+  spot = items.get(below)?.spot else return none
+  if spot.name == name { spot.folder } else { none }
+}
+
 fn change_for(items: [Item], id: ItemId) -> Change {
+  claim carries_out(result, items, id)
+
   item = items[id]
   match item.source {
     :added(batch, operation) => {
@@ -92,8 +128,12 @@ fn change_for(items: [Item], id: ItemId) -> Change {
 }
 
 fn destination(items: [Item], id: ItemId) -> Place {
+  claim ends_at(items, id, result.path)
+
   var names = List<Text>(), current = id
   while items[current].spot is some(spot) {
+    invariant climb(items, id, names) == current
+
     names.push(spot.name)
     current = spot.folder
   }

@@ -9,7 +9,7 @@ import io
 import json { Json }
 import system { FileTime }
 import ./forecast { BatchId, Item }
-import ./plan { Place, shorten }
+import ./plan { Change, Place, shorten }
 import ./refusals { Problem, problem_of }
 import ./stamps { Doomed, OwnTimes, Stamp, may_destroy, stamp_at }
 import ./store { kept_path, run_folder, staged_path }
@@ -40,8 +40,27 @@ fn Step.obstacle(self, problem: Problem) -> Obstacle {
 }
 
 pub fn Steps.of(root: io.Folder, items: [Item], run: Int) -> Steps {
+  // Each change has its steps, and there are no others.
+  claim if succeeds {
+    any shorten(_) returned changes {
+      (every change in changes { result.has_steps_for(change) })
+        and result.lifts.size == changes.count(change => change is not :add(_, _))
+        and result.placements.size == changes.count(change => change is not :delete(_, _))
+    }
+  }
+
+  // So a folder is lifted after what's in it, and placed before.
+  claim if succeeds {
+    is_shallowest_first(result.lifts) and is_shallowest_first(result.placements)
+  }
+
   var steps = Steps {}
-  for index, change in shorten(items) {
+  changes = shorten(items)
+  for index, change in changes {
+    invariant every done in changes[..index] { steps.has_steps_for(done) }
+    invariant steps.lifts.size == changes[..index].count(done => done is not :add(_, _))
+    invariant steps.placements.size == changes[..index].count(done => done is not :delete(_, _))
+
     slot = "{run_folder(run)}/{index}"
     match change {
       :delete(stamp, from) => steps.lifts.push(Step { fate: :deleted, place: from, slot, stamp })
@@ -69,6 +88,31 @@ pub fn Steps.of(root: io.Folder, items: [Item], run: Int) -> Steps {
   steps.lifts.sort_by_int(step => depth(step.place.path))
   steps.placements.sort_by_int(step => depth(step.place.path))
   steps
+}
+
+spec fn Steps.has_steps_for(self, change: Change) -> Bool {
+  match change {
+    :delete(stamp, from) => any lift in @lifts {
+      lift.fate is :deleted and lift.place == from and lift.stamp == stamp
+    }
+    :move(stamp, from, to) => any lift in @lifts {
+      lift.fate is :moved
+        and lift.place == from
+        and lift.stamp == stamp
+        and @placements.has(Step { ..lift, place: to })
+    }
+    :add(staged, to) => any step in @placements {
+      step.fate is :added
+        and step.place == to
+        and step.slot == staged_path(staged.batch, staged.operation)
+    }
+  }
+}
+
+spec fn is_shallowest_first(steps: [Step]) -> Bool {
+  every at in 1..steps.size {
+    depth(steps[at - 1].place.path) <= depth(steps[at].place.path)
+  }
 }
 
 fn linked_inodes(items: [Item], doomed: Doomed) -> Set<Int> {
