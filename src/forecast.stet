@@ -48,6 +48,48 @@ pub type Forecast {
   listings: Map<ItemId, Listing> = Map(),
   trial: Trial = Trial {},
 }
+  claim every (id, _) in @trial.left { id < @items.size }
+
+  // A trial's footprint has every file on the disk that it has deleted.
+  claim every id, item in @items {
+    if spot_before(@trial.left, @items, id) is not none and item.deleted_file() is some(file) {
+      @trial.footprint.destroyed.has(file)
+    }
+  }
+
+  // Until a trial is committed, every item's earlier spot can be told, and none is lost track of.
+  claim every method except [apply, commit, revert, set_spot] { continues_trial(old self, self) }
+
+pub spec fn Item.deleted_file(self) -> FoundFile? {
+  :found(path, stamp) = @source else return none
+  is_deleted = @start is not none and @spot is none
+  if is_deleted and not stamp.is_folder { FoundFile { path, stamp } } else { none }
+}
+
+pub spec fn Forecast.is_between_batches(self) -> Bool { @trial.left.is_empty() }
+
+// Where an item was before the current trial.
+spec fn spot_before(left: [(ItemId, Spot?)], items: [Item], id: ItemId) -> Spot? {
+  if left.first_where(entry => entry.0 == id) is some(entry) {
+    entry.1
+  } else {
+    items.get(id)?.spot
+  }
+}
+
+spec fn continues_trial(was: Forecast, now: Forecast) -> Bool {
+  was.items.size <= now.items.size
+    and now.trial.footprint.needs.has_all(was.trial.footprint.needs)
+    and every id, item in now.items {
+      if id < was.items.size {
+        item == Item { ..was.items[id], spot: item.spot }
+          and spot_before(now.trial.left, now.items, id)
+            == spot_before(was.trial.left, was.items, id)
+      } else {
+        spot_before(now.trial.left, now.items, id) == item.start
+      }
+    }
+}
 
 pub fn Forecast.new(root: io.Folder) -> Forecast {
   metadata = file_details.metadata_of(root)
@@ -62,6 +104,26 @@ pub fn Forecast.apply(
   operations: [Operation],
   approve: fn(Footprint) fails Refusal,
 ) -> Footprint {
+  proved require @is_between_batches()
+  claim @is_between_batches() and @items.size >= (old @items).size
+
+  // A batch that's refused leaves no trace, though more of the disk may have been listed.
+  claim if fails {
+    every id, item in @items {
+      if id < (old @items).size { item == (old @items)[id] } else { item.spot == item.start }
+    }
+  }
+
+  // No file is deleted without being listed.
+  claim if succeeds {
+    every id, item in @items {
+      if item.deleted_file() is some(file) {
+        result.destroyed.has(file)
+          or (id < (old @items).size and (old @items)[id].deleted_file() == file)
+      }
+    }
+  }
+
   {
     for index, operation in operations { @perform(operation, :added(batch, index)) }
     approve(@trial.footprint)
@@ -74,15 +136,48 @@ pub fn Forecast.apply(
 }
 
 fn Forecast.revert(edit self) {
+  claim @is_between_batches() and @items.size == (old @items).size
+  claim every id, was in old @items {
+    @items[id] == Item { ..was, spot: spot_before(old @trial.left, old @items, id) }
+  }
+
   trial = replace(edit @trial, Trial {})
-  for (id, spot) in reverse trial.left { @set_spot(id, spot) }
+  for at, (id, spot) in reverse trial.left {
+    invariant @is_between_batches() and @items.size == (old @items).size
+    invariant every other, was in old @items {
+      @items[other] == Item { ..was, spot: spot_before(trial.left[at..], old @items, other) }
+    }
+
+    @set_spot(id, spot)
+  }
 }
 
 // Only a batch's net effect is credited to it, so nothing relies on a name that it used in passing.
 fn Forecast.commit(edit self, batch: BatchId) -> Footprint {
+  claim identical(result, old @trial.footprint)
+  claim @is_between_batches() and @items.size == (old @items).size
+  claim every id, was in old @items {
+    @items[id] == Item { ..was, taken_by: @items[id].taken_by, moved_by: @items[id].moved_by }
+  }
+
+  // Each name that the batch filled or freed is credited to it.
+  claim every id, item in @items {
+    before = spot_before(old @trial.left, old @items, id)
+    before == item.spot or (@is_credited(before, batch) and @is_credited(item.spot, batch))
+  }
+
   trial = replace(edit @trial, Trial {})
   var seen = Set<ItemId>()
-  for (id, before) in trial.left {
+  for at, (id, before) in trial.left {
+    invariant every other: ItemId {
+      seen.has(other) == trial.left[..at].any(entry => entry.0 == other)
+    }
+
+    invariant every other, item in @items {
+      was = spot_before(trial.left[..at], old @items, other)
+      was == item.spot or (@is_credited(was, batch) and @is_credited(item.spot, batch))
+    }
+
     if not seen.add(id) or before == @items[id].spot { continue }
     edit item = @items[id]
     item.moved_by = batch
@@ -144,11 +239,22 @@ fn Forecast.delete_tree(edit self, first: ItemId) {
 }
 
 fn Forecast.relocate(edit self, id: ItemId, spot: Spot?) {
+  proved require @may_put(id, spot)
+
   @trial.left.push((id, @items[id].spot))
   @set_spot(id, spot)
 }
 
+// A file on the disk is only deleted once the footprint has it.
+spec fn Forecast.may_put(self, id: ItemId, spot: Spot?) -> Bool {
+  item = @items.get(id) else return true
+  file = Item { ..item, spot }.deleted_file() else return true
+  @trial.footprint.destroyed.has(file)
+}
+
 fn Forecast.set_spot(edit self, id: ItemId, spot: Spot?) {
+  proved require @is_between_batches() or @may_put(id, spot)
+
   if @items[id].spot is some(from) { _ = @listings[from.folder].items.swap_remove(from.name) }
   if spot is some(to) { @listings[to.folder].items[to.name] = id }
   @items[id].spot = spot
@@ -178,6 +284,10 @@ fn Forecast.free_spot(edit self, path: Str) -> Spot {
 
 // Operations look in a folder only by `child` and `children`, which note whose work they've seen.
 fn Forecast.child(edit self, folder: ItemId, name: Str) -> ItemId? {
+  claim if succeeds and @last_to_change(Spot { folder, name }) is some(batch) {
+    @trial.footprint.needs.has(batch)
+  }
+
   @load(folder)
   listing = @listings[folder]
   if listing.changed_by.get(name) is some(batch) { _ = @trial.footprint.needs.add(batch) }
@@ -185,6 +295,14 @@ fn Forecast.child(edit self, folder: ItemId, name: Str) -> ItemId? {
 }
 
 fn Forecast.children(edit self, id: ItemId) -> List<ItemId> {
+  claim if succeeds and @items[id].kind is :folder {
+    every name: Text {
+      if @last_to_change(Spot { folder: id, name }) is some(batch) {
+        @trial.footprint.needs.has(batch)
+      }
+    }
+  }
+
   if @items[id].kind is not :folder { return [] }
   @load(id)
   listing = @listings[id]
@@ -192,10 +310,21 @@ fn Forecast.children(edit self, id: ItemId) -> List<ItemId> {
   listing.items.values()
 }
 
+spec fn Forecast.last_to_change(self, spot: Spot) -> BatchId? {
+  listing = @listings.get(spot.folder) else return none
+  listing.changed_by.get(spot.name)
+}
+
+spec fn Forecast.is_credited(self, spot: Spot?, batch: BatchId) -> Bool {
+  if spot is some(named) { @last_to_change(named) == batch } else { true }
+}
+
 fn Forecast.load(edit self, folder: ItemId) {
   if @listings.has(folder) { return }
   var listing = Listing {}
   for (name, item) in @read_folder(folder) {
+    invariant continues_trial(old self, self)
+
     listing.items[name] = @items.size
     @items.push(item)
   }
@@ -205,6 +334,10 @@ fn Forecast.load(edit self, folder: ItemId) {
 
 // Returns what a folder holds on the disk.
 fn Forecast.read_folder(self, folder: ItemId) -> List<(Text, Item)> {
+  claim if succeeds {
+    every (_, item) in result { item.spot == item.start }
+  }
+
   :found(folder_path, _) = @items[folder].source else return []
   @root.list_names(folder_path).filter_map(name => {
     path = tree_paths.join(folder_path, name)

@@ -3,7 +3,7 @@ import io
 import ./batches { Queue }
 import ./forecast { BatchId, Footprint, Forecast }
 import ./refusals { Problem, Refusal }
-import ./stamps { Doomed, OwnTimes, is_as_accepted, may_destroy }
+import ./stamps { Doomed, OwnTimes, Stamp, is_as_accepted, may_destroy }
 
 // `future` is the folder after the batches that still fit, and `misfits` says why the others don't.
 pub data Review { future: Forecast, misfits: Map<BatchId, Text> }
@@ -23,6 +23,13 @@ pub fn review(root: io.Folder, queue: Queue, own: OwnTimes) -> Review {
     }
   }
 
+  // Every file that the forecast deletes is one that a waiting batch was accepted to destroy.
+  claim if succeeds {
+    every item in result.future.items {
+      if item.deleted_file() is some(file) { is_accepted_by_any(queue, file.stamp, own) }
+    }
+  }
+
   claim before Forecast.apply(_, id, operations, _) {
     id < queue.batches.size
       and queue.batches[id].state is :waiting(work)
@@ -31,6 +38,18 @@ pub fn review(root: io.Folder, queue: Queue, own: OwnTimes) -> Review {
 
   var future = Forecast(root), misfits = Map<BatchId, Text>()
   for id, batch in queue.batches {
+    invariant future.is_between_batches()
+    invariant every misfit, _ in misfits {
+      misfit < id
+        and queue.batches[misfit].is_waiting()
+        and (Forecast.apply(batch: misfit) failed _
+          or queue.batches[misfit].needs.any(need => misfits.has(need)))
+    }
+
+    invariant every item in future.items {
+      if item.deleted_file() is some(file) { is_accepted_by_any(queue, file.stamp, own) }
+    }
+
     :waiting(work) = batch.state else continue
     if batch.needs.first_where(need => misfits.has(need)) is some(need) {
       misfits[id] = queue.batches[need].blocks_dependent()
@@ -46,6 +65,12 @@ pub fn review(root: io.Folder, queue: Queue, own: OwnTimes) -> Review {
   }
 
   Review { future, misfits }
+}
+
+spec fn is_accepted_by_any(queue: Queue, file: Stamp, own: OwnTimes) -> Bool {
+  any batch in queue.batches {
+    batch.state is :waiting(work) and is_as_accepted(work.doomed, file, own)
+  }
 }
 
 // A batch gains a need if an earlier one didn't fit when it was queued, and fits again now.
