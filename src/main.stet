@@ -10,7 +10,7 @@ import ./operations { BadLine }
 import ./refusals { Refusal }
 import ./staging
 import ./startup
-import ./store { Unusable }
+import ./store { Unusable, is_own }
 
 // Files are only removed, saved or created in the state folder. Anywhere else, the only change is a
 // rename that can't replace anything.
@@ -50,11 +50,6 @@ claim never uses files except [
   io.File.close,
   file_details.set_metadata,
 ]
-
-// Without two dots in a row, a path can't climb back out.
-spec fn is_own(path: Str) -> Bool {
-  path.starts_with(".finish-updates/") and not path.contains("..")
-}
 
 // Queues file operations for a folder, and performs their net effect at the next start.
 data Options { command: Command }

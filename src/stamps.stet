@@ -35,6 +35,12 @@ pub fn Stamp.resembles(self, now: Stamp) -> Bool {
 // Whether `now` is of the same folder, or of the same file with nothing done to it but this
 // program's renames.
 pub fn Stamp.matches(self, now: Stamp, own: OwnTimes) -> Bool {
+  claim if not now.is_folder {
+    result
+      == (now == self
+        or (own.by_inode.get(now.inode) is some(changed) and now == Stamp { ..self, changed }))
+  }
+
   @resembles(now)
     and (@is_folder or @changed == now.changed or own.by_inode.get(now.inode) == now.changed)
 }
@@ -72,6 +78,18 @@ pub fn OwnTimes.note(edit self, known: Stamp, now: Stamp) {
 // Judges a file that a start may have renamed, between `earliest` and `latest`, without living to
 // save the time.
 pub fn OwnTimes.recover(edit self, known: Stamp, now: Stamp, earliest: FileTime, latest: FileTime) {
+  // A change from outside that time, or to a file that was seen rewritten, never becomes our own.
+  claim if not (earliest <= now.changed <= latest) or (old @rewritten).has(now.inode) {
+    @by_inode == old @by_inode
+  }
+
+  // A rename in that time does.
+  claim if known.resembles(now)
+      and earliest <= now.changed <= latest
+      and not (old @rewritten).has(now.inode) {
+    known.matches(now, self)
+  }
+
   if known.inode != now.inode or known.matches(now, self) { return }
   if earliest <= now.changed <= latest { @note(known, now) } else { _ = @rewritten.add(now.inode) }
 }

@@ -11,7 +11,7 @@ import system { FileTime }
 import ./forecast { BatchId, Item }
 import ./plan { Change, Place, shorten }
 import ./refusals { Problem, problem_of }
-import ./stamps { Doomed, OwnTimes, Stamp, may_destroy, stamp_at }
+import ./stamps { Doomed, OwnTimes, Stamp, is_as_accepted, may_destroy, stamp_at }
 import ./store { kept_path, run_folder, staged_path }
 import ./tree_paths { depth, parent, state_folder }
 
@@ -49,6 +49,23 @@ pub fn Steps.of(root: io.Folder, items: [Item], run: Int) -> Steps {
     }
   }
 
+  // The doomed files are just those that the forecast deletes.
+  claim if succeeds {
+    (every item in items {
+      if item.deleted_file() is some(file) { result.doomed.has(file.stamp.inode) }
+    })
+      and every _, stamp in result.doomed {
+        any item in items {
+          item.spot is none and item.source is :found(_, found) and found == stamp
+        }
+      }
+  }
+
+  // No two lifts share a slot.
+  claim if succeeds {
+    every lift in result.lifts { result.lifts.count(other => other.slot == lift.slot) == 1 }
+  }
+
   // So a folder is lifted after what's in it, and placed before.
   claim if succeeds {
     is_shallowest_first(result.lifts) and is_shallowest_first(result.placements)
@@ -57,6 +74,11 @@ pub fn Steps.of(root: io.Folder, items: [Item], run: Int) -> Steps {
   var steps = Steps {}
   changes = shorten(items)
   for index, change in changes {
+    invariant every lift in steps.lifts {
+      steps.lifts.count(other => other.slot == lift.slot) == 1
+        and any number in 0..index { lift.slot == "{run_folder(run)}/{number}" }
+    }
+
     invariant every done in changes[..index] { steps.has_steps_for(done) }
     invariant steps.lifts.size == changes[..index].count(done => done is not :add(_, _))
     invariant steps.placements.size == changes[..index].count(done => done is not :delete(_, _))
@@ -129,6 +151,18 @@ fn linked_inodes(items: [Item], doomed: Doomed) -> Set<Int> {
 pub fn Steps.lift(self, root: io.Folder, edit own: OwnTimes) {
   claim if succeeds {
     every step in @placements { io.Folder.exists(path: step.slot) returned true }
+  }
+
+  // An item is checked just before it's lifted, and again in its slot.
+  claim before Steps.rename(_, _, step, from, _, _, _) {
+    last Steps.check_unchanged(step: step, path: from) returned _
+      or last has_both_names(step: step) returned true
+  }
+
+  claim if succeeds {
+    every step in @lifts {
+      Steps.check_unchanged(step: step, path: step.slot) returned _
+    }
   }
 
   in_waves(root, @lifts.reversed(), step => attempt(step, () => {
@@ -316,6 +350,23 @@ pub fn Steps.lifted_inodes(self, root: io.Folder) -> Set<Int> {
 
 // Checks that the step's item is at `path`, and that a deleted folder has only doomed files in it.
 fn Steps.check_unchanged(self, root: io.Folder, step: Step, path: Str, own: OwnTimes) {
+  claim if succeeds {
+    any stamp_at(_, at) returned some(now) {
+      at == path
+        and step.stamp.resembles(now)
+        and (path != step.place.path or not @doomed.has(now.inode) or step.stamp.matches(now, own))
+    }
+  }
+
+  claim if succeeds {
+    every stamp_at(_, at) returned found {
+      at == path
+        or not (found is some(file)
+          and not file.is_folder
+          and not is_as_accepted(@doomed, file, own))
+    }
+  }
+
   now = stamp_at(root, path) else fail step.obstacle(:missing)
 
   // The change time only matters for a doomed file, before its rename hides it.

@@ -11,6 +11,11 @@ import ./tree_paths { last_name, parent, state_folder }
 
 const state_path = ".finish-updates/state.json"
 
+// The path is in the state folder. Without two dots in a row, it can't climb back out.
+pub spec fn is_own(path: Str) -> Bool {
+  path.starts_with(".finish-updates/") and not path.contains("..")
+}
+
 // In any phase but `idle`, the folder is partly updated.
 pub type Phase = idle | lifting | placing | unplacing | restoring
 
@@ -91,7 +96,9 @@ pub fn Store.sweep(self) {
   // In any other phase, a run's folder may have the only copy of a file that's to be kept.
   proved require @saved.phase is :idle
 
-  // So it spares what's been set aside, and what a waiting batch adds.
+  claim before io.Folder.remove_tree(_, path, _) { is_own(path) }
+
+  // It spares what's been set aside, and what a waiting batch adds.
   claim before io.Folder.remove_tree(_, path, _) {
     last Store.leftover_path returned leftover and leftover == path
   }
@@ -104,6 +111,7 @@ pub fn Store.sweep(self) {
 
 // If a name in the state folder is that of a run or of a settled batch, returns that one's folder.
 fn Store.leftover_path(self, name: Str) -> Text? {
+  claim if result is some(path) { is_own(path) }
   claim if result is some(path) {
     any number: Size {
       path == run_folder(number)
