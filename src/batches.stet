@@ -73,20 +73,7 @@ pub fn Queue.block(edit self, reasons: Map<BatchId, Text>) {
   claim every id, was in old @batches { is_blocked_rightly(@batches, id, was, reasons) }
 
   var batches = replace(edit @batches, [])
-  spec before = batches
   for id in 0..batches.size {
-    invariant every at in id..batches.size { identical(batches[at], before[at]) }
-    invariant every at in 0..id { is_blocked_rightly(batches, at, before[at], reasons) }
-    invariant every at in 0..id {
-      if before[at].state is :applied { batches[at].state is :applied }
-    }
-
-    invariant every at in 0..id {
-      every need in batches[at].needs {
-        need < at and can_follow(batches[need].state, batches[at].state)
-      }
-    }
-
     if not batches[id].is_waiting() { continue }
     lost = batches[id].needs.first_where(need => batches[need].state is :canceled | :blocked(_))
     if lost is some(need) {

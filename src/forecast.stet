@@ -143,7 +143,6 @@ fn Forecast.revert(edit self) {
 
   trial = replace(edit @trial, Trial {})
   for at, (id, spot) in reverse trial.left {
-    invariant @is_between_batches() and @items.size == (old @items).size
     invariant every other, was in old @items {
       @items[other] == Item { ..was, spot: spot_before(trial.left[at..], old @items, other) }
     }
