@@ -104,3 +104,17 @@ test "undoing a batch never destroys a file that was reinstalled over the one th
     expect tree() == disks.untouched
   }
 }
+
+test "placing one name of a file doesn't block deleting a folder that has another" {
+  set_time_limit(120s)
+  io.make_folders("app/old")
+  file_details.make_hard_link_in(io.Folder.open_to_edit("app"), "a", "old/z")
+  queue("tidy", "move a c; delete-tree old")
+  queue_refused()
+
+  // Time passes between the two halves, so that each rename sets a different time.
+  _ = start_until_killed(each(20..=28))
+  _ = start_until_killed(each(0..=24))
+  expect commands.finish("app") == ["applied tidy", refused]
+  expect tree() == "b=B c=A d/ d/e/ d/e/y=Y d/x=X"
+}

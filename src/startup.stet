@@ -60,7 +60,12 @@ pub fn finish(edit opened: Store) {
 fn recover_times(edit opened: Store) {
   steps = load_steps(opened)
   planned = stamp_at(opened.root, steps_path(opened.saved.run)) else return
-  lifted = opened.saved.renamed.union(steps.lifted_inodes(opened.root))
+  lifted = match opened.saved.phase {
+    :idle | :lifting => steps.lifted_inodes(opened.root)
+    :placing | :unplacing => Set.of(steps.lifts.map(step => step.stamp.inode))
+    :restoring => copy opened.saved.renamed
+  }
+
   before = opened.saved.own_times
   steps.recover_times(opened.root, began: planned.changed, lifted, edit opened.saved.own_times)
   if opened.saved.own_times != before { opened.save() }
