@@ -135,6 +135,7 @@ table Concurrent | arguments: Str {
 }
 
 test "two commands at once act as if one ran after the other" with scenarios {
+  set_time_limit(120s)
   with_app(() => {
     queue("base", "mkdir n")
     write_file("batch", "add v2 n/c")
@@ -145,6 +146,7 @@ test "two commands at once act as if one ran after the other" with scenarios {
 }
 
 test "whatever fails, a batch is queued or canceled whole, or not at all" with scenarios {
+  set_time_limit(120s)
   with_app(() => {
     queue("base", "add v2 c")
     write_file("batch", "mkdir n\nreplace v3 a")

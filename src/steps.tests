@@ -1,5 +1,6 @@
 import file_details
 import system { FakeDisk }
+import ./disks
 import ./forecast { Forecast }
 import ./operations { parse }
 
@@ -72,4 +73,20 @@ test "a lift that a power cut left under both names is completed" {
 
   steps.place(root, edit own)
   expect not root.exists("a") and root.read_text("c") == "a"
+}
+
+test "undoing a move doesn't hide a rewrite of the file from its other name" {
+  root = io.Folder.open_to_edit("app")
+  var own = OwnTimes {}
+  file_details.make_hard_link_in(root, "a", "c")
+  steps = steps_for(root, "move a moved; delete c")
+  steps.lift(root, edit own)
+  steps.place(root, edit own)
+
+  Fs.time += 1_000_000_000
+  is_rewritten = each(false, true)
+  if is_rewritten { disks.reinstall("moved", "N") }
+  expect steps.unplace(root, edit own) == [] and steps.restore(root, edit own) == []
+  now = stamp_at(root, "c") else panic("it was put back")
+  expect may_destroy(steps.doomed, now, own) == not is_rewritten
 }
