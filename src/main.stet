@@ -10,6 +10,7 @@ import ./operations { BadLine }
 import ./refusals { Refusal }
 import ./staging
 import ./startup
+import ./steps
 import ./store { Unusable, is_own }
 
 // Files are only removed, saved or created in the state folder. Anywhere else, the only change is a
@@ -19,6 +20,7 @@ claim before io.Folder.save(_, path, _, _, _) { is_own(path) }
 claim before io.Folder.create_new(_, path, _, _, _) { is_own(path) }
 claim before io.Folder.make_folders(_, path, _, _) { path == ".finish-updates" or is_own(path) }
 claim before io.Folder.rename_new(_, _, _, _, into) { into is none }
+claim never uses io.Folder.rename_new except [steps.Steps.rename]
 
 // Those paths start at the one folder that's opened for changes, or in its state folder.
 claim before io.Folder.open_to_edit(_) { io.Folder.open_to_edit never called }

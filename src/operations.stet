@@ -30,6 +30,15 @@ pub fn parse(contents: [u8]) -> List<Operation> {
 
 // Returns none for a blank line or a comment.
 fn parse_line(line: Str) -> Operation? {
+  // No batch can name a place above the folder, or the program's own files.
+  claim if succeeds and result is some(operation) {
+    match operation {
+      :add(_, path) | :replace(_, path) => is_target(path)
+      :make_folder(path) | :delete(path) | :delete_tree(path) => is_target(path)
+      :move(from, to) => is_target(from) and is_target(to)
+    }
+  }
+
   words = shlex.split(line, skip_comments: true)
     else fail Invalid { reason: "a quote or an escape is left open" }
 
@@ -43,6 +52,12 @@ fn parse_line(line: Str) -> Operation? {
     ["delete-tree", path] => :delete_tree(parse_target(path))
     [verb, ..] => fail Invalid { reason: "expected {usage(verb)}" }
   }
+}
+
+spec fn is_target(path: Str) -> Bool {
+  path != ".finish-updates"
+    and not path.starts_with(".finish-updates/")
+    and every name in path.split('/') { name is not "" | "." | ".." }
 }
 
 table usage(verb: Str) -> Str {
@@ -62,13 +77,7 @@ fn parse_path(word: Str) -> TreePath {
 }
 
 fn parse_target(word: Str) -> TreePath {
-  // No batch can name a place above the folder, or the program's own files.
-  claim if succeeds {
-    result == word
-      and (every name in word.split('/') { name is not "" | "." | ".." })
-      and word != ".finish-updates"
-      and not word.starts_with(".finish-updates/")
-  }
+  claim if succeeds { result == word and is_target(word) }
 
   if word.cut('/').0 == state_folder { fail Invalid { reason: "{state_folder} is reserved" } }
   parse_path(word)
