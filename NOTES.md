@@ -6,6 +6,9 @@
   deletes a log which is still growing is blocked.
 - **Does a batch rely on an earlier one whose file it only replaces or deletes?** Taken as yes.
   Without the earlier batch it would destroy another file than the one that it was checked against.
+- **Must rule 2 hold for a rewrite that keeps a file's size and modification time, made while
+  `finish` is running?** It doesn't at the moments that README.md lists under "At startup". Closing
+  those would mean reading every file that's to be destroyed, which was taken as too slow.
 
 ## Rules that must always hold
 1. After a restart, my folder is what it would be if every applied batch had run in order.
@@ -24,8 +27,8 @@
   left out when new ones are checked. If it fits again, a new one that overlaps it is blocked.
 - Deleting a file that has gone since the batch was queued blocks the batch.
 - A move takes whatever is at its path at startup, even a newer file, since that destroys nothing.
-- If someone changes a path while an update is half done, their file stays. An old file that can't
-  go back is kept as .finish-updates/kept-…, which the result names, until a person removes it.
+- If someone changes a path while an update is half done, their file stays. A file that can't go
+  back is kept as .finish-updates/kept-…, which the result names, until a person removes it.
 - While an update is half done, `queue`, `cancel` and `plan` are refused.
 - `finish` repeats its last result until another batch is queued.
 - A batch's name has letters, digits and `._+-~@`, and can be used again once it's settled.

@@ -75,33 +75,91 @@ logins, and enable `finish-updates@opt-suite.service`. If it fails, logins still
 renames everything that's moved or added to its final path. It saves which half it's in, and removes
 deleted files last, from its own folder.
 
-It's meant for a local journaling file system, such as ext4. It assumes that inode numbers last, and
-that a power cut can't undo a rename yet keep the change time that it set. Where that's false, a
-file looks newer, and its batch is blocked.
+It's meant for a local journaling file system, such as ext4. It assumes that inode numbers last,
+that a power cut can't undo a rename yet keep the change time that it set, and that a rename dates a
+file no later than the folder that it leaves. Where that's false, a file looks newer, and its batch
+is blocked.
+
+A file that's rewritten in place with the same size and modification time, as by `cp -a`, shows only
+in its change time, which a rename sets too. So `finish` records the times that its own renames set,
+and after a kill it works them out from its own folder's. It misses such a rewrite only if that's
+made while `finish` is running: at the instant that it renames the file, or before a kill that keeps
+it from saving the time. The same readings of a clock that has been set back count as running, and
+for a file with several names, so do the 10 ms after the last rename.
 
 ## What's proved, and what isn't
 
-Proved:
-- Files are only removed, saved or created in .finish-updates. The only other change is a rename
-  that can't replace anything.
-- A waiting batch can be canceled exactly when no waiting batch is recorded as relying on it, and
-  none is marked as applied unless those that it relies on are. Finding what a batch relies on is
-  only tested.
+The proofs are about the calls that the program makes and the answers that it gets. None covers what
+the disk does in between, or in a crash. The numbers are those of the rules in [NOTES.md](NOTES.md).
+
+**1. The same tree.** Proved:
 - Handling just the items that the plan picks leaves every item with the folder and name that were
-  forecast for it, or deleted. None is picked twice, or if it ends where it began. The forecast, and
-  turning those items into renames, are only tested.
-- A batch passes its check at startup only if each file that it was found to destroy has the inode,
-  size and times that were recorded. Finding those files, and checking them again around each
-  rename, are only tested. The change time is left out for a file that this update has renamed, such
-  as one that it put back. There a rewrite in place that keeps the size and the modification time
-  would go unnoticed.
-- When `finish` succeeds, no batch is waiting. Leftovers are never cleared while a run is under way.
+  forecast for it, or deleted. None is picked twice, or if it ends where it began. This rests on the
+  forecast being a tree, which is checked at run time.
+- Each picked item gets the steps that take it from where it was found or staged to its forecast
+  path. There are no other steps, no two items are lifted to one slot, and they're in order of
+  depth.
+- A batch that's refused or doesn't fit changes no item in the forecast.
 
-Only tested:
-- The tree is the same as after running every accepted operation in order, against a plain model.
+What each operation does to the forecast, and that the steps add up to its tree, are only tested.
+
+**2. Newer files.** Proved:
+- A run is planned to delete or replace only files that are exactly as they were recorded for a
+  waiting batch: the same inode, size and times, or with a change time that's recorded as the
+  program's own. Recording them when the batch is queued is only tested.
+- Each item is checked again just before it's lifted, and once more in its slot. So is each file
+  that's seen in a deleted folder. The change time is left out for the item in the slot, and for
+  one that's only moved. Completing a rename that a power cut left under both names skips the first
+  check.
+- After an interruption, a change time outside the span that's worked out for the program's renames
+  isn't taken for its own.
+
+Working out that span, noting times after renames, listing a deleted folder for those checks, and
+sparing newer files while a batch is undone are only tested.
+
+**3. Relying on a batch.** Proved:
+- Between runs, a waiting batch can be canceled exactly when no waiting batch is recorded as relying
+  on it, and none is marked as applied unless those that it relies on are.
+- Each name that a batch fills or frees is credited to it. Looking up a name, or listing a folder,
+  notes the batches that are credited there, and a later operation of the batch can't lose them.
+
+That each operation looks at the right names, and saving those notes, are only tested.
+
+**4. Interruptions.** Proved: when `finish` succeeds, no batch is waiting. No phase is left for the
+next until its work has succeeded. Leftovers are never cleared while a run is under way, and are
+only the folders of runs and of batches that aren't waiting. Resuming is only tested.
+
+**5. A true result.** Proved:
+- Only `finish` blocks a batch: if its review refused it, if a step met an obstacle in its name, or
+  if it relies on a blocked one. Every other batch is left as it was.
+- Batches are marked as applied only in the placing phase, once each placement has been renamed
+  into place, or its slot was found empty or under both names, and a sync has followed. That phase
+  begins only after every slot was seen full.
+- After an obstacle, the phase that's saved goes back. `queue` and `cancel` change the queue only
+  after checking that no run is under way.
+- A batch's line begins with `applied` exactly when it's marked so.
+
+Which batch an obstacle is charged to, which folders are synced, and undoing are only tested.
+
+**6. Nothing outside.** Proved:
+- Files are only removed, saved or created by paths that begin with `.finish-updates/` and have no
+  `..`, and only a copy that was just created there is written or given a mode. The only other
+  changes are making that folder, and renames that can't replace anything.
+- A path that a batch file gives for FOLDER is relative, has no `.` or `..`, and isn't in
+  .finish-updates.
+
+Checked at run time: no link is followed, and no write or rename leaves FOLDER.
+
+**The tests** include:
+- Random trees and queues against a plain model, which says what's accepted, which cancels are
+  refused, what's blocked and what the tree is. They meet outside changes, hard links, a folder
+  that can't be changed, repeated kills and power cuts. When others change the folder between
+  killed starts, the test only accounts for each file, and not for its path.
 - On a simulated disk: a kill, a power cut, a disk error, a second command or a newer file at each
-  file operation, repeated power cuts, and undoing a blocked batch.
-- On a real one: repeated kills, running programs, and links that lead out of the folder. A run of
-  100,000 each of replacements, moves and deletions took 23 s and 330 MB.
+  file operation, and a reinstall after a kill at each change. All but one of the power-cut tests
+  hide change times.
+- On a real one: repeated kills, a reinstall after a kill at each rename and sync, running programs,
+  and links that lead out of the folder. A run of 100,000 each of replacements, moves and deletions
+  took 24 s and 330 MB.
 
-Checked at run time: no write leaves FOLDER. Not tested: the systemd unit, and a real power cut.
+Not tested: the systemd unit, a real power cut, and XFS or Btrfs.
