@@ -50,6 +50,16 @@ test "a resumed deletion leaves a newer file at the same path" {
   expect tree() == "a=newer b=B d=newer"
 }
 
+test "a resumed deletion leaves a file that was installed again by a hard link" {
+  file_details.make_hard_link("app/a", "cached")
+  queue("remove", "delete a; delete b")
+  interrupt_after(:lifting)
+  Fs.time += 1_000_000_000
+  file_details.make_hard_link("cached", "app/a")
+  expect commands.finish("app") == ["blocked remove: a has changed since the batch was queued"]
+  expect tree() == disks.untouched
+}
+
 test "a resumed replacement keeps both the newer file and the old one" {
   queue("update", "replace v2 a; replace v2 b")
   interrupt_after(:lifting)
