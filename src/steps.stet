@@ -153,10 +153,11 @@ pub fn Steps.lift(self, root: io.Folder, edit own: OwnTimes) {
     every step in @placements { io.Folder.exists(path: step.slot) returned true }
   }
 
-  // An item is checked just before it's lifted, and again in its slot.
+  // An item is checked just before it's lifted, and again in its slot. Only a move, which keeps the
+  // file, may take a name without that check.
   claim before Steps.rename(_, _, step, from, _, _, _) {
     last Steps.check_unchanged(step: step, path: from) returned _
-      or last has_both_names(step: step) returned true
+      or (step.fate is :moved and last has_both_names(step: step) returned true)
   }
 
   claim if succeeds {

@@ -1,0 +1,43 @@
+// Something is installed at a path that's free while an update is half done.
+import file_details
+import io
+import system { FakeLog }
+import unix { FakeProcess }
+import ./commands
+import ./disks { queue, sample_disk }
+import ./faults { start_until_killed }
+import ./stamps { stamp_at }
+
+with Fs, Disk, FileInfo, FileControl = sample_disk(),
+  Process = FakeProcess.new(),
+  Log = FakeLog.new()
+
+type Arrival = file | hard_link | symbolic_link | folder
+
+// A hard link is to "cached", which is outside the folder.
+fn install(arrival: Arrival, name: Str) {
+  match arrival {
+    :file => io.save("app/{name}", "newer")
+    :hard_link => file_details.make_hard_link("cached", "app/{name}")
+    :symbolic_link => file_details.make_symlink("b", "app/{name}")
+    :folder => Fs.write_file("app/{name}/inner", "newer")
+  }
+}
+
+test "whatever is installed between starts stays, whether the update goes on or is undone" {
+  set_time_limit(120s)
+  file_details.make_hard_link("app/a", "cached")
+  queue("update", each("delete a", "replace v2 a", "move a c") + each("", "; add v2 d/e/f"))
+  file_details.chmod("app/d/e", 0o555)
+  changes = each(0..=90)
+  has_ended = start_until_killed(changes)
+  if changes == 90 { expect has_ended }  // So no point was left out.
+  name = each("a", "c")
+  if has_ended or io.exists("app/{name}") { return }
+
+  install(each(Arrival.all), name)
+  installed = stamp_at(io.Folder.open_to_read("app"), name) else panic("it was just installed")
+  _ = start_until_killed(each(0, 8))
+  _ = commands.finish("app")
+  expect stamp_at(io.Folder.open_to_read("app"), name) is some(now) and installed.resembles(now)
+}
