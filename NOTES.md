@@ -26,6 +26,8 @@
 - Only `finish` blocks a batch, and that's final. Until then, a batch that has stopped fitting is
   left out when new ones are checked. If it fits again, a new one that overlaps it is blocked.
 - Deleting a file that has gone since the batch was queued blocks the batch.
+- A file that's installed where a half-done update has deleted one stays, and the batch is applied.
+  If it's a hard link to the deleted file, the batch may be blocked instead.
 - A move takes whatever is at its path at startup, even a newer file, since that destroys nothing.
 - If someone changes a path while an update is half done, their file stays. A file that can't go
   back is kept as .finish-updates/kept-…, which the result names, until a person removes it.

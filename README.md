@@ -109,8 +109,8 @@ What each operation does to the forecast, and that the steps add up to its tree,
   program's own. Recording them when the batch is queued is only tested.
 - Each item is checked again just before it's lifted, and once more in its slot. So is each file
   that's seen in a deleted folder. The change time is left out for the item in the slot, and for
-  one that's only moved. Completing a rename that a power cut left under both names skips the first
-  check.
+  one that's only moved. Only a move skips the first check, to complete a rename that a power cut
+  left under both names.
 - After an interruption, a change time outside the span that's worked out for the program's renames
   isn't taken for its own.
 

@@ -167,9 +167,14 @@ pub fn Steps.lift(self, root: io.Folder, edit own: OwnTimes) {
   }
 
   in_waves(root, @lifts.reversed(), step => attempt(step, () => {
-    if root.exists(step.slot) { return @drop_second_name(root, step, edit own) }
-    @check_unchanged(root, step, step.place.path, own)
-    @rename(root, step, step.place.path, step.slot, edit own)
+    if not root.exists(step.slot) {
+      @check_unchanged(root, step, step.place.path, own)
+      @rename(root, step, step.place.path, step.slot, edit own)
+    } else if step.fate is :moved {
+      @drop_second_name(root, step, edit own)
+    } else if has_both_names(root, step) {
+      fail step.obstacle(:newer)
+    }
   }))
 
   // A newer file may have arrived between a check and its rename. None can arrive in a slot.
@@ -177,11 +182,13 @@ pub fn Steps.lift(self, root: io.Folder, edit own: OwnTimes) {
     attempt(step, () => @check_unchanged(root, step, step.slot, own))
   }
 
-  // From here on, an empty slot means that its item has been placed.
+  // From here on, an item has been placed if its slot is empty, or if it's under both names.
   for step in @placements {
     if not root.exists(step.slot) {
       fail Obstacle { batch: step.place.batch, problem: :missing, path: step.slot }
     }
+
+    if stamp_in_reach(root, step.place.path) is not none { fail step.obstacle(:taken) }
   }
 }
 
@@ -300,12 +307,20 @@ pub fn Steps.recover_times(
   for step in @lifts + @placements {
     if step.fate is not :added and not lifted.has(step.stamp.inode) { continue }
     is_linked = @linked.has(step.stamp.inode)
-    if not is_linked and not step.may_be_destroyed() { continue }
     is_held = root.exists(step.slot)
-    if is_held and not is_linked { continue }
-    now = stamp_in_reach(root, if is_held { step.slot } else { step.place.path }) else continue
+    if not is_linked and not is_held and not step.may_be_destroyed() { continue }
+
+    // A held file that's at its path as well has a second name. No deletion takes that for its own.
+    if not is_linked and is_held and step.fate is :deleted { continue }
+    path = if is_held and is_linked { step.slot } else { step.place.path }
+    now = stamp_in_reach(root, path) else continue
     folder = stamp_at(root, parent(step.slot)) else continue
-    latest = if is_linked { FileTime.of(folder.changed.moment() + tick) } else { folder.changed }
+    latest = if is_held or is_linked {
+      FileTime.of(folder.changed.moment() + tick)
+    } else {
+      folder.changed
+    }
+
     own.recover(step.stamp, now, earliest: began, latest)
   }
 }
@@ -321,16 +336,18 @@ fn stamp_in_reach(root: io.Folder, path: Str) -> Stamp? {
   }
 }
 
-// On some disks, a power cut during a rename between folders leaves the item under both names.
+// On some disks, a power cut during a rename between folders leaves the item under both names. So
+// does an installer that links the same file in again.
 fn has_both_names(root: io.Folder, step: Step) -> Bool {
   root.stat(step.slot) is some(held)
     and root.stat(step.place.path) is some(other)
     and held.is_same_file(other)
 }
 
-// Completes such a rename into a slot, by moving the name that's left over next to the slot.
+// Completes such a rename into a slot, by moving the name that's left over next to the slot. A name
+// that someone else gave the file is spared, since that set its change time.
 fn Steps.drop_second_name(self, root: io.Folder, step: Step, edit own: OwnTimes) {
-  if not has_both_names(root, step) { return }
+  if own.rewritten.has(step.stamp.inode) or not has_both_names(root, step) { return }
   var number = 0
   while root.exists("{step.slot}.{number}") { number += 1 }
   @rename(root, step, step.place.path, "{step.slot}.{number}", edit own)
