@@ -41,3 +41,17 @@ test "whatever is installed between starts stays, whether the update goes on or 
   _ = commands.finish("app")
   expect stamp_at(io.Folder.open_to_read("app"), name) is some(now) and installed.resembles(now)
 }
+
+test "whatever takes the place of a folder that's gone, the resumed update is applied" {
+  set_time_limit(120s)
+  queue("update", "move d/e/y y; " + each("delete-tree d", "move d n"))
+  changes = each(0..=60)
+  has_ended = start_until_killed(changes)
+  if changes == 60 { expect has_ended }
+  if io.exists("app/d") { return }
+
+  io.save("cached", "newer")
+  install(each(Arrival.all), "d")
+  expect commands.finish("app") == ["applied update"]
+  expect io.read_text("app/y") == "Y"
+}
