@@ -339,7 +339,8 @@ fn stamp_in_reach(root: io.Folder, path: Str) -> Stamp? {
 // On some disks, a power cut during a rename between folders leaves the item under both names. So
 // does an installer that links the same file in again.
 fn has_both_names(root: io.Folder, step: Step) -> Bool {
-  root.stat(step.slot) is some(held)
+  stamp_in_reach(root, step.place.path) is not none
+    and root.stat(step.slot) is some(held)
     and root.stat(step.place.path) is some(other)
     and held.is_same_file(other)
 }
