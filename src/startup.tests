@@ -201,3 +201,33 @@ test "a damaged count of runs is reported" {
   expect commands.finish("app") fails store.Unusable { .. }
   expect tree() == disks.untouched
 }
+
+test "a batch that couldn't be undone isn't run a second time" {
+  queue("swap", "move a t; move b a; move t b")
+  queue("refused", "add v2 d/e/z")
+  file_details.chmod("app/d/e", 0o555)
+  expect interrupt_after(:placing) fails Obstacle { problem: :denied, .. }
+  for name in ["a", "b"] { io.save("app/{name}", io.read_text("app/{name}") + "+") }
+  expect commands.finish("app") == [
+    "blocked swap: it was begun, and couldn't be undone",
+    "  b was changed during the update, and is left as it is",
+    "  a was changed during the update, and is left as it is",
+    "blocked refused: d/e/z can't be changed: permission denied",
+  ]
+  expect tree() == "a=B+ b=A+ d/ d/e/ d/e/y=Y d/x=X"
+}
+
+test "a move whose file was set aside doesn't take the one that was left in its way" {
+  queue("backup", "move a c")
+  queue("install", "add v2 a; add v2 d/e/z")
+  file_details.chmod("app/d/e", 0o555)
+  expect interrupt_after(:placing) fails Obstacle { problem: :denied, .. }
+  io.save("app/a", "edited")
+  expect commands.finish("app") == [
+    "blocked backup: it was begun, and couldn't be undone",
+    "  the old a couldn't go back, and is now .finish-updates/kept-run-1-0",
+    "blocked install: d/e/z can't be changed: permission denied",
+    "  a was changed during the update, and is left as it is",
+  ]
+  expect tree() == "a=edited b=B d/ d/e/ d/e/y=Y d/x=X"
+}
