@@ -94,6 +94,18 @@ test "undoing a batch leaves a new folder that someone has put a file in" {
   expect tree() == "{disks.untouched} n/ n/theirs=newer"
 }
 
+test "the result says where a changed file went when its folder was moved back" {
+  queue("install", "move d n; add v2 n/f; add v2 n/e/z")
+  file_details.chmod("app/d/e", 0o555)
+  expect interrupt_after(:placing) fails Obstacle { problem: :denied, .. }
+  io.save("app/n/f", "newer")
+  expect commands.finish("app") == [
+    "blocked install: n/e/z can't be changed: permission denied",
+    "  n/f was changed during the update, and is left in its folder, which went back to d",
+  ]
+  expect tree() == "a=A b=B d/ d/e/ d/e/y=Y d/f=newer d/x=X"
+}
+
 test "a batch whose staged file is lost is blocked" {
   queue("update", "replace v2 a")
   if each(false, true) { interrupt_after(:idle) }
