@@ -108,3 +108,28 @@ pub fn lock_random(edit rng: random.Rng, tree: Tree) -> Text? {
   file_details.set_metadata(io.Folder.open_to_edit("app"), path, mode: 0o555)
   tree[path].id
 }
+
+// Reads a folder as the model's tree, in which each file's id is its contents.
+pub fn read_tree(with_own_files: Bool = false) -> Tree {
+  root = io.Folder.open_to_read("app")
+  entries =
+    root.walk("", _ => true).filter(entry => with_own_files or not entry.name.starts_with("."))
+
+  Map.of_pairs(entries.map(entry => {
+    contents = if entry.stat.kind is :folder { none } else { some(root.read_text(entry.name)) }
+    (copy entry.name, Node { id: copy contents else "", contents })
+  }))
+}
+
+// Adds a + to some of the files, in place or by saving a new one.
+pub fn edit_random(edit rng: random.Rng) {
+  root = io.Folder.open_to_edit("app")
+  for path, node in read_tree() {
+    contents = node.contents else continue
+    match rng.below(3) {
+      0 => root.open_to_write(path).write_at(contents.size, "+")
+      1 => root.save(path, "{contents}+")
+      else => {}
+    }
+  }
+}

@@ -160,6 +160,13 @@ fn prepare_run(edit opened: Store) {
       and any Queue.block(_, reasons) returned _ { identical(reasons, reviewed.misfits) }
   }
 
+  // A batch that left a file out of place is never run again.
+  claim if succeeds {
+    every id, batch in opened.saved.queue.batches {
+      not (batch.is_waiting() and opened.saved.notes.has(id))
+    }
+  }
+
   reviewed = review(opened.root, opened.saved.queue, opened.saved.own_times)
   opened.saved.queue.block(reviewed.misfits)
   opened.saved.run = opened.saved.run.checked_add(1)

@@ -1,9 +1,13 @@
 import file_details
 import io
+import random
 import system { FakeLog }
 import unix { FakeProcess }
 import ./commands
 import ./disks { queue, sample_disk, tree }
+import ./faults { start_until_killed }
+import ./plain_model { Batch, is_within, run }
+import ./random_queues { edit_random, queue_random, random_tree, read_tree }
 import ./refusals { Refusal }
 
 with Fs, Disk, FileInfo, FileControl = sample_disk(),
@@ -242,4 +246,53 @@ test "a move whose file was set aside doesn't take the one that was left in its 
     "  a was changed during the update, and is left as it is",
   ]
   expect tree() == "a=edited b=B d/ d/e/ d/e/y=Y d/x=X"
+}
+
+// Returns the path where a note of the result says that something is.
+fn noted_path(note: Str) -> Text {
+  if note.cut_text(" is now ").1 is some(kept) { return kept }
+  note.trim().cut(' ').0
+}
+
+test "every edited file is where the applied batches put it, or where the result says" (seed: u32) {
+  set_time_limit(120s)
+  io.remove_tree("app")
+  var rng = random.new(seed), waiting = List<Batch>()
+  var expected = random_tree(edit rng)
+  var future = copy expected
+  for number in 0..10 {
+    waiting.push((queue_random(edit rng, edit future, "b{number}") else continue).0)
+  }
+
+  // The model doesn't see this hidden folder. It's deep, so that other files are placed first.
+  io.make_folders("app/.z/z/z/z")
+  queue("refused", "mkdir .z/z/z/z/z")
+  file_details.chmod("app/.z/z/z/z", 0o555)
+  expect interrupt_after(:placing) fails Obstacle { problem: :denied, .. }
+  _ = start_until_killed(rng.below(30))
+  edit_random(edit rng)
+
+  // Only a blocked batch may have left anything out of place.
+  result = commands.finish("app")
+  var noted = List<Text>()
+  for at, line in result {
+    if not line.starts_with("  ") { continue }
+    expect not result[at - 1].starts_with("applied ")
+    noted.push(noted_path(line))
+  }
+
+  for batch in waiting.filter(batch => result.has("applied {batch.name}")) {
+    expect run(edit expected, batch) is not none
+    for words in batch.operations {
+      ["move", from, to] = words else continue
+      for edit path in noted {
+        if is_within(path, from) { path = to + path[from.size..] }
+      }
+    }
+  }
+
+  for path, node in read_tree() {
+    id = (node.contents else continue).cut('+').0
+    expect expected.get(path)?.id == id or noted.any(place => is_within(path, place))
+  }
 }

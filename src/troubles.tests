@@ -8,7 +8,9 @@ import ./commands
 import ./disks
 import ./faults { JournaledTimes, start_until_killed, start_until_power_cut }
 import ./plain_model { Batch, Effect, Node, Tree, is_within, run, shown }
-import ./random_queues { link_random, lock_random, meddle, pick, queue_random, random_tree }
+import ./random_queues {
+  link_random, lock_random, meddle, pick, queue_random, random_tree, read_tree,
+}
 
 with Fs, Disk, FileInfo, FileControl = FakeDisk.new(),
   Process = FakeProcess.new(),
@@ -98,18 +100,6 @@ test "just the right batches are blocked, however often the power is cut" (seed:
   check_interrupted(seed, :outside_changes, changes => {
     _ = start_until_power_cut(changes, loss_seed: Sim.below(256))
   })
-}
-
-// Reads a folder as the model's tree, in which each file's id is its contents.
-fn read_tree(with_own_files: Bool = false) -> Tree {
-  root = io.Folder.open_to_read("app")
-  entries =
-    root.walk("", _ => true).filter(entry => with_own_files or not entry.name.starts_with("."))
-
-  Map.of_pairs(entries.map(entry => {
-    contents = if entry.stat.kind is :folder { none } else { some(root.read_text(entry.name)) }
-    (copy entry.name, Node { id: copy contents else "", contents })
-  }))
 }
 
 fn files_of(tree: Tree) -> Set<Text> {
