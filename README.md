@@ -62,7 +62,8 @@ a regular file below DIR or the current folder, and is copied at once. Other pat
 
 A batch is **blocked** if it no longer fits, if it would destroy a file that's new or changed since
 it was queued, if the system refuses one of its changes, or if it relies on a blocked batch. It's
-then undone, and the others go ahead.
+then undone, and the others go ahead. They're undone with it and run again, so one of them is blocked
+too if it can't be undone, as when someone has edited a file that it placed before an interruption.
 
 ## At startup
 

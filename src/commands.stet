@@ -18,7 +18,7 @@ pub fn queue(folder: Path, name: Str, operations: [Operation], sources: Path) ->
   }
 
   id = queued.batches.size
-  var reviewed = review(opened.root, queued, opened.saved.own_times)
+  var reviewed = review(opened.root, queued, opened.saved.own_times, opened.saved.notes.keys())
   footprint = reviewed.future.apply(id, operations, _ => {}) catch Refusal(refusal) {
     fail Refusal { reason: "{name} is refused: {refusal.reason}" }
   }
@@ -56,7 +56,7 @@ pub fn show_plan(folder: Path) -> List<Text> {
   opened = store.open(folder) else return []
   check_idle(opened)
   queued = opened.saved.queue
-  reviewed = review(opened.root, queued, opened.saved.own_times)
+  reviewed = review(opened.root, queued, opened.saved.own_times, opened.saved.notes.keys())
   shorten(reviewed.future.items).map(change => change.describe())
     + reviewed.misfits.map((id, reason) => "would block {queued.batches[id].name}: {reason}")
 }

@@ -8,7 +8,8 @@ import ./stamps { Doomed, OwnTimes, Stamp, is_as_accepted, may_destroy }
 // `future` is the folder after the batches that still fit, and `misfits` says why the others don't.
 pub data Review { future: Forecast, misfits: Map<BatchId, Text> }
 
-pub fn review(root: io.Folder, queue: Queue, own: OwnTimes) -> Review {
+// `not_undone` has the batches that an earlier run began, and couldn't undo in full.
+pub fn review(root: io.Folder, queue: Queue, own: OwnTimes, not_undone: [BatchId]) -> Review {
   // A waiting batch is a misfit only if it was refused or relies on a misfit. Otherwise it's in
   // the forecast.
   claim if succeeds {
@@ -27,6 +28,12 @@ pub fn review(root: io.Folder, queue: Queue, own: OwnTimes) -> Review {
   claim if succeeds {
     every item in result.future.items {
       if item.deleted_file() is some(file) { is_accepted_by_any(queue, file.stamp, own) }
+    }
+  }
+
+  claim if succeeds {
+    every id, batch in queue.batches {
+      if batch.is_waiting() and not_undone.has(id) { result.misfits.has(id) }
     }
   }
 
@@ -59,6 +66,9 @@ pub fn review(root: io.Folder, queue: Queue, own: OwnTimes) -> Review {
     _ = future.apply(id, work.operations, footprint => {
       check_needs(queue, batch.needs, footprint)
       check_doomed(work.doomed, own, footprint)
+      if not_undone.has(BatchId(id)) {
+        fail Refusal { reason: "it was begun, and couldn't be undone" }
+      }
     }) catch Refusal(refusal) {
       misfits[id] = refusal.reason
     }

@@ -107,11 +107,12 @@ fn advance(edit opened: Store) -> Phase {
       :idle
     }
     :unplacing => {
-      for step in load_steps(opened).unplace(opened.root, edit opened.saved.own_times) {
+      for stranded in load_steps(opened).unplace(opened.root, edit opened.saved.own_times) {
+        step = stranded.step
         kept = kept_path(step.slot)
         outcome = if opened.root.exists(kept) { "now {kept}" } else { "left as it is" }
         note = "{quoted(step.place.path)} was changed during the update, and is {outcome}"
-        add_note(edit opened.saved, step.place.batch, note)
+        add_note(edit opened.saved, stranded.batch, note)
       }
 
       :restoring
@@ -167,7 +168,8 @@ fn prepare_run(edit opened: Store) {
     }
   }
 
-  reviewed = review(opened.root, opened.saved.queue, opened.saved.own_times)
+  reviewed =
+    review(opened.root, opened.saved.queue, opened.saved.own_times, opened.saved.notes.keys())
   opened.saved.queue.block(reviewed.misfits)
   opened.saved.run = opened.saved.run.checked_add(1)
     else fail store.Unusable { reason: "the saved count of runs is damaged" }

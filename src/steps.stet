@@ -212,14 +212,20 @@ pub fn Steps.place(self, root: io.Folder, edit own: OwnTimes) {
   }
 }
 
-// Undoes `place`. Returns the steps that it couldn't undo, as someone has changed their items
-// since.
-pub fn Steps.unplace(self, root: io.Folder, edit own: OwnTimes) -> List<Step> {
+// A placement that couldn't be undone, as someone has changed its item since. If several batches
+// moved the item, `batch` is the one that took it from its start, which the others rely on.
+pub data Stranded { step: Step, batch: BatchId }
+
+// Undoes `place`, as far as it can.
+pub fn Steps.unplace(self, root: io.Folder, edit own: OwnTimes) -> List<Stranded> {
   in_waves(root, @placements.reversed(), step => {
     attempt(step, () => @take_back(root, step, edit own)) catch Obstacle(_) {}
   })
 
-  @placements.filter(step => not root.exists(step.slot))
+  origins = Map.of(@lifts, lift => (copy lift.slot, copy lift.place))
+  @placements.filter(step => not root.exists(step.slot)).map(step => {
+    Stranded { step, batch: origins.get(step.slot)?.batch else step.place.batch }
+  })
 }
 
 // Undoes `lift`. An item that can't go back, as when a newer file has its path, is set aside for
