@@ -31,6 +31,8 @@
 - A move takes whatever is at its path at startup, even a newer file, since that destroys nothing.
 - If someone changes a path while an update is half done, their file stays. A file that can't go
   back is kept as .finish-updates/kept-…, which the result names, until a person removes it.
+- A moved folder goes back with whatever others have put in it. The result's notes give paths as they
+  were after the undoing, so an applied batch may have moved them since.
 - While an update is half done, `queue`, `cancel` and `plan` are refused.
 - `finish` repeats its last result until another batch is queued.
 - A batch's name has letters, digits and `._+-~@`, and can be used again once it's settled.

@@ -2,14 +2,15 @@
 //
 // A run goes from idle to lifting, placing and idle again. One that meets an obstacle goes back by
 // unplacing and restoring, and a new run is planned for the batches that are still waiting.
+import io
 import json
 import ./batches { Queue }
 import ./forecast { BatchId }
 import ./review { review }
 import ./stamps { OwnTimes, stamp_at }
-import ./steps { Obstacle, Steps }
+import ./steps { Obstacle, Steps, Stranded }
 import ./store { Phase, Saved, Store, kept_path, run_folder }
-import ./tree_paths { quoted }
+import ./tree_paths { parent, quoted }
 
 pub fn finish(edit opened: Store) {
   claim if succeeds {
@@ -108,11 +109,7 @@ fn advance(edit opened: Store) -> Phase {
     }
     :unplacing => {
       for stranded in load_steps(opened).unplace(opened.root, edit opened.saved.own_times) {
-        step = stranded.step
-        kept = kept_path(step.slot)
-        outcome = if opened.root.exists(kept) { "now {kept}" } else { "left as it is" }
-        note = "{quoted(step.place.path)} was changed during the update, and is {outcome}"
-        add_note(edit opened.saved, stranded.batch, note)
+        add_note(edit opened.saved, stranded.batch, describe(opened.root, stranded))
       }
 
       :restoring
@@ -137,6 +134,20 @@ table way_back(phase: Phase) -> Phase {
 
 claim every phase: Phase {
   if phase is not :idle { way_back(phase) is :unplacing | :restoring }
+}
+
+fn describe(root: io.Folder, stranded: Stranded) -> Text {
+  path = stranded.step.place.path
+  kept = kept_path(stranded.step.slot)
+  outcome = if root.exists(kept) {
+    "now {kept}"
+  } else if stranded.folder == parent(path) {
+    "left as it is"
+  } else {
+    "left in its folder, which went back to {quoted(stranded.folder)}"
+  }
+
+  "{quoted(path)} was changed during the update, and is {outcome}"
 }
 
 fn add_note(edit saved: Saved, batch: BatchId, note: Str) {

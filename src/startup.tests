@@ -251,7 +251,9 @@ test "a move whose file was set aside doesn't take the one that was left in its 
 // Returns the path where a note of the result says that something is.
 fn noted_path(note: Str) -> Text {
   if note.cut_text(" is now ").1 is some(kept) { return kept }
-  note.trim().cut(' ').0
+  path = note.trim().cut(' ').0
+  folder = note.cut_text(" went back to ").1 else return path
+  "{folder}/{path.cut_last('/').1 else panic("it was in a moved folder")}"
 }
 
 test "every edited file is where the applied batches put it, or where the result says" (seed: u32) {

@@ -212,9 +212,12 @@ pub fn Steps.place(self, root: io.Folder, edit own: OwnTimes) {
   }
 }
 
-// A placement that couldn't be undone, as someone has changed its item since. If several batches
-// moved the item, `batch` is the one that took it from its start, which the others rely on.
-pub data Stranded { step: Step, batch: BatchId }
+// A placement that couldn't be undone, as someone has changed its item since.
+pub data Stranded {
+  step: Step,
+  batch: BatchId,  // for a moved item, the one that took it from its start, which later ones need
+  folder: Text,    // the old path of the folder that it's in
+}
 
 // Undoes `place`, as far as it can.
 pub fn Steps.unplace(self, root: io.Folder, edit own: OwnTimes) -> List<Stranded> {
@@ -223,9 +226,29 @@ pub fn Steps.unplace(self, root: io.Folder, edit own: OwnTimes) -> List<Stranded
   })
 
   origins = Map.of(@lifts, lift => (copy lift.slot, copy lift.place))
-  @placements.filter(step => not root.exists(step.slot)).map(step => {
-    Stranded { step, batch: origins.get(step.slot)?.batch else step.place.batch }
-  })
+  var stranded = List<Stranded>(), going_back = Map<Text, Text>()
+  for step in @placements {
+    origin = origins.get(step.slot)
+    if not root.exists(step.slot) {
+      folder = old_path(parent(step.place.path), going_back)
+      stranded.push(Stranded { step, batch: origin?.batch else step.place.batch, folder })
+    } else if origin is some(place) {
+      going_back[step.place.path] = place.path
+    }
+  }
+
+  stranded
+}
+
+// Returns what a path will be once the items that were taken back are at their old paths.
+fn old_path(path: Str, going_back: Map<Text, Text>) -> Text {
+  var above = path
+  while not above.is_empty() {
+    if going_back.get(above) is some(before) { return before + path[above.size..] }
+    above = parent(above)
+  }
+
+  path
 }
 
 // Undoes `lift`. An item that can't go back, as when a newer file has its path, is set aside for
