@@ -48,6 +48,16 @@ test "a newer file is an obstacle, even inside a deleted folder" {
   expect root.read_text(path) == "newer"
 }
 
+test "a file that's only moved may grow after the plan is made" {
+  root = io.Folder.open_to_edit("app")
+  var own = OwnTimes {}
+  steps = steps_for(root, "move a c")
+  root.open_to_write("a").write_at(1, "+")
+  steps.lift(root, edit own)
+  steps.place(root, edit own)
+  expect root.read_text("c") == "a+"
+}
+
 test "lifting one name of a file doesn't make its other names look newer" {
   root = io.Folder.open_to_edit("app")
   var own = OwnTimes {}
