@@ -10,7 +10,8 @@ with Fs, Disk, FileInfo, FileControl = sample_disk(),
   Process = FakeProcess.new(),
   Log = FakeLog.new()
 
-type Install = in_place | as_new_file
+// "link" is another name of "a", which reaches it wherever it is, as an open file would.
+type Install = in_place | as_new_file | through_link
 
 // Installs a newer "a" at one of the moments just before and just after each rename.
 type Installer { install: Install, moments_left: Int }
@@ -24,7 +25,7 @@ fn Installer.pass_moment(edit self) {
 fn install_newer(install: Install) {
   root = io.Folder.open_to_edit("app")
   if install is :as_new_file { _ = FileControl.remove_in(root.handle, "a") }
-  root.open_to_write("a").write_at(0, "newer")
+  root.open_to_write(if install is :through_link { "link" } else { "a" }).write_at(0, "newer")
 }
 
 Installer is FileControl {
@@ -47,6 +48,16 @@ Installer is FileControl {
   }
 }
 
+// Runs a start for each moment. Returns false if it ended before that.
+fn race(install: Install) -> Bool {
+  moment = each(1..=37)
+  var installer = Installer { install, moments_left: moment }
+  with FileControl = edit installer { _ = commands.finish("app") }
+  has_installed = installer.moments_left <= 0
+  if moment == 37 { expect not has_installed }  // So no rename was left out.
+  has_installed
+}
+
 test "a newer file stays at its path, whichever rename it races with" {
   update = each("delete a", "replace v2 a", "delete a; move b a")
   if each(false, true) {
@@ -58,10 +69,16 @@ test "a newer file stays at its path, whichever rename it races with" {
 
   file_details.chmod("app/d/e", 0o555)
 
-  moment = each(1..=25)
-  var installer = Installer { install: each(Install.all), moments_left: moment }
-  with FileControl = edit installer { _ = commands.finish("app") }
-  has_installed = installer.moments_left <= 0
-  if moment == 25 { expect not has_installed }  // So no rename was left out.
-  if has_installed { expect io.read_text("app/a") == "newer" }
+  if race(each(:in_place, :as_new_file)) { expect io.read_text("app/a") == "newer" }
+}
+
+test "writing to a file never blocks its move, whichever rename it races with" {
+  file_details.make_hard_link("app/a", "app/link")
+  queue("update", each("move a c; delete b", "move a c; move b a", "move a c; add v2 a"))
+  if each(false, true) { queue("refused", "add v2 d/e/f") }
+  file_details.chmod("app/d/e", 0o555)
+
+  if not race(:through_link) { return }
+  expect commands.status("app")[0] == "applied update"
+  expect io.read_text("app/c") == "newer"
 }
