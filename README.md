@@ -109,9 +109,9 @@ What each operation does to the forecast, and that the steps add up to its tree,
   waiting batch: the same inode, size and times, or with a change time that's recorded as the
   program's own. Recording them when the batch is queued is only tested.
 - Each item is checked again just before it's lifted, and once more in its slot. So is each file
-  that's seen in a deleted folder. The change time is left out for the item in the slot, and for
-  one that's only moved. Only a move skips the first check, to complete a rename that a power cut
-  left under both names.
+  that's seen in a deleted folder. The change time is left out for the item in the slot, and one
+  that's only moved need only have the same inode. Only a move skips the first check, to complete a
+  rename that a power cut left under both names.
 - After an interruption, a change time outside the span that's worked out for the program's renames
   isn't taken for its own.
 

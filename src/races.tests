@@ -72,13 +72,18 @@ test "a newer file stays at its path, whichever rename it races with" {
   if race(each(:in_place, :as_new_file)) { expect io.read_text("app/a") == "newer" }
 }
 
-test "writing to a file never blocks its move, whichever rename it races with" {
+test "a file that's being written is moved, whichever rename it races with" {
   file_details.make_hard_link("app/a", "app/link")
   queue("update", each("move a c; delete b", "move a c; move b a", "move a c; add v2 a"))
-  if each(false, true) { queue("refused", "add v2 d/e/f") }
+  is_undone = each(false, true)
+  if is_undone { queue("refused", "add v2 d/e/f") }
   file_details.chmod("app/d/e", 0o555)
 
   if not race(:through_link) { return }
-  expect commands.status("app")[0] == "applied update"
   expect io.read_text("app/c") == "newer"
+
+  // Undoing can't tell this write from one by the new path, which has to stay.
+  result = commands.status("app")
+  expect result[0] == "applied update"
+    or (is_undone and result[1] == "  c was changed during the update, and is left as it is")
 }

@@ -159,6 +159,16 @@ test "undoing a replacement leaves a newer file that has taken the new one's pla
   expect tree() == "a=newer b=B d/ d/e/ d/e/y=Y d/x=X"
 }
 
+test "undoing a move leaves the file if it was edited in place after an interruption" {
+  queue("update", "move a c; add v2 d/e/z")
+  file_details.chmod("app/d/e", 0o555)
+  expect interrupt_after(:placing) fails Obstacle { problem: :denied, .. }
+  Fs.time += 1_000_000_000
+  io.open_to_write("app/c").write_at(1, "+")
+  expect commands.finish("app")[1] == "  c was changed during the update, and is left as it is"
+  expect tree() == "b=B c=A+ d/ d/e/ d/e/y=Y d/x=X"
+}
+
 test "a link that's planted during an interruption isn't followed" {
   queue("install", "move a d/e/a")
   interrupt_after(:lifting)

@@ -39,6 +39,12 @@ fn Step.obstacle(self, problem: Problem) -> Obstacle {
   Obstacle { batch: @place.batch, problem, path: @place.path }
 }
 
+// A file that's only moved may be written to on its way, as a log is.
+fn Step.may_lift(self, now: Stamp) -> Bool {
+  @stamp.resembles(now)
+    or (@fate is :moved and @stamp.inode == now.inode and @stamp.is_folder == now.is_folder)
+}
+
 pub fn Steps.of(root: io.Folder, items: [Item], run: Int) -> Steps {
   // Each change has its steps, and there are no others.
   claim if succeeds {
@@ -401,7 +407,7 @@ fn Steps.check_unchanged(self, root: io.Folder, step: Step, path: Str, own: OwnT
   claim if succeeds {
     any stamp_at(_, at) returned some(now) {
       at == path
-        and step.stamp.resembles(now)
+        and (step.stamp.resembles(now) or (step.fate is :moved and step.stamp.inode == now.inode))
         and (path != step.place.path or not @doomed.has(now.inode) or step.stamp.matches(now, own))
     }
   }
@@ -419,7 +425,7 @@ fn Steps.check_unchanged(self, root: io.Folder, step: Step, path: Str, own: OwnT
 
   // The change time only matters for a doomed file, before its rename hides it.
   is_at_risk = @doomed.has(step.stamp.inode) and path == step.place.path
-  is_same = if is_at_risk { step.stamp.matches(now, own) } else { step.stamp.resembles(now) }
+  is_same = if is_at_risk { step.stamp.matches(now, own) } else { step.may_lift(now) }
   if not is_same { fail step.obstacle(:newer) }
   if step.fate is not :deleted or not now.is_folder { return }
   for entry in root.walk(path, _ => true) {
