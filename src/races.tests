@@ -87,3 +87,12 @@ test "a file that's being written is moved, whichever rename it races with" {
   expect result[0] == "applied update"
     or (is_undone and result[1] == "  c was changed during the update, and is left as it is")
 }
+
+test "a file that arrives after the review blocks the batch that deletes it, and not its mover" {
+  queue("rename", "move a c; delete b")
+  queue("remove", "delete c")
+  with FileControl = Installer { install: :as_new_file, moments_left: 1 } {
+    expect commands.finish("app")
+      == ["applied rename", "blocked remove: a has changed since the batch was queued"]
+  }
+}
