@@ -4,7 +4,7 @@ import io
 import system { FakeLog, OpenFile }
 import unix { FakeProcess }
 import ./commands
-import ./disks { queue, sample_disk }
+import ./disks { queue, sample_disk, tree }
 
 with Fs, Disk, FileInfo, FileControl = sample_disk(),
   Process = FakeProcess.new(),
@@ -95,4 +95,12 @@ test "a file that arrives after the review blocks the batch that deletes it, and
     expect commands.finish("app")
       == ["applied rename", "blocked remove: a has changed since the batch was queued"]
   }
+}
+
+test "a newer file never blocks a batch that only moves it, whichever rename it races with" {
+  queue("rename", "move a c; delete b")
+  queue("later", each("delete c", "replace v2 c", "move c d/c", "move c d/c; delete-tree d"))
+  if not race(each(:in_place, :as_new_file)) { return }
+  expect commands.status("app")[0] == "applied rename"
+  expect tree().contains("=newer")
 }
