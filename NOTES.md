@@ -29,6 +29,7 @@
 - A file that's installed where a half-done update has deleted one stays, and the batch is applied.
   If it's a hard link to the deleted file, the batch may be blocked instead.
 - A move takes whatever is at its path at startup, even a newer file, since that destroys nothing.
+  But a batch is blocked if others get in its way twice during one start.
 - If someone changes a path while an update is half done, their file stays. A file that can't go
   back is kept as .finish-updates/kept-…, which the result names, until a person removes it.
 - A moved folder goes back with whatever others have put in it. The result's notes give paths as they

@@ -31,14 +31,13 @@ pub fn finish(edit opened: Store) {
   }
 
   if opened.saved.phase is not :idle { recover_times(edit opened) }
-  earlier_run = opened.saved.run
+  var retried = Set<BatchId>()
   while opened.saved.phase is not :idle or opened.saved.queue.has_waiting() {
     opened.saved.phase = advance(edit opened) catch Obstacle(obstacle) {
-      // A plan from an earlier start may only be out of date. The next review finds which batches
-      // that affects, if any. Any other obstacle blocks its batch, so that this loop ends.
-      is_stale = opened.saved.run == earlier_run
-        and obstacle.problem is :newer | :missing | :taken | :below_non_folder
-      if not is_stale {
+      // The plan may only be out of date. The next review finds which batches that affects, if any.
+      // Any other obstacle blocks its batch, and so does a second one, so that this loop ends.
+      may_be_stale = obstacle.problem is :newer | :missing | :taken | :below_non_folder
+      if not (may_be_stale and retried.add(obstacle.batch)) {
         reason = obstacle.problem.at(obstacle.path).reason
         opened.saved.queue.block(Map.of_pairs([(obstacle.batch, reason)]))
       }
