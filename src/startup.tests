@@ -135,6 +135,30 @@ test "losing the saved state doesn't lose the files that a run is holding" {
   expect io.read_text("app/.finish-updates/run-1/0") == "A"
 }
 
+test "losing the saved state doesn't let a kept file's name be used again" {
+  queue("update", "replace v2 a")
+  interrupt_after(:lifting)
+  io.save("app/a", "newer")
+  _ = commands.finish("app")
+  io.remove("app/.finish-updates/state.json")
+  expect queue("update", "replace v2 a") fails store.Unusable { .. }
+
+  io.rename("app/.finish-updates/kept-run-1-0", "rescued")
+  queue("update", "replace v2 a")
+  expect commands.finish("app") == ["applied update"]
+}
+
+test "a file that can't be set aside, since its name is taken, isn't swept away" {
+  queue("update", "move a c; add v2 f")
+  interrupt_after(:lifting)
+  for path in ["a", "f", ".finish-updates/kept-run-1-0"] { Fs.write_file("app/{path}", "other") }
+  expect commands.finish("app") fails io.Error { reason: :exists, .. }
+
+  io.remove("app/.finish-updates/kept-run-1-0")
+  _ = commands.finish("app")
+  expect io.read_text("app/.finish-updates/kept-run-1-0") == "A"
+}
+
 test "a deleted tree that can't be cleared away doesn't hold up later updates" {
   file_details.chmod("app/d/e", 0o555)
   for (name, batch) in [("one", "delete-tree d"), ("two", "delete a")] {
