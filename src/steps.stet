@@ -260,12 +260,23 @@ fn old_path(path: Str, going_back: Map<Text, Text>) -> Text {
 // Undoes `lift`. An item that can't go back, as when a newer file has its path, is set aside for
 // good. Returns the steps of those.
 pub fn Steps.restore(self, root: io.Folder, edit own: OwnTimes) -> List<Step> {
+  claim if succeeds {
+    every step in @lifts { Steps.put_back(step: step) returned _ }
+  }
+
   in_waves(root, @lifts, step => @put_back(root, step, edit own))
   root.sync(state_folder)  // An interrupted call may have set something aside.
   @lifts.filter(step => root.exists(kept_path(step.slot)))
 }
 
 fn Steps.put_back(self, root: io.Folder, step: Step, edit own: OwnTimes) {
+  // The slot is swept away later, so it mustn't be left with a file's only name.
+  claim if succeeds {
+    Steps.put_out(step: step) returned _
+      or io.Folder.rename_new(from: step.slot, to: kept_path(step.slot)) returned _
+      or is_one_file(_, step.slot, kept_path(step.slot)) returned true
+  }
+
   attempt(step, () => @put_out(root, step, edit own)) catch Obstacle(_) {
     kept = kept_path(step.slot)
     if not root.exists(kept) {
@@ -374,9 +385,13 @@ fn stamp_in_reach(root: io.Folder, path: Str) -> Stamp? {
 // On some disks, a power cut during a rename between folders leaves the item under both names. So
 // does an installer that links the same file in again.
 fn has_both_names(root: io.Folder, step: Step) -> Bool {
-  stamp_in_reach(root, step.place.path) is not none
-    and root.stat(step.slot) is some(held)
-    and root.stat(step.place.path) is some(other)
+  is_one_file(root, step.slot, step.place.path)
+}
+
+fn is_one_file(root: io.Folder, slot: Str, path: Str) -> Bool {
+  stamp_in_reach(root, path) is not none
+    and root.stat(slot) is some(held)
+    and root.stat(path) is some(other)
     and held.is_same_file(other)
 }
 
