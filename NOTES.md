@@ -45,3 +45,5 @@
 - .finish-updates belongs to the first user who queues, and commands by any other are refused.
 - A deleted file that can't be cleared out of .finish-updates gets a warning at each start. Its
   batch is still applied.
+- If .finish-updates/state.json is removed, the queue starts afresh. But every command fails while a
+  run's folder or a kept file is still there.

@@ -264,7 +264,16 @@ pub fn Steps.restore(self, root: io.Folder, edit own: OwnTimes) -> List<Step> {
     every step in @lifts { Steps.put_back(step: step) returned _ }
   }
 
-  in_waves(root, @lifts, step => @put_back(root, step, edit own))
+  all = waves(@lifts)
+  for at, wave in all {
+    invariant every done in all[..at] {
+      every step in done { Steps.put_back(step: step) returned _ }
+    }
+
+    for step in wave { @put_back(root, step, edit own) }
+    sync_wave(root, wave)
+  }
+
   root.sync(state_folder)  // An interrupted call may have set something aside.
   @lifts.filter(step => root.exists(kept_path(step.slot)))
 }
@@ -279,7 +288,7 @@ fn Steps.put_back(self, root: io.Folder, step: Step, edit own: OwnTimes) {
 
   attempt(step, () => @put_out(root, step, edit own)) catch Obstacle(_) {
     kept = kept_path(step.slot)
-    if not root.exists(kept) {
+    if not is_one_file(root, step.slot, kept) {
       @rename(root, step, step.slot, kept, edit own, durable: true)
     }
   }

@@ -76,8 +76,14 @@ fn lock_and_load(take root: io.Folder) -> Store {
 fn load(root: io.Folder) -> Saved {
   contents = root.read(state_path) catch io.Error { reason: :missing, .. } {
     // Starting afresh would sweep away the files that an interrupted run is holding.
-    if root.list_names(state_folder).any(name => name.starts_with("run-")) {
+    names = root.list_names(state_folder)
+    if names.any(name => name.starts_with("run-")) {
       fail Unusable { reason: "{state_path} is missing, and an update may be half done" }
+    }
+
+    // It would also number the runs again, and so reuse the names of the files that were set aside.
+    if names.any(name => name.starts_with("kept-")) {
+      fail Unusable { reason: "{state_path} is missing: move the kept-… files out to start afresh" }
     }
 
     return Saved { queue: Queue() }
