@@ -51,6 +51,14 @@ sleep 0.05
 cp -a new app/tool
 same "$("$PROGRAM" finish app)" 'blocked uninstall: tool has changed since the batch was queued'
 
+# The session opens even if the result can't be printed.
+queue unseen 'mkdir unseen'
+"$PROGRAM" finish app > /dev/full 2> warning
+grep -q "warning: couldn't print the result" warning
+"$PROGRAM" finish app > /dev/full 2>&1
+"$PROGRAM" finish app >&- 2>&-
+same "$("$PROGRAM" finish app)" 'applied unseen'
+
 # A queue that others could have written isn't obeyed.
 queue planted 'delete tool'
 chmod 777 app/.finish-updates
