@@ -47,7 +47,9 @@ canceled no-themes
 | `status FOLDER` | Lists every batch that was ever queued |
 
 The exit code is 1 for a refusal, 2 for a wrong command line or batch file, and 3 if a file couldn't
-be read or written. `finish` exits with 0 once no update is half done, even if a batch was blocked.
+be read or written. `finish` exits with 0 once no update is half done, even if a batch was blocked or
+the result couldn't be printed. If another command can't print, it still does its work, and exits
+with 101, or 141 for a closed pipe.
 
 A batch file has one operation on each line, with quotes and `#` comments as in a shell. A SOURCE is
 a regular file below DIR or the current folder, and is copied at once. Other paths are below FOLDER.

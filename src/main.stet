@@ -110,6 +110,14 @@ fn main() -> u8 {
     }
   }
 
-  for line in lines { Console.print(line) }
+  if options.command is :finish(_) {
+    // A session may wait for this to succeed, and the result can be asked for again.
+    io.write_stdout(lines.map(line => "{line}\n").join("")) catch e {
+      Log.line("finish-updates: warning: couldn't print the result: {e}")
+    }
+  } else {
+    for line in lines { Console.print(line) }
+  }
+
   0
 }
