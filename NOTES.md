@@ -9,6 +9,15 @@
 - **Must rule 2 hold for a rewrite that keeps a file's size and modification time, made while
   `finish` is running?** It doesn't at the moments that README.md lists under "At startup". Closing
   those would mean reading every file that's to be destroyed, which was taken as too slow.
+- **May one batch's obstacle undo all the others?** Taken as yes. It costs a whole run for each such
+  batch, and another whose placed file was edited meanwhile ends up blocked and partly done. The
+  alternative is to undo only the blocked batch's share of the net plan.
+- **Should a full disk undo the update?** Taken as no. `finish` exits with 3, and files may be
+  missing from their paths until there's room and it's run again. Undoing would need reserved space.
+- **Is a new folder with no files in it a "newer file"?** Taken as no, so a deletion removes it,
+  even where there was a file when the batch was queued. The alternative is to block the batch.
+- **Should a user other than root be able to move or delete a read-only folder?** Taken as no: the
+  batch is blocked, even where `mv` would work. The alternative is to change its mode for a while.
 
 ## Rules that must always hold
 1. After a restart, my folder is what it would be if every applied batch had run in order.
@@ -32,14 +41,15 @@
   But a batch is blocked if others get in its way twice during one start.
 - If someone changes a path while an update is half done, their file stays. A file that can't go
   back is kept as .finish-updates/kept-…, which the result names, until a person removes it.
-- A moved folder goes back with whatever others have put in it. The result's notes give paths as they
-  were after the undoing, so an applied batch may have moved them since.
+- A moved folder goes back with whatever others have put in it. The result's notes give paths as
+  they were after the undoing, so an applied batch may have moved them since.
 - While an update is half done, `queue`, `cancel` and `plan` are refused.
 - `finish` repeats its last result until another batch is queued.
 - A batch's name has letters, digits and `._+-~@`, and can be used again once it's settled.
   Canceling a canceled batch succeeds.
 - Links are moved and deleted as files, and never followed, even in a SOURCE. Another mount below
-  the folder can't be entered, moved or deleted.
+  the folder can't be entered, moved or deleted, but goes along if a folder above it is moved. A
+  bind mount of the same file system isn't recognized, so it's left to the system to refuse.
 - A new file gets its source's permission bits, without the set-ID bits, and belongs to the user who
   queued it. It inherits nothing from the file that it replaces. A new folder follows the umask.
 - .finish-updates belongs to the first user who queues, and commands by any other are refused.

@@ -47,8 +47,8 @@ canceled no-themes
 | `status FOLDER` | Lists every batch that was ever queued |
 
 The exit code is 1 for a refusal, 2 for a wrong command line or batch file, and 3 if a file couldn't
-be read or written. `finish` exits with 0 once no update is half done, even if a batch was blocked or
-the result couldn't be printed. If another command can't print, it still does its work, and exits
+be read or written. `finish` exits with 0 once no update is half done, even if a batch was blocked
+or the result couldn't be printed. If another command can't print, it still does its work, and exits
 with 101, or 141 for a closed pipe.
 
 A batch file has one operation on each line, with quotes and `#` comments as in a shell. A SOURCE is
@@ -64,8 +64,8 @@ a regular file below DIR or the current folder, and is copied at once. Other pat
 
 A batch is **blocked** if it no longer fits, if it would destroy a file that's new or changed since
 it was queued, if the system refuses one of its changes, or if it relies on a blocked batch. It's
-then undone, and the others go ahead. They're undone with it and run again, so one of them is blocked
-too if it can't be undone, as when someone has edited a file that it placed before an interruption.
+then undone, and the others go ahead. They're undone with it and run again, so one is blocked too if
+it can't be undone, as when someone has edited a file that it had placed.
 
 ## At startup
 
@@ -89,6 +89,8 @@ and after a kill it works them out from its own folder's. It misses such a rewri
 made while `finish` is running: at the instant that it renames the file, or before a kill that keeps
 it from saving the time. The same readings of a clock that has been set back count as running, and
 for a file with several names, so do the 10 ms after the last rename.
+
+As with `rm`, what a program writes to a deleted file or folder that it still has open can be lost.
 
 ## What's proved, and what isn't
 
@@ -140,9 +142,13 @@ only the folders of runs and of batches that aren't waiting. Resuming is only te
   begins only after every slot was seen full.
 - After an obstacle, the phase that's saved goes back. `queue` and `cancel` change the queue only
   after checking that no run is under way.
+- Restoring ends only once each lifted item has been renamed back or set aside, or its slot was
+  found empty or under both names. No run is planned with a batch that has a note of what couldn't
+  be undone.
 - A batch's line begins with `applied` exactly when it's marked so.
 
-Which batch an obstacle is charged to, which folders are synced, and undoing are only tested.
+Which batch an obstacle is charged to, which folders are synced, taking back what was placed, and
+writing the notes are only tested.
 
 **6. Nothing outside.** Proved:
 - Files are only removed, saved or created by paths that begin with `.finish-updates/` and have no
@@ -156,13 +162,14 @@ Checked at run time: no link is followed, and no write or rename leaves FOLDER.
 **The tests** include:
 - Random trees and queues against a plain model, which says what's accepted, which cancels are
   refused, what's blocked and what the tree is. They meet outside changes, hard links, a folder
-  that can't be changed, repeated kills and power cuts. When others change the folder between
-  killed starts, the test only accounts for each file, and not for its path.
+  that can't be changed, repeated kills and power cuts. When files are edited after an
+  interruption, each one's path is checked. When others also add and remove them between killed
+  starts, the test only accounts for each file, and not for its path.
 - On a simulated disk: a kill, a power cut, a disk error, a second command or a newer file at each
-  file operation, and a reinstall after a kill at each change. All but one of the power-cut tests
-  hide change times.
+  file operation, and a reinstall, a new file, a folder or a link after a kill at each change. All
+  but one of the power-cut tests hide change times.
 - On a real one: repeated kills, a reinstall after a kill at each rename and sync, running programs,
   and links that lead out of the folder. A run of 100,000 each of replacements, moves and deletions
   took 24 s and 330 MB.
 
-Not tested: the systemd unit, a real power cut, and XFS or Btrfs.
+Not tested: the systemd unit, a real power cut, real mounts, and XFS or Btrfs.

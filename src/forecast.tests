@@ -71,4 +71,5 @@ test "a link isn't followed, and a mount is neither entered nor deleted" {
   expect outcome("delete link/x") == "link isn't a folder"
   expect outcome("delete d/e/y") == "d/e is on another mount"
   expect outcome("delete-tree d") == "d/e is on another mount"
+  expect outcome("move d n") == "needs []"
 }

@@ -202,6 +202,13 @@ test "a link that's planted during an interruption isn't followed" {
   expect io.list_names("outside") == ["y"] and io.read_text("app/a") == "A"
 }
 
+test "a read-only folder can't be lifted, even to rename it where it is" {
+  file_details.chmod("app/d", 0o555)
+  queue("rename", "move d n")
+  expect commands.finish("app") == ["blocked rename: d can't be changed: permission denied"]
+  expect tree() == disks.untouched
+}
+
 test "a folder that can't be read blocks only the batches that look in it" {
   queue("inside", "delete d/e/y")
   queue("beside", "delete d/x")

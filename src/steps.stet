@@ -365,7 +365,7 @@ pub fn Steps.recover_times(
     is_held = root.exists(step.slot)
     if not is_linked and not is_held and not step.may_be_destroyed() { continue }
 
-    // A held file that's at its path as well has a second name. No deletion takes that for its own.
+    // A held file's path is looked at for a second name, which a deletion never takes as its own.
     if not is_linked and is_held and step.fate is :deleted { continue }
     path = if is_held and is_linked { step.slot } else { step.place.path }
     now = stamp_in_reach(root, path) else continue
