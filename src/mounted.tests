@@ -1,10 +1,14 @@
 // Batches that meet a bind mount.
 import io
+import random
 import system { FakeLog }
 import unix { FakeProcess }
 import ./bind_mounts { BindMounts, mounted, set_mounts }
 import ./commands
 import ./disks { queue, sample_disk, tree }
+import ./faults { start_until_killed }
+import ./plain_model { Batch, Effect, Tree, after, is_within, run, shown }
+import ./random_queues { queue_random, random_tree }
 import ./refusals { Refusal }
 
 with Fs, Disk, FileInfo, FileControl = sample_disk(),
@@ -36,4 +40,82 @@ test "a bind mount goes along with a folder that's only moved" with FileControl 
   queue("b", "move d/e n; delete-tree d")
   expect commands.finish("app") == ["applied b"]
   expect mounted() == ["n/y"] and tree() == "a=A b=B n/ n/y=Y"
+}
+
+// Returns where a batch leaves a mount, or none if it would enter, move or delete the mount itself.
+fn mount_after(take tree: Tree, batch: Batch, take mount: Text) -> Text? {
+  for words in batch.operations {
+    if words[1..].any(path => is_within(path, mount)) { return none }
+    if words is ["move", from, to] and is_within(mount, from) { mount = to + mount[from.size..] }
+    tree = try after(tree, words, "")
+    if not tree.has(mount) { return none }
+  }
+
+  mount
+}
+
+test "a mount blocks just the batches that would disturb it, even after a kill" (seed: u32)
+    with FileControl = BindMounts {} {
+  set_time_limit(120s)
+  var rng = random.new(seed), waiting = List<(Batch, Effect)>(), expected: Tree = Map()
+  while not expected.any((path, _) => path.count("/") > 1) {
+    io.remove_tree("app")
+    expected = random_tree(edit rng)
+  }
+
+  var future = copy expected
+  for number in 0..5 {
+    waiting.push(queue_random(edit rng, edit future, "b{number}") else continue)
+  }
+
+  // Few random batches delete a folder that has anything in it.
+  for name in future.keys().filter(path => not path.has('/') and rng.below(2) == 0) {
+    batch = Batch { name: "drop-{name}", operations: [["delete-tree", name]] }
+    queue(batch.name, "delete-tree {name}")
+    waiting.push((batch, run(edit future, batch) else panic("the path exists")))
+  }
+
+  // The mount comes before the start, or once that has saved its plan.
+  if waiting.is_empty() { return }
+  if each(false, true) {
+    var changes = 0
+    while commands.status("app").size == waiting.size {
+      expect not start_until_killed(changes)
+      changes += 1
+    }
+  }
+
+  var mount = each(expected.keys()), blocked = List<Effect>()
+  set_mounts([mount])
+  result = commands.finish("app")
+  for at, (batch, accepted) in waiting {
+    if not blocked.any(other => accepted.relies_on(other))
+        and mount_after(expected, batch, mount) is some(next) {
+      expect result[at] == "applied {batch.name}"
+      expect run(edit expected, batch) is not none
+      mount = next
+    } else {
+      expect result[at].starts_with("blocked {batch.name}: ")
+      blocked.push(accepted)
+    }
+  }
+
+  expect mounted() == [mount] and tree() == shown(expected)
+}
+
+test "no resumed deletion takes a mount, wherever the start was killed"
+    with FileControl = BindMounts {} {
+  set_time_limit(120s)
+  queue("rename", "move d n; delete a")
+  queue("remove", "delete-tree n")
+  changes = each(0..=50)
+  has_ended = start_until_killed(changes)
+  if changes == 50 { expect has_ended }  // So no point was left out.
+  if not io.exists("app/d") { return }
+
+  name = each("e", "x", "e/y")
+  set_mounts(["d/{name}"])
+  expect commands.finish("app")
+    == ["applied rename", "blocked remove: d/{name} is on another mount"]
+  expect mounted() == ["n/{name}"] and tree() == "b=B n/ n/e/ n/e/y=Y n/x=X"
 }
