@@ -28,6 +28,7 @@
 5. The result is true: an applied batch happened in full, and a canceled or blocked one left my
    files as they were, unless the result names the exception.
 6. Nothing outside the folder is changed, whatever paths or links a batch names.
+7. No deletion moves or empties a mount.
 
 ## Other rules
 - A batch relies on an earlier one if it looks at a name that the earlier one filled or freed.
@@ -48,8 +49,8 @@
 - A batch's name has letters, digits and `._+-~@`, and can be used again once it's settled.
   Canceling a canceled batch succeeds.
 - Links are moved and deleted as files, and never followed, even in a SOURCE. Another mount below
-  the folder can't be entered, moved or deleted, but goes along if a folder above it is moved. A
-  bind mount of the same file system isn't recognized, so it's left to the system to refuse.
+  the folder can't be entered, moved or deleted, but goes along if a folder above it is moved. That
+  includes a bind mount and a single mounted file.
 - A new file gets its source's permission bits, without the set-ID bits, and belongs to the user who
   queued it. It inherits nothing from the file that it replaces. A new folder follows the umask.
 - .finish-updates belongs to the first user who queues, and commands by any other are refused.

@@ -92,6 +92,22 @@ for a file with several names, so do the 10 ms after the last rename.
 
 As with `rm`, what a program writes to a deleted file or folder that it still has open can be lost.
 
+## Mounts
+
+A batch can't enter, move or delete a mount below FOLDER, or delete a folder above one. It's refused,
+or blocked if the mount came later. That includes a bind mount, an empty one and a single mounted
+file. A mount goes along when a folder above it is only moved.
+
+Mounts are read from /proc/self/mountinfo, and any folder on another device counts as one too. These
+can't be recognized:
+- Without /proc, a mounted file, or a bind mount of FOLDER's own file system.
+- A mount that doesn't show below FOLDER, as it's in another mount namespace, or was made through
+  another mount of the same folder and wasn't propagated.
+- One that's made in a deleted folder after its last check, when it's already in .finish-updates.
+
+A mount that's made while `finish` is running, between its look at the mounts and its rename of the
+folder above, does go into .finish-updates. It's found there and put back, and the batch is blocked.
+
 ## What's proved, and what isn't
 
 The proofs are about the calls that the program makes and the answers that it gets. None covers what

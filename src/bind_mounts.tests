@@ -18,7 +18,8 @@ pub fn mounted() -> List<Text> {
 }
 
 // Renames as Linux does: never a mount itself or across its edge, and one goes with its folder.
-pub data BindMounts {}
+// `racing` is mounted at the last instant before a folder above it is renamed.
+pub data BindMounts { racing: Text? = none }
 
 pub BindMounts is FileControl {
   forward reopen, check_write_access_in, open_append, append, set_crash_log, set_crash_file
@@ -35,6 +36,7 @@ pub BindMounts is FileControl {
   ) -> FileControl.rename_new_in {
     source = path_of(from_folder, from) else return :failed(:other)
     target = path_of(to_folder, to) else return :failed(:other)
+    if @racing is some(path) and is_within(path, source) { set_mounts([path]) }
     mounts = mounted()
     if mounts.has(source) { return :failed(:busy) }
     if mounts.any(mount => source.starts_with("{mount}/") != target.starts_with("{mount}/")) {

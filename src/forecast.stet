@@ -2,6 +2,7 @@
 // only listed once an operation looks in it.
 import file_details
 import io
+import ./mounts { Mounts }
 import ./operations { Operation }
 import ./refusals { Problem, Refusal, problem_of }
 import ./stamps { Stamp }
@@ -43,7 +44,7 @@ data Trial { footprint: Footprint = Footprint {}, left: List<(ItemId, Spot?)> = 
 
 pub type Forecast {
   root: read io.Folder,
-  device: Int,
+  mounts: Mounts,
   pub readonly items: List<Item>,
   listings: Map<ItemId, Listing> = Map(),
   trial: Trial = Trial {},
@@ -94,7 +95,7 @@ spec fn continues_trial(was: Forecast, now: Forecast) -> Bool {
 pub fn Forecast.new(root: io.Folder) -> Forecast {
   metadata = file_details.metadata_of(root)
   top_item = Item { kind: :folder, source: :found("", Stamp.of(metadata)) }
-  Forecast { root, device: metadata.device, items: [top_item] }
+  Forecast { root, mounts: Mounts.below(root), items: [top_item] }
 }
 
 // Applies all of a batch. If it doesn't fit, or `approve` refuses it, applies none of it.
@@ -343,7 +344,7 @@ fn Forecast.read_folder(self, folder: ItemId) -> List<(Text, Item)> {
     if path == tree_paths.state_folder { return none }
     metadata = try file_details.metadata_in(@root, path)
     kind: Kind = match metadata.kind {
-      :folder if metadata.device != @device => :mount
+      _ if @mounts.has(path, metadata.kind, metadata.device) => :mount
       :folder => :folder
       else => :file
     }

@@ -42,6 +42,16 @@ test "a bind mount goes along with a folder that's only moved" with FileControl 
   expect mounted() == ["n/y"] and tree() == "a=A b=B n/ n/y=Y"
 }
 
+test "a mount that's made just as its folder is lifted goes back with it" {
+  queue("b", "delete-tree d")
+  path = each("d/e", "d/x")
+  with FileControl = BindMounts { racing: path } {
+    expect commands.finish("app") == ["blocked b: {path} is on another mount"]
+  }
+
+  expect mounted() == [path] and tree() == disks.untouched
+}
+
 // Returns where a batch leaves a mount, or none if it would enter, move or delete the mount itself.
 fn mount_after(take tree: Tree, batch: Batch, take mount: Text) -> Text? {
   for words in batch.operations {

@@ -86,6 +86,14 @@ test "a plan that's out of date blocks only the batch that would destroy the new
   expect tree() == "a=A b=B n/ n/e/ n/e/y=Y n/new=newer n/x=X"
 }
 
+test "another disk that's mounted after the plan is made blocks a deletion, even if it's empty" {
+  io.make_folders("app/d/empty")
+  queue("remove", "delete-tree d")
+  interrupt_after(:idle)
+  Fs.mount("app/d/empty")
+  expect commands.finish("app") == ["blocked remove: d/empty is on another mount"]
+}
+
 test "undoing a batch leaves a new folder that someone has put a file in" {
   queue("install", "mkdir n; add v2 n/ours; add v2 d/e/z")
   file_details.chmod("app/d/e", 0o555)

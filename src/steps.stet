@@ -9,6 +9,7 @@ import io
 import json { Json }
 import system { FileTime }
 import ./forecast { BatchId, Item }
+import ./mounts { Mounts }
 import ./plan { Change, Place, shorten }
 import ./refusals { Problem, problem_of }
 import ./stamps { Doomed, OwnTimes, Stamp, is_as_accepted, may_destroy, stamp_at }
@@ -172,20 +173,17 @@ pub fn Steps.lift(self, root: io.Folder, edit own: OwnTimes) {
     }
   }
 
-  in_waves(root, @lifts.reversed(), step => attempt(step, () => {
-    if not root.exists(step.slot) {
-      @check_unchanged(root, step, step.place.path, own)
-      @rename(root, step, step.place.path, step.slot, edit own)
-    } else if step.fate is :moved {
-      @drop_second_name(root, step, edit own)
-    } else if has_both_names(root, step) {
-      fail step.obstacle(:newer)
-    }
-  }))
+  deepest_first = @lifts.reversed()
+  for wave in waves(deepest_first) {
+    mounts = Mounts.below(root)
+    for step in wave { attempt(step, () => @take_in(root, step, mounts, edit own)) }
+    sync_wave(root, wave)
+  }
 
-  // A newer file may have arrived between a check and its rename. None can arrive in a slot.
+  // A newer file or a mount may have arrived between a check and its rename. None can in a slot.
+  mounts = Mounts.below(root)
   for step in @lifts {
-    attempt(step, () => @check_unchanged(root, step, step.slot, own))
+    attempt(step, () => @check_unchanged(root, step, step.slot, mounts, own))
   }
 
   // From here on, an item has been placed if its slot is empty, or if it's under both names.
@@ -195,6 +193,17 @@ pub fn Steps.lift(self, root: io.Folder, edit own: OwnTimes) {
     }
 
     if stamp_in_reach(root, step.place.path) is not none { fail step.obstacle(:taken) }
+  }
+}
+
+fn Steps.take_in(self, root: io.Folder, step: Step, mounts: Mounts, edit own: OwnTimes) {
+  if not root.exists(step.slot) {
+    @check_unchanged(root, step, step.place.path, mounts, own)
+    @rename(root, step, step.place.path, step.slot, edit own)
+  } else if step.fate is :moved {
+    @drop_second_name(root, step, edit own)
+  } else if has_both_names(root, step) {
+    fail step.obstacle(:newer)
   }
 }
 
@@ -227,9 +236,14 @@ pub data Stranded {
 
 // Undoes `place`, as far as it can.
 pub fn Steps.unplace(self, root: io.Folder, edit own: OwnTimes) -> List<Stranded> {
-  in_waves(root, @placements.reversed(), step => {
-    attempt(step, () => @take_back(root, step, edit own)) catch Obstacle(_) {}
-  })
+  deepest_first = @placements.reversed()
+  for wave in waves(deepest_first) {
+    for step in wave {
+      attempt(step, () => @take_back(root, step, edit own)) catch Obstacle(_) {}
+    }
+
+    sync_wave(root, wave)
+  }
 
   origins = Map.of(@lifts, lift => (copy lift.slot, copy lift.place))
   var stranded = List<Stranded>(), going_back = Map<Text, Text>()
@@ -426,8 +440,16 @@ pub fn Steps.lifted_inodes(self, root: io.Folder) -> Set<Int> {
   Set.of(@lifts.filter(step => root.exists(step.slot)).map(step => step.stamp.inode))
 }
 
-// Checks that the step's item is at `path`, and that a deleted folder has only doomed files in it.
-fn Steps.check_unchanged(self, root: io.Folder, step: Step, path: Str, own: OwnTimes) {
+// Checks that the step's item is at `path`, and that a deleted folder has only doomed files in it,
+// and no mount.
+fn Steps.check_unchanged(
+  self,
+  root: io.Folder,
+  step: Step,
+  path: Str,
+  mounts: Mounts,
+  own: OwnTimes,
+) {
   claim if succeeds {
     any stamp_at(_, at) returned some(now) {
       at == path
@@ -452,8 +474,12 @@ fn Steps.check_unchanged(self, root: io.Folder, step: Step, path: Str, own: OwnT
   is_same = if is_at_risk { step.stamp.matches(now, own) } else { step.may_lift(now) }
   if not is_same { fail step.obstacle(:newer) }
   if step.fate is not :deleted or not now.is_folder { return }
-  for entry in root.walk(path, _ => true) {
-    inner = stamp_at(root, "{path}/{entry.name}") else continue
+
+  // A mount here has come since the review, and the next one will name it.
+  for entry in root.walk(path, name => not mounts.listed.has("{path}/{name}")) {
+    below = "{path}/{entry.name}"
+    if mounts.has(below, entry.stat.kind, entry.stat.device) { fail step.obstacle(:newer) }
+    inner = stamp_at(root, below) else continue
     if not may_destroy(@doomed, inner, own) { fail step.obstacle(:newer) }
   }
 }
@@ -477,13 +503,6 @@ fn sync_wave(root: io.Folder, wave: [Step]) {
   }
 
   file_changes.sync_reachable(root, folders.keys())
-}
-
-fn in_waves<E>(root: io.Folder, steps: [Step], take_step: fn(Step) fails E) {
-  for wave in waves(steps) {
-    for step in wave { take_step(step) }
-    sync_wave(root, wave)
-  }
 }
 
 // Turns an error that's about the step's path into an obstacle.
