@@ -1,7 +1,7 @@
 import sim
 import server/scenarios {
-  check_all_or_nothing, check_concurrent, power_loss, read_file, remove_file, run_command,
-  write_file,
+  CommandResult, check_all_or_nothing, check_concurrent, main_host, power_loss, read_file,
+  remove_file, run_command, start_command, wait, write_file,
 }
 import ./scenes { complaint, files_in, printed, queue, sample_files, try_queue }
 
@@ -184,5 +184,42 @@ test "a newer file survives, whenever it arrives during a start" with scenarios 
     if operation == 260 { expect arrival is none }  // So no operation was left out.
     expect result.exit_code == 0
     if arrival is not none { expect read_file("app/a") == "newer" }
+  })
+}
+
+const half_done_line = "finish-updates: the update is half done, and files may be missing from "
+  + "their paths: fix the cause, and run finish again\n"
+
+fn set_full(is_full: Bool) {
+  main_host().edit_disk(disk => {
+    disk.fullness = if is_full { :full } else { :not_full }
+  })
+}
+
+// Replaces two files, and fills the disk once the start has taken both from their paths.
+fn start_and_fill_disk() -> CommandResult {
+  queue("one", "replace v2 a; replace v3 d/x")
+  start = start_command("finish app")
+  while files_in("app") != "b=B d/e/y=Y" { wait(1ms) }
+  set_full(true)
+  exit_code = start.wait_for_exit(1m) else panic("the start hangs")
+  CommandResult { exit_code, stdout: start.stdout(), stderr: start.stderr() }
+}
+
+test "a start on a full disk says whether the update is half done" with scenarios {
+  with_app(() => {
+    full = complaint(3, `"app/.finish-updates/state.json": the disk is full`)
+    warned = CommandResult { ..full, stderr: full.stderr + half_done_line }
+    expect start_and_fill_disk() == warned
+    expect run_command("finish app") == warned
+
+    set_full(false)
+    expect run_command("finish app") == printed(["applied one"])
+    expect files_in("app") == "a=2 b=B d/e/y=Y d/x=3"
+
+    queue("two", "delete a")
+    set_full(true)
+    expect run_command("finish app")
+      == complaint(3, `"app/.finish-updates/run-2/steps.json": the disk is full`)
   })
 }
