@@ -223,3 +223,99 @@ test "a start on a full disk says whether the update is half done" with scenario
       == complaint(3, `"app/.finish-updates/run-2/steps.json": the disk is full`)
   })
 }
+
+// Expects a failed start to print one line for its error, and then the warning or nothing.
+fn check_failure(result: CommandResult, is_half_done: Bool) {
+  expect result.exit_code == 3 and result.stdout == ""
+  expect result.stderr.cut('\n').1 == if is_half_done { half_done_line[..] } else { "" }
+}
+
+type Trouble = disk_fills | call_fails
+
+test "wherever a start fails, it says so just if the update is half done" with scenarios {
+  set_time_limit(120s)
+  with_app(() => {
+    queue("one", "replace v2 a; replace v3 d/x")
+    if each(false, true) {
+      queue("undone", "add v2 d/e/z")
+      main_host().edit_disk(disk => { disk.denied = ["app/d/e/z"] })
+    }
+
+    operation = each(1..=400)
+    trouble = each(Trouble.all)
+    (result, struck) = sim.pause_at_file_operation(
+      operation,
+      1m,
+      () => run_command("finish app"),
+      _ => {
+        match trouble {
+          :disk_fills => set_full(true)
+          :call_fails => main_host().edit_disk(disk => { disk.failing_calls = [0] })
+        }
+      },
+    )
+
+    if operation == 400 { expect struck is none }  // So no operation was left out.
+    set_full(false)
+    main_host().edit_disk(disk => { disk.failing_calls = [] })
+    is_half_done = run_command("status app").stdout.contains("an update was interrupted")
+    expect is_half_done or [untouched, "a=2 b=B d/e/y=Y d/x=3"].has(files_in("app"))
+    if is_half_done or result.exit_code != 0 { check_failure(result, is_half_done) }
+  })
+}
+
+type Damage = state_garbled | state_removed | state_denied | open_to_others
+
+test "a start that can't use the saved state still says whether the update is half done"
+    with scenarios {
+  with_app(() => {
+    is_half_done = each(false, true)
+    if is_half_done { _ = start_and_fill_disk() } else { queue("one", "delete a") }
+    set_full(false)
+    state_path = "app/.finish-updates/state.json"
+    match each(Damage.all) {
+      :state_garbled => write_file(state_path, "[")
+      :state_removed => {
+        remove_file(state_path)
+        write_file("app/.finish-updates/kept-run-0-0", "kept")
+      }
+      :state_denied => main_host().edit_disk(disk => { disk.denied = [state_path] })
+      :open_to_others => main_host().edit_disk(disk => {
+        with Fs, Disk, FileInfo, FileControl = edit disk {
+          file_details.chmod("app/.finish-updates", 0o777) catch e { panic("{e}") }
+        }
+      })
+    }
+
+    check_failure(run_command("finish app"), is_half_done)
+  })
+}
+
+test "a half-done update is reported if its steps or its folders can't be read" with scenarios {
+  with_app(() => {
+    _ = start_and_fill_disk()
+    set_full(false)
+    path = each("app", "app/.finish-updates", "app/.finish-updates/run-1/steps.json")
+    main_host().edit_disk(disk => { disk.denied = [path] })
+    check_failure(run_command("finish app"), is_half_done: true)
+  })
+}
+
+test "a half-done update is reported if its run's folder has been taken away" with scenarios {
+  with_app(() => {
+    _ = start_and_fill_disk()
+    set_full(false)
+    main_host().edit_disk(disk => {
+      disk.files.retain((path, _) => not path.contains("/run-1/"))
+      expect disk.folders.swap_remove("app/.finish-updates/run-1") is not none
+    })
+
+    check_failure(run_command("finish app"), is_half_done: true)
+  })
+}
+
+test "no update is half done where there's no folder" with scenarios {
+  with_app(
+    () => check_failure(run_command(each("finish absent", "finish v2")), is_half_done: false)
+  )
+}
