@@ -29,6 +29,8 @@
    files as they were, unless the result names the exception.
 6. Nothing outside the folder is changed, whatever paths or links a batch names.
 7. No deletion moves or empties a mount.
+8. If `finish` exits with an error while files that it has taken from their paths are missing, it
+   says that the update is half done.
 
 ## Other rules
 - A batch relies on an earlier one if it looks at a name that the earlier one filled or freed.

@@ -92,6 +92,24 @@ for a file with several names, so do the 10 ms after the last rename.
 
 As with `rm`, what a program writes to a deleted file or folder that it still has open can be lost.
 
+## If `finish` fails
+
+If an update is half done, `finish` follows its error with this line, and so does each later start
+that fails to resume it:
+
+```text
+finish-updates: the update is half done, and files may be missing from their paths: fix the cause, and run finish again
+```
+
+The line is left out only when .finish-updates shows that no update is under way, so it's also
+printed if that can't be read. A start that's killed, panics or runs out of memory can't print it,
+but `status` says whether an update was interrupted.
+
+**A full disk doesn't undo the update.** Any file that it moves, replaces or deletes may be missing
+from its path, and only some of the new ones may be in place. Nothing is lost: the missing files are
+in FOLDER/.finish-updates. Don't remove anything there, and don't reinstall them, which can block the
+batch. Make room elsewhere on that disk, and run `finish` again.
+
 ## Mounts
 
 A batch can't enter, move or delete a mount below FOLDER, or delete a folder above one. It's refused,

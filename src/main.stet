@@ -81,6 +81,9 @@ const refused: u8 = 1
 const bad_input: u8 = 2
 const failed: u8 = 3
 
+const half_done = "the update is half done, and files may be missing from their paths: "
+  + "fix the cause, and run finish again"
+
 fn run(command: Command) -> List<Text> {
   match command {
     :queue(folder, name, batch, sources) => {
@@ -100,14 +103,25 @@ fn report(exit_code: u8, message: Str) -> u8 {
 }
 
 fn main() -> u8 {
+  // However a start fails, it warns of a half-done update unless it then finds that there's none.
+  claim after commands.finish failed _ {
+    report(message: half_done) called or store.may_be_half_done returned false
+  }
+
   options = cli.read<Options>("finish-updates") catch e { return cli.report(e) }
   lines = run(options.command) catch failure {
-    return match failure {
+    exit_code = match failure {
       Refusal(refusal) => report(refused, refusal.reason)
       BadLine(line) => report(bad_input, "line {line.number}: {line.reason}")
       Unusable(unusable) => report(failed, unusable.reason)
       io.Error(error) => report(failed, "{error}")
     }
+
+    if options.command is :finish(folder) and store.may_be_half_done(folder.path()) {
+      return report(exit_code, half_done)
+    }
+
+    return exit_code
   }
 
   if options.command is :finish(_) {

@@ -241,7 +241,7 @@ test "wherever a start fails, it says so just if the update is half done" with s
       main_host().edit_disk(disk => { disk.denied = ["app/d/e/z"] })
     }
 
-    operation = each(1..=400)
+    operation = each(1..=480)
     trouble = each(Trouble.all)
     (result, struck) = sim.pause_at_file_operation(
       operation,
@@ -255,7 +255,7 @@ test "wherever a start fails, it says so just if the update is half done" with s
       },
     )
 
-    if operation == 400 { expect struck is none }  // So no operation was left out.
+    if operation == 480 { expect struck is none }  // So no operation was left out.
     set_full(false)
     main_host().edit_disk(disk => { disk.failing_calls = [] })
     is_half_done = run_command("status app").stdout.contains("an update was interrupted")

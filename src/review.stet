@@ -10,6 +10,8 @@ pub data Review { future: Forecast, misfits: Map<BatchId, Text> }
 
 // `not_undone` has the batches that an earlier run began, and couldn't undo in full.
 pub fn review(root: io.Folder, queue: Queue, own: OwnTimes, not_undone: [BatchId]) -> Review {
+  claim if succeeds { result.future.is_between_batches() }
+
   // A waiting batch is a misfit only if it was refused or relies on a misfit. Otherwise it's in
   // the forecast.
   claim if succeeds {

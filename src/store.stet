@@ -77,7 +77,7 @@ fn load(root: io.Folder) -> Saved {
   contents = root.read(state_path) catch io.Error { reason: :missing, .. } {
     // Starting afresh would sweep away the files that an interrupted run is holding.
     names = root.list_names(state_folder)
-    if names.any(name => name.starts_with("run-")) {
+    if has_run_folder(names) {
       fail Unusable { reason: "{state_path} is missing, and an update may be half done" }
     }
 
@@ -93,6 +93,22 @@ fn load(root: io.Folder) -> Saved {
     fail Unusable { reason: "{state_path} is damaged: {e}" }
   }
 }
+
+// Returns false only if the disk shows that no update is half done. This is asked after a failure,
+// which may have been `open`'s, so it takes no lock and changes nothing.
+pub fn may_be_half_done(path: Path) -> Bool {
+  claim every load returned saved { result == (saved.phase is not :idle) }
+
+  {
+    root = io.Folder.open_to_read(path)
+    saved = load(root) catch _ { return has_run_folder(root.list_names(state_folder)) }
+    saved.phase is not :idle
+  } catch e {
+    e.reason is not :missing | :not_folder
+  }
+}
+
+fn has_run_folder(names: [Text]) -> Bool { names.any(name => name.starts_with("run-")) }
 
 pub fn Store.save(self) { @root.save(state_path, json.encode(@saved)) }
 
