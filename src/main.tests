@@ -319,3 +319,35 @@ test "no update is half done where there's no folder" with scenarios {
     () => check_failure(run_command(each("finish absent", "finish v2")), is_half_done: false)
   )
 }
+
+test "a file's deletion is blocked if another installer has made it a folder" with scenarios {
+  files: [(Str, [u8])] = [
+    ("v2", "v2"),
+    ("top/app/editor", "v1"),
+    ("top/app/cache", "c"),
+    ("top/app/log", "l"),
+    ("top/app/old/f", "f"),
+  ]
+
+  scenarios.run(main, autostart: false, files: files, () => {
+    queue("drop-cache", "replace v2 editor; delete cache", folder: "top/app")
+    queue("drop-log", "move log log.1; delete-tree log.1", folder: "top/app")
+    queue("drop-old", "delete-tree old", folder: "top/app")
+    other = "delete app/cache; mkdir app/cache; delete app/log; mkdir app/log; "
+      + "mkdir app/log/today; mkdir app/old/tmp"
+    queue("other", other, folder: "top")
+    expect run_command("finish top") == printed(["applied other"])
+    expect run_command("plan top/app") == printed([
+      "delete old",
+      "would block drop-cache: cache has changed since the batch was queued",
+      "would block drop-log: log has changed since the batch was queued",
+    ])
+    expect run_command("finish top/app") == printed([
+      "blocked drop-cache: cache has changed since the batch was queued",
+      "blocked drop-log: log has changed since the batch was queued",
+      "applied drop-old",
+    ])
+    expect files_in("top/app") == "editor=v1"
+    queue("after", "add v2 cache/x; add v2 log/today/x; mkdir old", folder: "top/app")
+  })
+}

@@ -12,11 +12,13 @@ pub const sample_files: [(Str, [u8])] = [
 ]
 
 // A batch is written on one line, with "; " between its operations.
-pub fn try_queue(name: Str, batch: Str) -> CommandResult {
-  run_command("queue app {name} -", input: batch.replace("; ", "\n"))
+pub fn try_queue(name: Str, batch: Str, folder: Str = "app") -> CommandResult {
+  run_command("queue {folder} {name} -", input: batch.replace("; ", "\n"))
 }
 
-pub fn queue(name: Str, batch: Str) { expect try_queue(name, batch) == printed(["queued {name}"]) }
+pub fn queue(name: Str, batch: Str, folder: Str = "app") {
+  expect try_queue(name, batch, folder) == printed(["queued {name}"])
+}
 
 pub fn printed(lines: [Text]) -> CommandResult {
   CommandResult { stdout: lines.map(line => "{line}\n").join("") }
