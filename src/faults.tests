@@ -32,6 +32,15 @@ pub fn start_until_power_cut(changes: Int, loss_seed: Int) -> Bool {
   has_ended
 }
 
+// Leaves a start that has saved its plan, and hasn't renamed anything.
+pub fn start_until_planned() {
+  var changes = 0
+  while not commands.status("app").any(line => line.starts_with("an update was interrupted")) {
+    expect not start_until_killed(changes)
+    changes += 1
+  }
+}
+
 // Kills a start after so many changes to the disk, and lets a second pass. Returns true if the
 // start had ended by then.
 pub fn start_until_killed(changes: Int) -> Bool {

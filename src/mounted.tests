@@ -6,7 +6,7 @@ import unix { FakeProcess }
 import ./bind_mounts { BindMounts, mounted, set_mounts }
 import ./commands
 import ./disks { queue, sample_disk, tree }
-import ./faults { start_until_killed }
+import ./faults { start_until_killed, start_until_planned }
 import ./plain_model { Batch, Effect, Tree, after, is_within, run, shown }
 import ./random_queues { queue_random, random_tree }
 import ./refusals { Refusal }
@@ -87,14 +87,7 @@ test "a mount blocks just the batches that would disturb it, even after a kill" 
 
   // The mount comes before the start, or once that has saved its plan.
   if waiting.is_empty() { return }
-  if each(false, true) {
-    var changes = 0
-    while commands.status("app").size == waiting.size {
-      expect not start_until_killed(changes)
-      changes += 1
-    }
-  }
-
+  if each(false, true) { start_until_planned() }
   var mount = each(expected.keys()), blocked = List<Effect>()
   set_mounts([mount])
   result = commands.finish("app")

@@ -13,9 +13,10 @@ pub data Name { folder: Text, name: Text }
 
 pub data Effect {
   looked_at: Set<Name> = Set(),
-  listed: Set<Text> = Set(),          // the folders that it looked all through
-  changed: Map<Name, Text?> = Map(),  // what's left at each name that it filled or freed
-  destroyed: Set<Text> = Set(),       // the ids of files
+  listed: Set<Text> = Set(),           // the folders that it looked all through
+  changed: Map<Name, Text?> = Map(),   // what's left at each name that it filled or freed
+  destroyed: Set<Text> = Set(),        // the ids of files
+  folder_deletions: Set<Int> = Set(),  // the operations that name a folder to delete
 }
 
 pub fn Effect.relies_on(self, earlier: Effect) -> Bool {
@@ -79,6 +80,10 @@ pub fn run(edit tree: Tree, batch: Batch) -> Effect? {
       for at, byte in "{path}/".bytes {
         if byte == '/' { _ = effect.looked_at.add(name_at(before, path[..at])) }
       }
+    }
+
+    if words is ["delete" | "delete-tree", path] and before[path].contents is none {
+      _ = effect.folder_deletions.add(index)
     }
 
     for node in before.values().filter(node => not next.values().has(node)) {

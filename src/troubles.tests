@@ -6,7 +6,7 @@ import system { FakeDisk, FakeLog }
 import unix { FakeProcess }
 import ./commands
 import ./disks
-import ./faults { JournaledTimes, start_until_killed, start_until_power_cut }
+import ./faults { JournaledTimes, start_until_killed, start_until_planned, start_until_power_cut }
 import ./plain_model { Batch, Effect, Node, Tree, is_within, run, shown }
 import ./random_queues {
   link_random, lock_random, meddle, pick, queue_random, random_tree, read_tree,
@@ -21,10 +21,10 @@ data Scene { tree: Tree, waiting: List<(Batch, Effect)>, locked: Text? }
 
 type Twist = outside_changes | hard_links
 
-fn set_scene(seed: u32, twist: Twist) -> Scene {
+fn set_scene(seed: u32, twist: Twist?) -> Scene {
   var rng = random.new(seed), waiting = List<(Batch, Effect)>()
   var tree = random_tree(edit rng)
-  if twist is :hard_links {
+  if twist is some(:hard_links) {
     for number in 0..6 { link_random(edit rng, edit tree, "link{number}") }
   }
 
@@ -33,7 +33,7 @@ fn set_scene(seed: u32, twist: Twist) -> Scene {
     waiting.push(queue_random(edit rng, edit future, "b{number}") else continue)
   }
 
-  if twist is :outside_changes {
+  if twist is some(:outside_changes) {
     for number in 0..rng.below(4) { meddle(edit rng, edit tree, "new{number}") }
   }
 
@@ -43,9 +43,10 @@ fn set_scene(seed: u32, twist: Twist) -> Scene {
   Scene { tree, waiting, locked }
 }
 
-// A batch has to be blocked if it relies on a blocked one, no longer fits or would destroy a newer
-// file. It may also be if it changes the locked folder, since later work may or may not cancel that
-// out. Any other has to be applied, and the tree has to be what those make it.
+// A batch has to be blocked if it relies on a blocked one, no longer fits, would destroy a newer
+// file, or would delete a folder where it named a file. It may also be if it changes the locked
+// folder, since later work may or may not cancel that out. Any other has to be applied, and the
+// tree has to be what those make it.
 fn Scene.check(self, result: [Text]) {
   expect result.size == @waiting.size
   var tree = copy @tree, blocked = List<Effect>()
@@ -53,7 +54,9 @@ fn Scene.check(self, result: [Text]) {
     var next = copy tree
     effect = run(edit next, batch)
     if blocked.any(other => accepted.relies_on(other))
-        or not (effect is some(now) and accepted.destroyed.has_all(now.destroyed))
+        or not (effect is some(now)
+          and accepted.destroyed.has_all(now.destroyed)
+          and accepted.folder_deletions.has_all(now.folder_deletions))
         or (result[at].ends_with("permission denied") and @changes_locked(tree, next, effect)) {
       expect result[at].starts_with("blocked {batch.name}: ")
       blocked.push(accepted)
@@ -100,6 +103,24 @@ test "just the right batches are blocked, however often the power is cut" (seed:
   check_interrupted(seed, :outside_changes, changes => {
     _ = start_until_power_cut(changes, loss_seed: Sim.below(256))
   })
+}
+
+test "just the right batches are blocked when a file becomes a folder, even after a kill" (
+  seed: u32,
+) {
+  set_time_limit(120s)
+  var scene = set_scene(seed, twist: none)
+  files = scene.tree.keys().filter(path => scene.tree[path].contents is not none)
+  if files.is_empty() or scene.waiting.is_empty() { return }
+  if each(false, true) { start_until_planned() }
+
+  path = each(files)
+  root = io.Folder.open_to_edit("app")
+  Fs.ignores_modes = true
+  root.remove(path)
+  root.make_folders(path)
+  scene.tree[path] = Node { id: "folder", contents: none }
+  scene.check(commands.finish("app"))
 }
 
 fn files_of(tree: Tree) -> Set<Text> {
