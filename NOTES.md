@@ -14,8 +14,6 @@
   alternative is to undo only the blocked batch's share of the net plan.
 - **Should a full disk undo the update?** Taken as no. `finish` exits with 3, and files may be
   missing from their paths until there's room and it's run again. Undoing would need reserved space.
-- **Is a new folder with no files in it a "newer file"?** Taken as no, so a deletion removes it,
-  even where there was a file when the batch was queued. The alternative is to block the batch.
 - **Should a user other than root be able to move or delete a read-only folder?** Taken as no: the
   batch is blocked, even where `mv` would work. The alternative is to change its mode for a while.
 
@@ -31,6 +29,7 @@
 7. No deletion moves or empties a mount.
 8. If `finish` exits with an error while files that it has taken from their paths are missing, it
    says that the update is half done.
+9. A deletion that was accepted for a file never removes a folder, even when it's resumed.
 
 ## Other rules
 - A batch relies on an earlier one if it looks at a name that the earlier one filled or freed.

@@ -67,6 +67,10 @@ it was queued, if the system refuses one of its changes, or if it relies on a bl
 then undone, and the others go ahead. They're undone with it and run again, so one is blocked too if
 it can't be undone, as when someone has edited a file that it had placed.
 
+A batch is also blocked if what a `delete` or `delete-tree` names was a file or a link when it was
+queued, and is now a folder. Below a folder that was accepted for deletion, other new folders with
+no files in them go with it.
+
 ## At startup
 
 Run `finish` as the user who queued, from a copy that's outside the folder. For your own folder, put

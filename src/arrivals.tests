@@ -58,19 +58,17 @@ test "whatever takes the place of a folder that's gone, the resumed update is ap
 
 test "a resumed deletion of a file never removes a folder that has taken its place" {
   set_time_limit(120s)
-  queue(
-    "update",
-    each(
-      "delete d/x",
-      "delete-tree d/x",
-      "move d/x x; delete x",
-      "move d n; delete-tree n/x",
-      "delete d/x; delete-tree d",
-      "move d/x x; delete-tree d; delete x",
-      "replace v2 d/x; delete d/x; delete-tree d",
-    ),
+  batch = each(
+    "delete d/x",
+    "delete-tree d/x",
+    "move d/x x; delete x",
+    "move d n; delete-tree n/x",
+    "delete d/x; delete-tree d",
+    "move d/x x; delete-tree d; delete x",
+    "replace v2 d/x; delete d/x; delete-tree d",
   )
 
+  queue("update", batch)
   changes = each(0..=50)
   has_ended = start_until_killed(changes)
   if changes == 50 { expect has_ended }
@@ -79,6 +77,12 @@ test "a resumed deletion of a file never removes a folder that has taken its pla
   io.remove("app/d/x")
   io.make_folders("app/d/x")
   _ = start_until_killed(each(0, 8))
-  expect commands.finish("app") == ["blocked update: d/x has changed since the batch was queued"]
+  why = if batch.starts_with("replace") {
+    "is a folder"
+  } else {
+    "has changed since the batch was queued"
+  }
+
+  expect commands.finish("app") == ["blocked update: d/x {why}"]
   expect disks.tree() == "a=A b=B d/ d/e/ d/e/y=Y d/x/"
 }

@@ -5,7 +5,14 @@ import ./operations { Operation }
 import ./stamps { Doomed }
 
 // `doomed` has the files that the batch would have destroyed when it was queued.
-pub data Work { operations: List<Operation>, doomed: Doomed }
+pub data Work {
+  operations: List<Operation>,
+  doomed: Doomed,
+
+  // The positions of the deletions that named a folder on the disk then. It's none for a batch that
+  // was queued before these were recorded.
+  folder_deletions: Set<Size>? = none,
+}
 
 pub type State = waiting(Work) | applied | canceled | blocked(reason: Text)
 

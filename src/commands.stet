@@ -25,9 +25,10 @@ pub fn queue(folder: Path, name: Str, operations: [Operation], sources: Path) ->
 
   staging.stage(opened.root, id, operations, sources)
   doomed = Map.of(footprint.destroyed, file => (file.stamp.inode, file.stamp))
+  folder_deletions = Set.of(footprint.named_folders.keys())
 
   // allow(slow-guard): it looks once at each batch that this one needs.
-  queued.add(name, footprint.needs.keys(), Work { operations, doomed })
+  queued.add(name, footprint.needs.keys(), Work { operations, doomed, folder_deletions })
   opened.save()
   ["queued {name}"]
 }

@@ -35,7 +35,14 @@ pub data Item {
 data Listing { items: Map<Text, ItemId> = Map(), changed_by: Map<Text, BatchId> = Map() }
 
 // The earlier batches that a batch relies on, and the files on the disk that it destroys.
-pub data Footprint { needs: Set<BatchId> = Set(), destroyed: List<FoundFile> = [] }
+pub data Footprint {
+  needs: Set<BatchId> = Set(),
+  destroyed: List<FoundFile> = [],
+
+  // The paths on the disk of what it deletes or replaces by name, and not just with a folder above.
+  named_files: List<Text> = [],
+  named_folders: Map<Size, Text> = Map(),  // by the operation's position in the batch
+}
 
 pub data FoundFile { path: Text, stamp: Stamp }
 
@@ -126,7 +133,7 @@ pub fn Forecast.apply(
   }
 
   {
-    for index, operation in operations { @perform(operation, :added(batch, index)) }
+    for index, operation in operations { @perform(batch, index, operation) }
     approve(@trial.footprint)
   } catch e {
     @revert()
@@ -190,15 +197,15 @@ fn Forecast.commit(edit self, batch: BatchId) -> Footprint {
   trial.footprint
 }
 
-// `source` is for the item that the operation adds, if it adds one.
-fn Forecast.perform(edit self, operation: Operation, source: Source) {
+fn Forecast.perform(edit self, batch: BatchId, index: Size, operation: Operation) {
+  source = Source.added(batch, index)
   match operation {
     :add(_, path) => @add(path, :file, source)
     :make_folder(path) => @add(path, :folder, source)
     :replace(_, path) => {
       id = @find(path)
       if @items[id].kind is :folder { fail Problem.is_folder.at(path) }
-      @delete_tree(id)
+      @delete_tree(id, index)
       @add(path, :file, source)
     }
     :move(from, to) => {
@@ -210,11 +217,11 @@ fn Forecast.perform(edit self, operation: Operation, source: Source) {
     :delete(path) => {
       id = @find(path)
       if not @children(id).is_empty() { fail Problem.not_empty.at(path) }
-      @delete_tree(id)
+      @delete_tree(id, index)
     }
     :delete_tree(path) => {
       id = @find(path)
-      @delete_tree(id)
+      @delete_tree(id, index)
     }
   }
 }
@@ -225,7 +232,16 @@ fn Forecast.add(edit self, path: Str, kind: Kind, source: Source) {
   @relocate(@items.size - 1, spot)
 }
 
-fn Forecast.delete_tree(edit self, first: ItemId) {
+fn Forecast.delete_tree(edit self, first: ItemId, operation: Size) {
+  if @items[first].source is :found(path, stamp) {
+    edit footprint = @trial.footprint
+    if stamp.is_folder {
+      footprint.named_folders[operation] = path
+    } else {
+      footprint.named_files.push(path)
+    }
+  }
+
   var pending: List<ItemId> = [first]
   while pending.pop() is some(id) {
     pending.append(@children(id))

@@ -1,12 +1,13 @@
 // Checks the waiting batches again, since the folder may have changed after they were queued.
 import io
-import ./batches { Queue }
+import ./batches { Queue, Work }
 import ./forecast { BatchId, Footprint, Forecast }
 import ./refusals { Problem, Refusal }
 import ./stamps { Doomed, OwnTimes, Stamp, is_as_accepted, may_destroy }
 
 // `future` is the folder after the batches that still fit, and `misfits` says why the others don't.
-pub data Review { future: Forecast, misfits: Map<BatchId, Text> }
+// `named_files` has the files on the disk that those batches delete or replace by name.
+pub data Review { future: Forecast, misfits: Map<BatchId, Text>, named_files: List<Text> }
 
 // `not_undone` has the batches that an earlier run began, and couldn't undo in full.
 pub fn review(root: io.Folder, queue: Queue, own: OwnTimes, not_undone: [BatchId]) -> Review {
@@ -39,13 +40,18 @@ pub fn review(root: io.Folder, queue: Queue, own: OwnTimes, not_undone: [BatchId
     }
   }
 
+  // A deletion names a folder only if it was accepted for one.
+  claim every Forecast.apply(_, id, _, _) returned footprint {
+    queue.batches.get(id)?.state is some(:waiting(work)) and keeps_to_folders(work, footprint)
+  }
+
   claim before Forecast.apply(_, id, operations, _) {
     id < queue.batches.size
       and queue.batches[id].state is :waiting(work)
       and work.operations == operations
   }
 
-  var future = Forecast(root), misfits = Map<BatchId, Text>()
+  var future = Forecast(root), misfits = Map<BatchId, Text>(), named_files = List<Text>()
   for id, batch in queue.batches {
     invariant future.is_between_batches()
     invariant every misfit, _ in misfits {
@@ -65,24 +71,34 @@ pub fn review(root: io.Folder, queue: Queue, own: OwnTimes, not_undone: [BatchId
       continue
     }
 
-    _ = future.apply(id, work.operations, footprint => {
+    fitted = future.apply(id, work.operations, footprint => {
       check_needs(queue, batch.needs, footprint)
       check_doomed(work.doomed, own, footprint)
       if not_undone.has(BatchId(id)) {
         fail Refusal { reason: "it was begun, and couldn't be undone" }
       }
+
+      check_folders(work, footprint)
     }) catch Refusal(refusal) {
       misfits[id] = refusal.reason
+      continue
     }
+
+    named_files.append(fitted.named_files)
   }
 
-  Review { future, misfits }
+  Review { future, misfits, named_files }
 }
 
 spec fn is_accepted_by_any(queue: Queue, file: Stamp, own: OwnTimes) -> Bool {
   any batch in queue.batches {
     batch.state is :waiting(work) and is_as_accepted(work.doomed, file, own)
   }
+}
+
+spec fn keeps_to_folders(work: Work, footprint: Footprint) -> Bool {
+  accepted = work.folder_deletions else return true
+  every operation, _ in footprint.named_folders { accepted.has(operation) }
 }
 
 // A batch gains a need if an earlier one didn't fit when it was queued, and fits again now.
@@ -99,5 +115,14 @@ fn check_doomed(accepted: Doomed, own: OwnTimes, footprint: Footprint) {
 
   for file in footprint.destroyed {
     if not may_destroy(accepted, file.stamp, own) { fail Problem.newer.at(file.path) }
+  }
+}
+
+fn check_folders(work: Work, footprint: Footprint) {
+  claim if work.folder_deletions is not none { succeeds == keeps_to_folders(work, footprint) }
+
+  accepted = work.folder_deletions else return
+  for operation, path in footprint.named_folders {
+    if not accepted.has(operation) { fail Problem.newer.at(path) }
   }
 }

@@ -94,6 +94,30 @@ test "another disk that's mounted after the plan is made blocks a deletion, even
   expect commands.finish("app") == ["blocked remove: d/empty is on another mount"]
 }
 
+test "a folder with a file in it that takes a file's place gives the more exact reason" {
+  queue("one", "delete a")
+  queue("two", "delete-tree b")
+  for name in ["a", "b"] {
+    io.remove("app/{name}")
+    Fs.write_file("app/{name}/inner", "newer")
+  }
+
+  expect commands.finish("app")
+    == ["blocked one: a isn't empty", "blocked two: b/inner has changed since the batch was queued"]
+}
+
+test "a link's deletion spares a new folder, and a folder's deletion doesn't" {
+  file_details.make_symlink("d", "app/link")
+  queue("one", "delete-tree link")
+  queue("two", "delete-tree d")
+  for name in ["link", "d"] { io.remove_tree("app/{name}") }
+  io.make_folders("app/link")
+  io.make_folders("app/d/x")
+  expect commands.finish("app")
+    == ["blocked one: link has changed since the batch was queued", "applied two"]
+  expect tree() == "a=A b=B link/"
+}
+
 test "undoing a batch leaves a new folder that someone has put a file in" {
   queue("install", "mkdir n; add v2 n/ours; add v2 d/e/z")
   file_details.chmod("app/d/e", 0o555)

@@ -29,6 +29,9 @@ pub data Steps {
 
   // The doomed inodes that have several names. Renaming one sets the change time of them all.
   linked: Set<Int> = Set(),
+
+  // The files that a batch deletes by name, but that have no step, as their folder is deleted too.
+  named_files: Set<Text> = Set(),
 }
 
 pub Steps is Json { is_saved = true }
@@ -46,7 +49,7 @@ fn Step.may_lift(self, now: Stamp) -> Bool {
     or (@fate is :moved and @stamp.inode == now.inode and @stamp.is_folder == now.is_folder)
 }
 
-pub fn Steps.of(root: io.Folder, items: [Item], run: Int) -> Steps {
+pub fn Steps.of(root: io.Folder, items: [Item], named_files: [Text], run: Int) -> Steps {
   // Each change has its steps, and there are no others.
   claim if succeeds {
     any shorten(_) returned changes {
@@ -112,6 +115,9 @@ pub fn Steps.of(root: io.Folder, items: [Item], run: Int) -> Steps {
       steps.doomed[stamp.inode] = stamp
     }
   }
+
+  steps.named_files = Set.of(named_files)
+  for lift in steps.lifts { _ = steps.named_files.swap_remove(lift.place.path) }
 
   steps.linked = linked_inodes(items, steps.doomed)
   steps.lifts.sort_by_int(step => depth(step.place.path))
@@ -481,6 +487,9 @@ fn Steps.check_unchanged(
     if mounts.has(below, entry.stat.kind, entry.stat.device) { fail step.obstacle(:newer) }
     inner = stamp_at(root, below) else continue
     if not may_destroy(@doomed, inner, own) { fail step.obstacle(:newer) }
+    if inner.is_folder and @named_files.has("{step.place.path}/{entry.name}") {
+      fail step.obstacle(:newer)
+    }
   }
 }
 

@@ -15,8 +15,8 @@ with Fs, Disk, FileInfo, FileControl = sample_disk()
 fn steps_for(root: io.Folder, batch: Str) -> Steps {
   root.make_folders(run_folder(1))
   var future = Forecast(root)
-  _ = future.apply(0, parse(batch.replace("; ", "\n")), _ => {})
-  Steps.of(root, future.items, 1)
+  footprint = future.apply(0, parse(batch.replace("; ", "\n")), _ => {})
+  Steps.of(root, future.items, footprint.named_files, 1)
 }
 
 test "a swap happens once, however often each half is repeated" {
