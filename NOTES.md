@@ -1,6 +1,9 @@
 # Notes
 
 ## Open questions
+- **Should an earlier version's batch be blocked when it can't tell a new folder from an emptied
+  one?** Taken as yes, to keep rule 9. So its `delete-tree old` is blocked if all of old's files have
+  gone since, where a new batch's would be applied.
 - **Is a file "newer" if it was only written to, or had its mode changed?** Taken as yes, from the
   moment that the batch is queued, since a reinstall by `cp -a` looks no different. So a batch that
   deletes a log which is still growing is blocked.

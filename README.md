@@ -69,7 +69,9 @@ it can't be undone, as when someone has edited a file that it had placed.
 
 A batch is also blocked if what a `delete` or `delete-tree` names was a file or a link when it was
 queued, and is now a folder. Below a folder that was accepted for deletion, other new folders with
-no files in them go with it.
+no files in them go with it. A batch that an earlier version queued didn't record which were files,
+so it's blocked if one of its files has gone and it names a folder that has none of them. An update
+that an earlier version began is resumed by that version's plan.
 
 ## At startup
 

@@ -39,9 +39,9 @@ pub data Footprint {
   needs: Set<BatchId> = Set(),
   destroyed: List<FoundFile> = [],
 
-  // The paths on the disk of what it deletes or replaces by name, and not just with a folder above.
+  // What it deletes or replaces on the disk by name, and not just with a folder above.
   named_files: List<Text> = [],
-  named_folders: Map<Size, Text> = Map(),  // by the operation's position in the batch
+  named_folders: Map<Size, FoundFile> = Map(),  // by the operation's position in the batch
 }
 
 pub data FoundFile { path: Text, stamp: Stamp }
@@ -236,7 +236,7 @@ fn Forecast.delete_tree(edit self, first: ItemId, operation: Size) {
   if @items[first].source is :found(path, stamp) {
     edit footprint = @trial.footprint
     if stamp.is_folder {
-      footprint.named_folders[operation] = path
+      footprint.named_folders[operation] = FoundFile { path, stamp }
     } else {
       footprint.named_files.push(path)
     }

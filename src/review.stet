@@ -4,6 +4,7 @@ import ./batches { Queue, Work }
 import ./forecast { BatchId, Footprint, Forecast }
 import ./refusals { Problem, Refusal }
 import ./stamps { Doomed, OwnTimes, Stamp, is_as_accepted, may_destroy }
+import ./tree_paths { parent }
 
 // `future` is the folder after the batches that still fit, and `misfits` says why the others don't.
 // `named_files` has the files on the disk that those batches delete or replace by name.
@@ -121,8 +122,26 @@ fn check_doomed(accepted: Doomed, own: OwnTimes, footprint: Footprint) {
 fn check_folders(work: Work, footprint: Footprint) {
   claim if work.folder_deletions is not none { succeeds == keeps_to_folders(work, footprint) }
 
-  accepted = work.folder_deletions else return
-  for operation, path in footprint.named_folders {
-    if not accepted.has(operation) { fail Problem.newer.at(path) }
+  accepted = work.folder_deletions else return check_unrecorded_folders(work.doomed, footprint)
+  for operation, folder in footprint.named_folders {
+    if not accepted.has(operation) { fail Problem.newer.at(folder.path) }
+  }
+}
+
+// An older batch only recorded its files. If one of those has gone, any folder that it names, and
+// that has none of them, may have taken that file's place. The latest is the likeliest.
+fn check_unrecorded_folders(doomed: Doomed, footprint: Footprint) {
+  remaining = Set.of(footprint.destroyed.map(file => file.stamp.inode))
+  if doomed.all((inode, _) => remaining.has(inode)) { return }
+
+  var with_files = Set<Text>()
+  for file in footprint.destroyed {
+    var above = parent(file.path)
+    while with_files.add(above) { above = parent(above) }
+  }
+
+  suspects = footprint.named_folders.values().filter(folder => not with_files.has(folder.path))
+  if suspects.max_by(folder => folder.stamp.changed) is some(latest) {
+    fail Problem.newer.at(latest.path)
   }
 }
