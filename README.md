@@ -199,6 +199,26 @@ writing the notes are only tested.
 
 Checked at run time: no link is followed, and no write or rename leaves FOLDER.
 
+**7. Mounts.** Proved:
+- No operation moves or deletes an item that the forecast took for a mount.
+- The check of a deleted folder, before it's lifted and again in its slot, fails if anything that's
+  seen in it is among the mounts that the check was given.
+
+Reading the mounts, telling them by their device, and putting a folder back are only tested.
+
+**8. A half-done update.** Proved: when `finish` fails with an error, it reports a half-done update
+unless its look at the disk finds none. If the saved state can be read, that look finds one exactly
+when a run is under way. That files are only missing during a run, and what's said when the state
+can't be read, are only tested.
+
+**9. Newer folders.** Proved:
+- The review only lets a deletion name a folder if it's recorded as having named one.
+- The check of an item, before it's lifted and again in its slot, fails if it has changed between
+  file and folder.
+
+Noting what each deletion names, a file that's deleted by name inside a deleted folder, and an
+earlier version's batches are only tested.
+
 **The tests** include:
 - Random trees and queues against a plain model, which says what's accepted, which cancels are
   refused, what's blocked and what the tree is. They meet outside changes, hard links, a folder
@@ -208,6 +228,8 @@ Checked at run time: no link is followed, and no write or rename leaves FOLDER.
 - On a simulated disk: a kill, a power cut, a disk error, a second command or a newer file at each
   file operation, and a reinstall, a new file, a folder or a link after a kill at each change. All
   but one of the power-cut tests hide change times.
+- On a simulated disk too: a bind mount at each path of random queues, a folder in place of each of
+  their files, and what `finish` says after a full disk or an error at each file operation.
 - On a real one: repeated kills, a reinstall after a kill at each rename and sync, running programs,
   and links that lead out of the folder. A run of 100,000 each of replacements, moves and deletions
   took 24 s and 330 MB.

@@ -227,6 +227,8 @@ fn Forecast.perform(edit self, batch: BatchId, index: Size, operation: Operation
 }
 
 fn Forecast.add(edit self, path: Str, kind: Kind, source: Source) {
+  proved require kind is not :mount
+
   spot = @free_spot(path)
   @items.push(Item { kind, source })
   @relocate(@items.size - 1, spot)
@@ -257,8 +259,15 @@ fn Forecast.delete_tree(edit self, first: ItemId, operation: Size) {
 fn Forecast.relocate(edit self, id: ItemId, spot: Spot?) {
   proved require @may_put(id, spot)
 
+  // No operation moves or deletes a mount.
+  proved require not @is_mount(id)
+
   @trial.left.push((id, @items[id].spot))
   @set_spot(id, spot)
+}
+
+spec fn Forecast.is_mount(self, id: ItemId) -> Bool {
+  id != top and @items.get(id) is some(item) and item.kind is :mount and item.source is :found(_, _)
 }
 
 // A file on the disk is only deleted once the footprint has it.
@@ -278,8 +287,14 @@ fn Forecast.set_spot(edit self, id: ItemId, spot: Spot?) {
 
 // Returns the item that will be at a path.
 fn Forecast.find(edit self, path: Str) -> ItemId {
+  claim if succeeds {
+    (result == top or result < @items.size) and not @is_mount(result)
+  }
+
   var id = top, walked = ""
   for name in path.split('/') {
+    invariant (id == top or id < @items.size) and not @is_mount(id)
+
     if @items[id].kind is :file { fail Problem.not_folder.at(walked) }
     walked = tree_paths.join(walked, name)
     id = @child(id, name) else fail Problem.missing.at(walked)

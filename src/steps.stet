@@ -459,6 +459,7 @@ fn Steps.check_unchanged(
   claim if succeeds {
     any stamp_at(_, at) returned some(now) {
       at == path
+        and now.is_folder == step.stamp.is_folder
         and (step.stamp.resembles(now) or (step.fate is :moved and step.stamp.inode == now.inode))
         and (path != step.place.path or not @doomed.has(now.inode) or step.stamp.matches(now, own))
     }
@@ -470,6 +471,13 @@ fn Steps.check_unchanged(
         or not (found is some(file)
           and not file.is_folder
           and not is_as_accepted(@doomed, file, own))
+    }
+  }
+
+  // A deleted folder is listed, and none of what's in it is in the table of mounts.
+  claim if succeeds and step.fate is :deleted and step.stamp.is_folder {
+    any io.Folder.walk(_, top, _, _) returned entries {
+      top == path and every entry in entries { not mounts.listed.has("{path}/{entry.name}") }
     }
   }
 
