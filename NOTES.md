@@ -4,21 +4,6 @@
 - **Should an earlier version's batch be blocked when it can't tell a new folder from an emptied
   one?** Taken as yes, to keep rule 9. So its `delete-tree old` is blocked if all of old's files have
   gone since, where a new batch's would be applied.
-- **Is a file "newer" if it was only written to, or had its mode changed?** Taken as yes, from the
-  moment that the batch is queued, since a reinstall by `cp -a` looks no different. So a batch that
-  deletes a log which is still growing is blocked.
-- **Does a batch rely on an earlier one whose file it only replaces or deletes?** Taken as yes.
-  Without the earlier batch it would destroy another file than the one that it was checked against.
-- **Must rule 2 hold for a rewrite that keeps a file's size and modification time, made while
-  `finish` is running?** It doesn't at the moments that README.md lists under "At startup". Closing
-  those would mean reading every file that's to be destroyed, which was taken as too slow.
-- **May one batch's obstacle undo all the others?** Taken as yes. It costs a whole run for each such
-  batch, and another whose placed file was edited meanwhile ends up blocked and partly done. The
-  alternative is to undo only the blocked batch's share of the net plan.
-- **Should a full disk undo the update?** Taken as no. `finish` exits with 3, and files may be
-  missing from their paths until there's room and it's run again. Undoing would need reserved space.
-- **Should a user other than root be able to move or delete a read-only folder?** Taken as no: the
-  batch is blocked, even where `mv` would work. The alternative is to change its mode for a while.
 
 ## Rules that must always hold
 1. After a restart, my folder is what it would be if every applied batch had run in order.
@@ -35,7 +20,16 @@
 9. A deletion that was accepted for a file never removes a folder, even when it's resumed.
 
 ## Other rules
-- A batch relies on an earlier one if it looks at a name that the earlier one filled or freed.
+- A batch relies on an earlier one if it looks at a name that the earlier one filled or freed. That
+  includes only replacing or deleting the earlier one's file.
+- A file is newer if it was written to, or had its mode changed, after the batch was queued.
+- Rule 2 leaves out a rewrite that keeps a file's size and modification time, if it's made while
+  `finish` is running, at the moments that README.md lists under "At startup".
+- One batch's obstacle undoes all the others, which are then run again. One whose placed file was
+  edited meanwhile ends up blocked and partly done.
+- A full disk doesn't undo the update. `finish` exits with 3, and files may be missing from their
+  paths until there's room and it's run again.
+- A user other than root can't move or delete a read-only folder. The batch is blocked.
 - A batch that doesn't fit when it's queued is refused, and isn't in any result.
 - Only `finish` blocks a batch, and that's final. Until then, a batch that has stopped fitting is
   left out when new ones are checked. If it fits again, a new one that overlaps it is blocked.
@@ -48,7 +42,8 @@
   back is kept as .finish-updates/kept-…, which the result names, until a person removes it.
 - A moved folder goes back with whatever others have put in it. The result's notes give paths as
   they were after the undoing, so an applied batch may have moved them since.
-- While an update is half done, `queue`, `cancel` and `plan` are refused.
+- An update is half done from when its plan is saved until its end is, even if no file is out of
+  place. Meanwhile `queue`, `cancel` and `plan` are refused.
 - `finish` repeats its last result until another batch is queued.
 - A batch's name has letters, digits and `._+-~@`, and can be used again once it's settled.
   Canceling a canceled batch succeeds.

@@ -64,14 +64,28 @@ a regular file below DIR or the current folder, and is copied at once. Other pat
 
 A batch is **blocked** if it no longer fits, if it would destroy a file that's new or changed since
 it was queued, if the system refuses one of its changes, or if it relies on a blocked batch. It's
-then undone, and the others go ahead. They're undone with it and run again, so one is blocked too if
-it can't be undone, as when someone has edited a file that it had placed.
+then undone, and the others go ahead.
 
 A batch is also blocked if what a `delete` or `delete-tree` names was a file or a link when it was
 queued, and is now a folder. Below a folder that was accepted for deletion, other new folders with
 no files in them go with it. A batch that an earlier version queued didn't record which were files,
 so it's blocked if one of its files has gone and it names a folder that has none of them. An update
 that an earlier version began is resumed by that version's plan.
+
+## Limits
+
+- A file counts as changed if it was only written to, or had its mode changed. So a batch that
+  deletes a log which is still growing is blocked.
+- A batch relies on an earlier one even if it only replaces or deletes that one's file. So the
+  earlier one can't be canceled first, and if it's blocked, both are.
+- If a batch is blocked partway, all the others are undone with it and run again. That costs a whole
+  run for each such batch. Another that can't be undone, as when someone has edited a file that it
+  had placed, ends up blocked and partly done, and the result says what's out of place.
+- A user other than root can't move or delete a read-only folder. The batch is blocked, even where
+  `mv` would work, so make the folder writable first.
+- A rewrite that keeps a file's size and time can be [missed](#at-startup) while `finish` is running.
+- A full disk [leaves the update half done](#if-finish-fails).
+- A few [mounts](#mounts) can't be recognized.
 
 ## At startup
 
