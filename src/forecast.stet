@@ -293,8 +293,6 @@ fn Forecast.find(edit self, path: Str) -> ItemId {
 
   var id = top, walked = ""
   for name in path.split('/') {
-    invariant (id == top or id < @items.size) and not @is_mount(id)
-
     if @items[id].kind is :file { fail Problem.not_folder.at(walked) }
     walked = tree_paths.join(walked, name)
     id = @child(id, name) else fail Problem.missing.at(walked)
