@@ -2,8 +2,8 @@
 
 ## Open questions
 - **Should an earlier version's batch be blocked when it can't tell a new folder from an emptied
-  one?** Taken as yes, to keep rule 9. So its `delete-tree old` is blocked if all of old's files have
-  gone since, where a new batch's would be applied.
+  one?** Taken as yes, to keep rule 9. So its `delete-tree old` is blocked if all of old's files
+  have gone since, where a new batch's would be applied.
 
 ## Rules that must always hold
 1. After a restart, my folder is what it would be if every applied batch had run in order.

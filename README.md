@@ -83,7 +83,7 @@ that an earlier version began is resumed by that version's plan.
   had placed, ends up blocked and partly done, and the result says what's out of place.
 - A user other than root can't move or delete a read-only folder. The batch is blocked, even where
   `mv` would work, so make the folder writable first.
-- A rewrite that keeps a file's size and time can be [missed](#at-startup) while `finish` is running.
+- A rewrite that keeps a file's size and time can be [missed](#at-startup) while `finish` runs.
 - A full disk [leaves the update half done](#if-finish-fails).
 - A few [mounts](#mounts) can't be recognized.
 
@@ -121,20 +121,20 @@ that fails to resume it:
 finish-updates: the update is half done, and files may be missing from their paths: fix the cause, and run finish again
 ```
 
-The line is left out only when .finish-updates shows that no update is under way, so it's also
-printed if that can't be read. A start that's killed, panics or runs out of memory can't print it,
-but `status` says whether an update was interrupted.
+The line is left out only when it's known that no update is under way, so it's also printed if
+.finish-updates can't be read to find out. A start that's killed, panics or runs out of memory
+doesn't print it, but `status` says whether an update was interrupted.
 
 **A full disk doesn't undo the update.** Any file that it moves, replaces or deletes may be missing
 from its path, and only some of the new ones may be in place. Nothing is lost: the missing files are
-in FOLDER/.finish-updates. Don't remove anything there, and don't reinstall them, which can block the
-batch. Make room elsewhere on that disk, and run `finish` again.
+in FOLDER/.finish-updates. Don't remove anything there, and don't reinstall them, which can block
+the batch. Make room elsewhere on that disk, and run `finish` again.
 
 ## Mounts
 
-A batch can't enter, move or delete a mount below FOLDER, or delete a folder above one. It's refused,
-or blocked if the mount came later. That includes a bind mount, an empty one and a single mounted
-file. A mount goes along when a folder above it is only moved.
+A batch can't enter, move or delete a mount below FOLDER, or delete a folder above one. It's
+refused, or blocked if the mount came later. That includes a bind mount, an empty one and a single
+mounted file. A mount goes along when a folder above it is only moved.
 
 Mounts are read from /proc/self/mountinfo, and any folder on another device counts as one too. These
 can't be recognized:
@@ -221,9 +221,9 @@ Checked at run time: no link is followed, and no write or rename leaves FOLDER.
 Reading the mounts, telling them by their device, and putting a folder back are only tested.
 
 **8. A half-done update.** Proved: when `finish` fails with an error, it reports a half-done update
-unless its look at the disk finds none. If the saved state can be read, that look finds one exactly
-when a run is under way. That files are only missing during a run, and what's said when the state
-can't be read, are only tested.
+unless it remembers that no run is under way, or its look at the disk finds none. If the saved state
+can be read, that look finds one exactly when the state has one. What it remembers, that files are
+only missing during a run, and what's said when the state can't be read are only tested.
 
 **9. Newer folders.** Proved:
 - The review only lets a deletion name a folder if it's recorded as having named one.

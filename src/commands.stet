@@ -63,12 +63,18 @@ pub fn show_plan(folder: Path) -> List<Text> {
 }
 
 // The result is given again until there's a new one, since a start can be cut off just before it
-// prints.
-pub fn finish(folder: Path) -> List<Text> {
+// prints. If it fails, and knows that no update is half done, it first calls `on_idle_failure`.
+pub fn finish(folder: Path, on_idle_failure: fn() = do_nothing) -> List<Text> {
   var opened = store.open(folder) else return []
-  startup.finish(edit opened)
+  startup.finish(edit opened) catch e {
+    if opened.is_known_idle() { on_idle_failure() }
+    fail e
+  }
+
   list_batches(opened.saved, first: opened.saved.result_start)
 }
+
+pub fn do_nothing() {}
 
 pub fn status(folder: Path) -> List<Text> {
   opened = store.open(folder) else return []

@@ -84,7 +84,7 @@ const failed: u8 = 3
 const half_done = "the update is half done, and files may be missing from their paths: "
   + "fix the cause, and run finish again"
 
-fn run(command: Command) -> List<Text> {
+fn run(command: Command, edit is_known_idle: Bool) -> List<Text> {
   match command {
     :queue(folder, name, batch, sources) => {
       listed = operations.parse(io.reader_or_stdin(batch.path()).read_all())
@@ -93,7 +93,7 @@ fn run(command: Command) -> List<Text> {
     }
     :cancel(folder, name) => commands.cancel(folder.path(), name)
     :plan(folder) => commands.show_plan(folder.path())
-    :finish(folder) => commands.finish(folder.path())
+    :finish(folder) => commands.finish(folder.path(), () => { is_known_idle = true })
     :status(folder) => commands.status(folder.path())
   }
 }
@@ -103,13 +103,15 @@ fn report(exit_code: u8, message: Str) -> u8 {
 }
 
 fn main() -> u8 {
-  // However a start fails, it warns of a half-done update unless it then finds that there's none.
-  claim after commands.finish failed _ {
+  // However a start fails, it warns of a half-done update unless it knows or finds that there's
+  // none.
+  claim store.Store.is_known_idle returned true or after commands.finish failed _ {
     report(message: half_done) called or store.may_be_half_done returned false
   }
 
   options = cli.read<Options>("finish-updates") catch e { return cli.report(e) }
-  lines = run(options.command) catch failure {
+  var is_known_idle = false
+  lines = run(options.command, edit is_known_idle) catch failure {
     exit_code = match failure {
       Refusal(refusal) => report(refused, refusal.reason)
       BadLine(line) => report(bad_input, "line {line.number}: {line.reason}")
@@ -117,7 +119,9 @@ fn main() -> u8 {
       io.Error(error) => report(failed, "{error}")
     }
 
-    if options.command is :finish(folder) and store.may_be_half_done(folder.path()) {
+    if options.command is :finish(folder)
+        and not is_known_idle
+        and store.may_be_half_done(folder.path()) {
       return report(exit_code, half_done)
     }
 

@@ -202,6 +202,10 @@ fn start_and_fill_disk() -> CommandResult {
   start = start_command("finish app")
   while files_in("app") != "b=B d/e/y=Y" { wait(1ms) }
   set_full(true)
+  result_of(start)
+}
+
+fn result_of(start: scenarios.HostProcess) -> CommandResult {
   exit_code = start.wait_for_exit(1m) else panic("the start hangs")
   CommandResult { exit_code, stdout: start.stdout(), stderr: start.stderr() }
 }
@@ -349,5 +353,23 @@ test "a file's deletion is blocked if another installer has made it a folder" wi
     ])
     expect files_in("top/app") == "editor=v1"
     queue("after", "add v2 cache/x; add v2 log/today/x; mkdir old", folder: "top/app")
+  })
+}
+
+test "a start that loses its disk before or after the update doesn't call it half done"
+    with scenarios {
+  with_app(() => {
+    queue("one", "delete a")
+    start = start_command("finish app")
+    if each(false, true) {
+      while not main_host().edit_disk(disk => disk.is_folder("app/.finish-updates/run-1")) {
+        wait(1ms)
+      }
+    } else {
+      while not files_in("app/.finish-updates").contains(`"result_end":1`) { wait(1ms) }
+    }
+
+    main_host().edit_disk(disk => { disk.failing_calls = List.filled(100, 0) })
+    check_failure(result_of(start), is_half_done: false)
   })
 }

@@ -42,7 +42,12 @@ pub Saved is Json { is_saved = true }
 pub data Unusable { reason: Text }
 
 // Other commands on the same folder wait until this is dropped.
-pub type Store { pub readonly root: io.Folder, pub saved: Saved, lock: io.Lock }
+pub type Store {
+  pub readonly root: io.Folder,
+  pub saved: Saved,
+  stored_phase: Phase,  // as it was last loaded, or saved with success
+  lock: io.Lock,
+}
 
 // Returns none, and creates nothing, if no batch was ever queued for the folder.
 pub fn open(path: Path) -> Store? {
@@ -70,7 +75,7 @@ fn lock_and_load(take root: io.Folder) -> Store {
   // A run that was killed may have saved a state that a power cut would still undo.
   own.sync()
   saved = load(root)
-  Store { root, saved, lock }
+  Store { root, stored_phase: saved.phase, saved, lock }
 }
 
 fn load(root: io.Folder) -> Saved {
@@ -110,7 +115,13 @@ pub fn may_be_half_done(path: Path) -> Bool {
 
 fn has_run_folder(names: [Text]) -> Bool { names.any(name => name.starts_with("run-")) }
 
-pub fn Store.save(self) { @root.save(state_path, json.encode(@saved)) }
+// This needs no look at the disk, and holds whether or not a failed save took effect.
+pub fn Store.is_known_idle(self) -> Bool { @stored_phase is :idle and @saved.phase is :idle }
+
+pub fn Store.save(edit self) {
+  @root.save(state_path, json.encode(@saved))
+  @stored_phase = @saved.phase
+}
 
 // Removes the files that the saved state no longer needs. What can't be removed only wastes space,
 // so it gets a warning, and is tried again the next time.
