@@ -49,7 +49,8 @@
   Canceling a canceled batch succeeds.
 - Links are moved and deleted as files, and never followed, even in a SOURCE. Another mount below
   the folder can't be entered, moved or deleted, but goes along if a folder above it is moved. That
-  includes a bind mount and a single mounted file.
+  includes a bind mount and a single mounted file. One that comes while an update is half done
+  blocks nothing if all the work that would have touched it cancels out.
 - A new file gets its source's permission bits, without the set-ID bits, and belongs to the user who
   queued it. It inherits nothing from the file that it replaces. A new folder follows the umask.
 - .finish-updates belongs to the first user who queues, and commands by any other are refused.

@@ -7,7 +7,7 @@ import ./bind_mounts { BindMounts, mounted, set_mounts }
 import ./commands
 import ./disks { queue, sample_disk, tree }
 import ./faults { start_until_killed, start_until_planned }
-import ./plain_model { Batch, Effect, Tree, after, is_within, run, shown }
+import ./plain_model { Batch, Effect, Name, Tree, after, is_within, name_at, run, shown }
 import ./random_queues { queue_random, random_tree }
 import ./refusals { Refusal }
 
@@ -64,6 +64,14 @@ fn mount_after(take tree: Tree, batch: Batch, take mount: Text) -> Text? {
   mount
 }
 
+// The folder and name of each item at or below a path.
+fn layout(tree: Tree, top: Str) -> Map<Text, Name> {
+  Map.of(
+    tree.keys().filter(path => is_within(path, top)),
+    path => (copy tree[path].id, name_at(tree, path)),
+  )
+}
+
 test "a mount blocks just the batches that would disturb it, even after a kill" (seed: u32)
     with FileControl = BindMounts {} {
   set_time_limit(120s)
@@ -87,10 +95,20 @@ test "a mount blocks just the batches that would disturb it, even after a kill" 
 
   // The mount comes before the start, or once that has saved its plan.
   if waiting.is_empty() { return }
-  if each(false, true) { start_until_planned() }
+  is_planned = each(false, true)
+  if is_planned { start_until_planned() }
   var mount = each(expected.keys()), blocked = List<Effect>()
   set_mounts([mount])
   result = commands.finish("app")
+
+  // A saved plan has no work that cancels out, so it goes ahead if the rest leaves the mount alone.
+  end = future.keys().first_where(path => future[path] == expected[mount])
+  if is_planned and end is some(path) and layout(future, path) == layout(expected, mount) {
+    expect result == waiting.map(((batch, _)) => "applied {batch.name}")
+    expect mounted() == [path] and tree() == shown(future)
+    return
+  }
+
   for at, (batch, accepted) in waiting {
     if not blocked.any(other => accepted.relies_on(other))
         and mount_after(expected, batch, mount) is some(next) {

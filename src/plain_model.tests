@@ -39,7 +39,7 @@ pub fn is_free(tree: Tree, path: Str) -> Bool {
   tree.get(path[..slash]) is some(node) and node.contents is none
 }
 
-fn name_at(tree: Tree, path: Str) -> Name {
+pub fn name_at(tree: Tree, path: Str) -> Name {
   slash = path.find_last('/') else return Name { folder: "", name: path }
   Name { folder: tree[path[..slash]].id, name: path[slash + 1..] }
 }
