@@ -226,7 +226,8 @@ can be read, that look finds one exactly when the state has one. What it remembe
 only missing during a run, and what's said when the state can't be read are only tested.
 
 **9. Newer folders.** Proved:
-- The review only lets a deletion name a folder if it's recorded as having named one.
+- If a batch recorded which of its deletions named folders, the review lets no other name one that's
+  on the disk.
 - The check of an item, before it's lifted and again in its slot, fails if it has changed between
   file and folder.
 
