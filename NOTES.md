@@ -1,9 +1,11 @@
 # Notes
 
 ## Open questions
-- **Should an earlier version's batch be blocked when it can't tell a new folder from an emptied
-  one?** Taken as yes, to keep rule 9. So its `delete-tree old` is blocked if all of old's files
-  have gone since, where a new batch's would be applied.
+- **Do an install's refusals depend on which KEPT paths exist?** Taken as no. A bad link or a pipe
+  is refused even below a KEPT that's left alone, and so is a file where a folder above a KEPT
+  belongs, even if that KEPT doesn't exist.
+- **What if PATH has a link where a folder above a KEPT belongs?** No link is followed, so the KEPT
+  is taken not to exist. The link is deleted or replaced, and what it led to isn't touched.
 
 ## Rules that must always hold
 1. After a restart, my folder is what it would be if every applied batch had run in order.
@@ -18,6 +20,9 @@
 8. If `finish` exits with an error while files that it has taken from their paths are missing, it
    says that the update is half done.
 9. A deletion that was accepted for a file never removes a folder, even when it's resumed.
+10. An applied install leaves exactly the release at PATH, apart from KEPT paths, the folders above
+    them, and later changes.
+11. An install never changes or removes anything at or below a KEPT path.
 
 ## Other rules
 - A batch relies on an earlier one if it looks at a name that the earlier one filled or freed. That
@@ -33,7 +38,10 @@
 - A batch that doesn't fit when it's queued is refused, and isn't in any result.
 - Only `finish` blocks a batch, and that's final. Until then, a batch that has stopped fitting is
   left out when new ones are checked. If it fits again, a new one that overlaps it is blocked.
-- Deleting a file that has gone since the batch was queued blocks the batch.
+- Deleting a file that has gone since the batch was queued blocks the batch, unless an install would
+  only have deleted it. What changes between file, link and folder is replaced, so it has to be there.
+- An earlier version's batch is blocked when it can't tell a new folder from an emptied one. So its
+  `delete-tree old` is blocked if all of old's files have gone since, where a new batch's is applied.
 - A file that's installed where a half-done update has deleted one stays, and the batch is applied.
   If it's a hard link to the deleted file, the batch may be blocked instead.
 - A move takes whatever is at its path at startup, even a newer file, since that destroys nothing.
@@ -52,7 +60,14 @@
   includes a bind mount and a single mounted file. One that comes while an update is half done
   blocks nothing if all the work that would have touched it cancels out.
 - A new file gets its source's permission bits, without the set-ID bits, and belongs to the user who
-  queued it. It inherits nothing from the file that it replaces. A new folder follows the umask.
+  queued it. It inherits nothing from the file that it replaces. A folder from `mkdir` follows the
+  umask. The sticky bit is neither copied nor compared.
+- Whether a KEPT exists is settled when the batch is queued. If it goes later, nothing is added.
+- A folder above a KEPT stays even if the KEPT doesn't exist. If the release lacks that folder, it
+  may come or go without blocking the install. If the install was to add it, PATH included, and
+  someone else makes it first, theirs is used, with its mode. An empty one also only leads to a KEPT.
+- Changing the mode of a folder that stays doesn't block an install.
+- With PATH `.`, a KEPT in .finish-updates is a wrong line, as any other path there is.
 - .finish-updates belongs to the first user who queues, and commands by any other are refused.
 - A deleted file that can't be cleared out of .finish-updates gets a warning at each start. Its
   batch is still applied.
