@@ -14,6 +14,7 @@ pub table Problem  | message: Str {
   mounted          | "is on another mount"
   denied           | "can't be changed: permission denied"
   unsupported      | "isn't a path that this file system can take"
+  not_installable  | "can't be installed"
 }
 
 pub data Refusal { reason: Text }

@@ -1,0 +1,86 @@
+// Reads the folder that an install names as its SOURCE.
+import file_details
+import io
+import system
+import ./refusals { Problem }
+import ./tree_paths { depth, join, state_folder }
+
+pub type Content = file | folder(mode: Int) | link(target: Text)
+
+// `source` is its path among the installer's files.
+pub data Entry { source: Text, content: Content }
+
+// Each entry by the path that it's bound for, starting with the release's own folder. A folder
+// comes before what's in it.
+pub type Release = Map<Text, Entry>
+
+pub fn Entry.is_folder(self) -> Bool { @content is :folder(_) }
+
+pub fn read(sources: io.Folder, top: Str, destination: Str) -> Release {
+  listed = sources.subfolder(top).walk("", _ => true)
+  if listed.is_empty() { fail Problem.not_installable.at(top) }
+
+  var release: Release = Map()
+  release[destination] = read_entry(sources, top, max_climbs: 0)
+  for found in listed {
+    source = join(top, found.name)
+    path = join(destination, found.name)
+    if path == state_folder { fail Problem.not_installable.at(source) }
+    release[path] = read_entry(sources, source, max_climbs: depth(found.name))
+  }
+
+  release
+}
+
+fn read_entry(sources: io.Folder, source: Str, max_climbs: Int) -> Entry {
+  metadata = file_details.metadata_in(sources, source) else fail sources.error(source, :missing)
+  content: Content = match metadata.kind {
+    :file => :file
+    :folder => :folder(metadata.mode)
+    :link => {
+      target = system.decode_file_name(file_details.link_target_in(sources, source))
+      if not is_allowed_target(target, max_climbs) { fail Problem.not_installable.at(source) }
+      :link(target)
+    }
+    else => fail Problem.not_installable.at(source)
+  }
+
+  Entry { source, content }
+}
+
+// A `..` after a name could lead anywhere, since that name may be a link.
+fn is_allowed_target(target: Str, max_climbs: Int) -> Bool {
+  names = target.split('/').list()
+  climbs = names.find_where(name => name != "..") else names.size
+  climbs <= max_climbs and names[climbs..].all(name => name is not "" | "." | "..")
+}
+
+// Whether a release's file or link is the same as what's at `path`, which may be anything.
+pub fn is_same(sources: io.Folder, source: Str, folder: io.Folder, path: Str) -> Bool {
+  wanted = file_details.metadata_in(sources, source) else fail sources.error(source, :missing)
+  present = file_details.metadata_in(folder, path) else return false
+  if wanted.kind != present.kind { return false }
+  if wanted.kind is :link {
+    return file_details.link_target_in(sources, source) == file_details.link_target_in(folder, path)
+  }
+
+  if wanted.size != present.size or (wanted.mode & 0o777) != (present.mode & 0o777) { return false }
+  original = sources.open(source)
+
+  // A file that can't be read can still be replaced.
+  installed = folder.open(path) catch io.Error { reason: :denied, .. } { return false }
+  original.fail_if_changed(() => have_same_bytes(original, installed))
+}
+
+const chunk_bytes = 1 << 16
+
+fn have_same_bytes(one: io.File, other: io.File) -> Bool {
+  size = one.size()
+  if other.size() != size { return false }
+  for at in 0..size by chunk_bytes {
+    count = min(chunk_bytes, size - at)
+    if one.read_exact(at, count) != other.read_exact(at, count) { return false }
+  }
+
+  true
+}
