@@ -23,7 +23,7 @@ pub fn queue(folder: Path, name: Str, operations: [Operation], sources: Path) ->
     fail Refusal { reason: "{name} is refused: {refusal.reason}" }
   }
 
-  staging.stage(opened.root, id, operations, sources)
+  staging.stage(opened.root, id, operations, Map(), sources)
   doomed = Map.of(footprint.destroyed, file => (file.stamp.inode, file.stamp))
   folder_deletions = Set.of(footprint.named_folders.keys())
 

@@ -19,16 +19,17 @@ claim before io.Folder.remove_tree(_, path, _) { is_own(path) }
 claim before io.Folder.save(_, path, _, _, _) { is_own(path) }
 claim before io.Folder.create_new(_, path, _, _, _) { is_own(path) }
 claim before io.Folder.make_folders(_, path, _, _) { path == ".finish-updates" or is_own(path) }
+claim before file_details.make_symlink_below(_, path, _) { is_own(path) }
 claim before io.Folder.rename_new(_, _, _, _, into) { into is none }
-claim never uses io.Folder.rename_new except [steps.Steps.rename]
+claim never uses io.Folder.rename_new except [steps.Steps.rename, staging.make_link]
 
 // Those paths start at the one folder that's opened for changes, or in its state folder.
 claim before io.Folder.open_to_edit(_) { io.Folder.open_to_edit never called }
 claim before io.Folder.subfolder(_, path) { path == ".finish-updates" or is_own(path) }
 
-// The only file that's written or given a mode is a copy that has just been created there.
+// All that's written, or given a mode or a time, is a copy that has just been created there.
 claim never uses io.File.add except [staging.copy_in, io.Folder.save]
-claim never uses file_details.set_metadata except [staging.copy_in]
+claim never uses file_details.set_metadata except [staging.copy_in, staging.make_folder]
 
 // Only a start marks a batch as applied or blocked, and no batch comes or goes during a run.
 claim never uses batches.Queue.apply_waiting except [startup.advance]
@@ -51,6 +52,7 @@ claim never uses files except [
   io.File.add,
   io.File.close,
   file_details.set_metadata,
+  file_details.make_symlink_below,
 ]
 
 // Queues file operations for a folder, and performs their net effect at the next start.

@@ -3,10 +3,18 @@ import file_details
 import io
 import ./forecast { BatchId }
 import ./operations { Operation }
-import ./store { batch_folder, staged_path }
+import ./releases { Entry }
+import ./store { batch_folder, is_own, staged_path }
 
-// The copies are durable when this returns.
-pub fn stage(root: io.Folder, batch: BatchId, operations: [Operation], sources: Path) {
+// The copies are durable when this returns. An operation's copy is numbered by its position, and
+// `installed` has those that the batch's installs need, by their own numbers.
+pub fn stage(
+  root: io.Folder,
+  batch: BatchId,
+  operations: [Operation],
+  installed: Map<Size, Entry>,
+  sources: Path,
+) {
   folder = batch_folder(batch)
   root.remove_tree(folder)  // An interrupted command may have used this id.
   root.make_folders(folder)
@@ -21,6 +29,7 @@ pub fn stage(root: io.Folder, batch: BatchId, operations: [Operation], sources: 
       }
     }
 
+    for number, entry in installed { stage_entry(root, batch, number, entry, sources) }
     root.sync_tree(folder)
   } catch e {
     root.remove_tree(folder) catch _ {}  // The first error is the one to report.
@@ -28,7 +37,44 @@ pub fn stage(root: io.Folder, batch: BatchId, operations: [Operation], sources: 
   }
 }
 
-fn copy_in(source: io.File, root: io.Folder, path: Str) {
+fn stage_entry(root: io.Folder, batch: BatchId, number: Size, entry: Entry, sources: Path) {
+  path = staged_path(batch, number)
+  match entry.content {
+    :file =>
+      copy_in(io.Folder.open_to_read(sources).open(entry.source), root, path, keeps_time: true)
+    :folder(mode) => make_folder(root, path, mode)
+    :link(target) => make_link(root, batch, number, target)
+  }
+}
+
+// Its owner needs full rights to rename it into place, and to fill it.
+fn make_folder(root: io.Folder, path: Str, source_mode: Int) {
+  claim before file_details.set_metadata<io.Folder>(_, below, _, _, _, _, _) {
+    io.Folder.make_folders(path: below) returned _
+  }
+
+  claim file_details.set_metadata<io.File> never called
+
+  root.make_folders(path, durable: false)
+  file_details.set_metadata(root, path, mode: (source_mode & 0o777) | 0o700)
+}
+
+// A link can only be made where its target stays inside the folder. So it's made a level down for
+// each `..`, and then renamed.
+fn make_link(root: io.Folder, batch: BatchId, number: Size, target: Str) {
+  claim before io.Folder.rename_new(_, from, to, _, _) { is_own(from) and is_own(to) }
+
+  var folder = "{batch_folder(batch)}/links"
+  for name in target.split('/') {
+    if name == ".." { folder += "/down" }
+  }
+
+  root.make_folders(folder, durable: false)
+  file_details.make_symlink_below(root, "{folder}/link", target)
+  root.rename_new("{folder}/link", staged_path(batch, number), durable: false)
+}
+
+fn copy_in(source: io.File, root: io.Folder, path: Str, keeps_time: Bool = false) {
   claim before io.File.add(file, _) {
     any io.Folder.create_new returned made { made.name == file.name }
   }
@@ -43,6 +89,8 @@ fn copy_in(source: io.File, root: io.Folder, path: Str) {
   source.fail_if_changed(() => source.read_with(chunk => staged.add(chunk)))
 
   // The copy may have another owner than its source, so it doesn't get the set-ID bits.
-  file_details.set_metadata(staged, mode: file_details.metadata_of(source).mode & 0o777)
+  metadata = file_details.metadata_of(source)
+  modified = if keeps_time { some(metadata.modified) } else { none }
+  file_details.set_metadata(staged, mode: metadata.mode & 0o777, modified: modified)
   staged.close()
 }

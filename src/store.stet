@@ -167,7 +167,7 @@ fn Store.leftover_path(self, name: Str) -> Text? {
 // This folder holds what a batch adds, from when it's queued until it's settled.
 pub fn batch_folder(batch: BatchId) -> Text { "{state_folder}/batch-{batch}" }
 
-pub fn staged_path(batch: BatchId, operation: Size) -> Text { "{batch_folder(batch)}/{operation}" }
+pub fn staged_path(batch: BatchId, number: Size) -> Text { "{batch_folder(batch)}/{number}" }
 
 // This folder holds one attempt's steps, and the files that it has taken from their paths.
 pub fn run_folder(run: Int) -> Text { "{state_folder}/run-{run}" }
