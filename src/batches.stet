@@ -1,6 +1,7 @@
 // The queue of accepted batches, and what has become of each.
 import json { Json }
 import ./forecast { BatchId }
+import ./installs { Verdicts }
 import ./operations { Operation }
 import ./stamps { Doomed }
 
@@ -12,6 +13,9 @@ pub data Work {
   // The positions of the deletions that named a folder on the disk then. It's none for a batch that
   // was queued before these were recorded.
   folder_deletions: Set<Size>? = none,
+
+  // How each install's release compared then, by the install's position.
+  verdicts: Map<Size, Verdicts> = Map(),
 }
 
 pub type State = waiting(Work) | applied | canceled | blocked(reason: Text)

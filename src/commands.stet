@@ -1,6 +1,7 @@
 // What each command does. Each returns the lines to print.
 import ./batches { Batch, Work }
 import ./forecast { BatchId }
+import ./intake { Intake }
 import ./operations { Operation }
 import ./plan { shorten }
 import ./refusals { Refusal }
@@ -19,16 +20,23 @@ pub fn queue(folder: Path, name: Str, operations: [Operation], sources: Path) ->
 
   id = queued.batches.size
   var reviewed = review(opened.root, queued, opened.saved.own_times, opened.saved.notes.keys())
-  footprint = reviewed.future.apply(id, operations, _ => {}) catch Refusal(refusal) {
+  var compared = Intake(opened.root, id, operations)
+  footprint = reviewed.future.apply(
+    id,
+    operations,
+    (index, install, survey) => compared.compare(sources, index, install, survey),
+    _ => {},
+  ) catch Refusal(refusal) {
     fail Refusal { reason: "{name} is refused: {refusal.reason}" }
   }
 
-  staging.stage(opened.root, id, operations, Map(), sources)
+  staging.stage(opened.root, id, operations, compared.copies, sources)
   doomed = Map.of(footprint.destroyed, file => (file.stamp.inode, file.stamp))
   folder_deletions = Set.of(footprint.named_folders.keys())
+  work = Work { operations, doomed, folder_deletions, verdicts: compared.verdicts }
 
   // allow(slow-guard): it looks once at each batch that this one needs.
-  queued.add(name, footprint.needs.keys(), Work { operations, doomed, folder_deletions })
+  queued.add(name, footprint.needs.keys(), work)
   opened.save()
   ["queued {name}"]
 }

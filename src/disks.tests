@@ -20,19 +20,38 @@ pub fn queue(name: Str, batch: Str) {
   _ = commands.queue("app", name, parse(batch.replace("; ", "\n")), ".")
 }
 
-// Lists every folder, and every file with its contents.
+// Lists every folder, every file with its contents, and every link with its target.
 pub fn tree() -> Text {
   root = io.Folder.open_to_read("app")
   entries = root.walk("", path => path != state_folder).filter(entry => entry.name != state_folder)
   listed = entries.map(entry => {
     if entry.stat.kind is :folder {
       "{entry.name}/"
+    } else if entry.stat.kind is :link {
+      "{entry.name}>{file_details.link_target_in(root, entry.name).utf8_lossy()}"
     } else {
       "{entry.name}={root.read_text(entry.name)}"
     }
   })
 
   listed.sorted().join(" ")
+}
+
+// Changes a folder, by words such as `tree` gives. A word such as -a removes what's at a path.
+pub fn lay_out(folder: Str, words: Str) {
+  root = io.Folder.open_or_create("./{folder}")
+  for word in words.words() {
+    if word.strip_prefix("-") is some(path) {
+      root.remove_tree(path)
+    } else if word.strip_suffix("/") is some(path) {
+      root.make_folders(path)
+    } else if word.cut('>') is (path, some(target)) {
+      file_details.make_symlink_below(root, path, target)
+    } else {
+      (path, some(contents)) = word.cut('=') else panic("a file needs contents")
+      root.save(path, contents)
+    }
+  }
 }
 
 // Writes over a file as `cp -a` does with another of the same size and modification time, so that

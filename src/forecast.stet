@@ -3,7 +3,7 @@
 import file_details
 import io
 import ./mounts { Mounts }
-import ./operations { Operation }
+import ./operations { Install, Operation }
 import ./refusals { Problem, Refusal, problem_of }
 import ./stamps { Stamp }
 import ./tree_paths
@@ -19,7 +19,8 @@ pub data Spot { folder: ItemId, name: Text }
 // A link, a pipe or a device counts as a file.
 pub type Kind = file | folder | mount
 
-pub type Source = found(path: Text, stamp: Stamp) | added(batch: BatchId, operation: Size)
+// `number` says which of the batch's staged copies an added item is.
+pub type Source = found(path: Text, stamp: Stamp) | added(batch: BatchId, number: Size)
 
 // A file or a folder, wherever the batches take it.
 pub data Item {
@@ -30,6 +31,15 @@ pub data Item {
   taken_by: BatchId? = none,  // the last batch that took it from its start
   moved_by: BatchId? = none,  // the last batch that changed its spot
 }
+
+pub fn Item.is_folder(self) -> Bool { @kind is :folder }
+
+// What an install finds at and below its path. A folder comes before what's in it.
+pub type Survey = Map<Text, Item>
+
+// An install deletes these trees, and then adds these staged copies, in order.
+pub data Edits { deletions: List<Text>, additions: Map<Text, Addition> }
+pub data Addition { number: Size, is_folder: Bool }
 
 // `changed_by` has the last batch that filled or freed each name.
 data Listing { items: Map<Text, ItemId> = Map(), changed_by: Map<Text, BatchId> = Map() }
@@ -106,10 +116,12 @@ pub fn Forecast.new(root: io.Folder) -> Forecast {
 }
 
 // Applies all of a batch. If it doesn't fit, or `approve` refuses it, applies none of it.
+// `edits_for` says what the install at a position in the batch does to the tree that it finds.
 pub fn Forecast.apply(
   edit self,
   batch: BatchId,
   operations: [Operation],
+  edits_for: fn(Size, Install, Survey) -> Edits fails Refusal | io.Error,
   approve: fn(Footprint) fails Refusal,
 ) -> Footprint {
   proved require @is_between_batches()
@@ -133,7 +145,7 @@ pub fn Forecast.apply(
   }
 
   {
-    for index, operation in operations { @perform(batch, index, operation) }
+    for index, operation in operations { @perform(batch, index, operation, edits_for) }
     approve(@trial.footprint)
   } catch e {
     @revert()
@@ -197,7 +209,13 @@ fn Forecast.commit(edit self, batch: BatchId) -> Footprint {
   trial.footprint
 }
 
-fn Forecast.perform(edit self, batch: BatchId, index: Size, operation: Operation) {
+fn Forecast.perform(
+  edit self,
+  batch: BatchId,
+  index: Size,
+  operation: Operation,
+  edits_for: fn(Size, Install, Survey) -> Edits fails Refusal | io.Error,
+) {
   source = Source.added(batch, index)
   match operation {
     :add(_, path) => @add(path, :file, source)
@@ -223,6 +241,42 @@ fn Forecast.perform(edit self, batch: BatchId, index: Size, operation: Operation
       id = @find(path)
       @delete_tree(id, index)
     }
+    :install(install) => {
+      survey = @survey(install)
+      @make_edits(batch, index, edits_for(index, install, survey))
+    }
+  }
+}
+
+fn Forecast.survey(edit self, install: Install) -> Survey {
+  var survey: Survey = Map(), first = top
+  if not install.path.is_empty() {
+    spot = @spot_at(install.path)
+    first = @child(spot.folder, spot.name) else return survey
+    if @items[first].kind is :file { fail Problem.not_folder.at(install.path) }
+  }
+
+  var pending: List<(Text, ItemId)> = [(install.path, first)]
+  while pending.pop() is some((path, id)) {
+    survey[path] = @items[id]
+    if @items[id].kind is :mount { fail Problem.mounted.at(path) }
+    for child in @children(id) {
+      spot = @items[child].spot else panic("an item in a folder has a spot")
+      pending.push((tree_paths.join(path, spot.name), child))
+    }
+  }
+
+  survey
+}
+
+fn Forecast.make_edits(edit self, batch: BatchId, index: Size, edits: Edits) {
+  for path in edits.deletions {
+    id = @find(path)
+    @delete_tree(id, index)
+  }
+
+  for path, addition in edits.additions {
+    @add(path, if addition.is_folder { :folder } else { :file }, :added(batch, addition.number))
   }
 }
 
@@ -303,11 +357,16 @@ fn Forecast.find(edit self, path: Str) -> ItemId {
 }
 
 fn Forecast.free_spot(edit self, path: Str) -> Spot {
+  spot = @spot_at(path)
+  if @child(spot.folder, spot.name) is not none { fail Problem.taken.at(path) }
+  spot
+}
+
+fn Forecast.spot_at(edit self, path: Str) -> Spot {
   parent = tree_paths.parent(path)
   name = tree_paths.last_name(path)
   folder = if parent.is_empty() { top } else { @find(parent) }
   if @items[folder].kind is :file { fail Problem.not_folder.at(parent) }
-  if @child(folder, name) is not none { fail Problem.taken.at(path) }
   Spot { folder, name }
 }
 

@@ -15,7 +15,12 @@ fn outcomes(batches: [Str]) -> List<Text> {
   var forecast = Forecast(root), results = List<Text>()
   for id, batch in batches {
     operations = parse(batch.replace("; ", "\n"))
-    footprint = forecast.apply(id, operations, _ => {}) catch Refusal(refusal) {
+    footprint = forecast.apply(
+      id,
+      operations,
+      (_, _, _) => panic("no install"),
+      _ => {},
+    ) catch Refusal(refusal) {
       results.push(refusal.reason)
       continue
     }

@@ -11,6 +11,10 @@ pub type Operation =
   | move(from: TreePath, to: TreePath)
   | delete(path: TreePath)
   | delete_tree(path: TreePath)
+  | install(Install)
+
+// `path` is "" for the folder itself.
+pub data Install { source: TreePath, path: Text }
 
 pub data BadLine { number: Int, reason: Text }
 data Invalid { reason: Text }
@@ -36,6 +40,7 @@ fn parse_line(line: Str) -> Operation? {
       :add(_, path) | :replace(_, path) => is_target(path)
       :make_folder(path) | :delete(path) | :delete_tree(path) => is_target(path)
       :move(from, to) => is_target(from) and is_target(to)
+      :install(install) => install.path == "" or is_target(install.path)
     }
   }
 
@@ -50,6 +55,7 @@ fn parse_line(line: Str) -> Operation? {
     ["move", from, to] => :move(parse_target(from), parse_target(to))
     ["delete", path] => :delete(parse_target(path))
     ["delete-tree", path] => :delete_tree(parse_target(path))
+    ["install", source, path] => :install(parse_install(source, path))
     [verb, ..] => fail Invalid { reason: "expected {usage(verb)}" }
   }
 }
@@ -67,7 +73,12 @@ table usage(verb: Str) -> Str {
   "move"        => "move FROM TO"
   "delete"      => "delete PATH"
   "delete-tree" => "delete-tree PATH"
-  else          => "add, replace, mkdir, move, delete or delete-tree"
+  "install"     => "install SOURCE PATH"
+  else          => "add, replace, mkdir, move, delete, delete-tree or install"
+}
+
+fn parse_install(source: Str, path: Str) -> Install {
+  Install { source: parse_path(source), path: if path == "." { "" } else { parse_target(path) } }
 }
 
 fn parse_path(word: Str) -> TreePath {

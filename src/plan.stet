@@ -6,8 +6,8 @@ import ./tree_paths { quoted }
 // A path, and the batch that's blocked if it can't be changed.
 pub data Place { path: Text, batch: BatchId }
 
-// The file or the empty folder that was prepared for one of a batch's operations.
-pub data Staged { batch: BatchId, operation: Size, is_folder: Bool }
+// A file, a link or an empty folder that was prepared for a batch.
+pub data Staged { batch: BatchId, number: Size, is_folder: Bool }
 
 // Changes happen together: each `from` is a path in the old tree, and each `to` is one in the new.
 pub type Change =
@@ -87,7 +87,7 @@ spec fn carries_out(change: Change, items: [Item], id: ItemId) -> Bool {
       and item.spot is not none
       and ends_at(items, id, to.path)
     :add(staged, to) =>
-      item.source == :added(staged.batch, staged.operation) and ends_at(items, id, to.path)
+      item.source == :added(staged.batch, staged.number) and ends_at(items, id, to.path)
   }
 }
 
@@ -113,8 +113,8 @@ fn change_for(items: [Item], id: ItemId) -> Change {
 
   item = items[id]
   match item.source {
-    :added(batch, operation) => {
-      :add(Staged { batch, operation, is_folder: item.kind is :folder }, destination(items, id))
+    :added(batch, number) => {
+      :add(Staged { batch, number, is_folder: item.kind is :folder }, destination(items, id))
     }
     :found(path, stamp) => {
       from = Place { path, batch: item.taken_by else panic("only a batch takes an item away") }

@@ -16,7 +16,7 @@ fn shortened(operations: Str) -> Text {
   root = io.Folder.open_to_read("app")
   var future = Forecast(root)
   for id, line in operations.split(';').list() {
-    _ = future.apply(id, parse(line), _ => {})
+    _ = future.apply(id, parse(line), (_, _, _) => panic("no install"), _ => {})
   }
 
   shorten(future.items).map(change => change.describe()).join("; ")

@@ -2,6 +2,7 @@
 import io
 import ./batches { Queue, Work }
 import ./forecast { BatchId, Footprint, Forecast }
+import ./installs
 import ./refusals { Problem, Refusal }
 import ./stamps { Doomed, OwnTimes, Stamp, is_as_accepted, may_destroy }
 import ./tree_paths { parent }
@@ -42,11 +43,11 @@ pub fn review(root: io.Folder, queue: Queue, own: OwnTimes, not_undone: [BatchId
   }
 
   // A deletion names a folder only if it was accepted for one.
-  claim every Forecast.apply(_, id, _, _) returned footprint {
+  claim every Forecast.apply(_, id, _, _, _) returned footprint {
     queue.batches.get(id)?.state is some(:waiting(work)) and keeps_to_folders(work, footprint)
   }
 
-  claim before Forecast.apply(_, id, operations, _) {
+  claim before Forecast.apply(_, id, operations, _, _) {
     id < queue.batches.size
       and queue.batches[id].state is :waiting(work)
       and work.operations == operations
@@ -72,15 +73,20 @@ pub fn review(root: io.Folder, queue: Queue, own: OwnTimes, not_undone: [BatchId
       continue
     }
 
-    fitted = future.apply(id, work.operations, footprint => {
-      check_needs(queue, batch.needs, footprint)
-      check_doomed(work.doomed, own, footprint)
-      if not_undone.has(BatchId(id)) {
-        fail Refusal { reason: "it was begun, and couldn't be undone" }
-      }
+    fitted = future.apply(
+      id,
+      work.operations,
+      (index, _, survey) => installs.edits_for(work.verdicts[index], survey, own),
+      footprint => {
+        check_needs(queue, batch.needs, footprint)
+        check_doomed(work.doomed, own, footprint)
+        if not_undone.has(BatchId(id)) {
+          fail Refusal { reason: "it was begun, and couldn't be undone" }
+        }
 
-      check_folders(work, footprint)
-    }) catch Refusal(refusal) {
+        check_folders(work, footprint)
+      },
+    ) catch Refusal(refusal) {
       misfits[id] = refusal.reason
       continue
     }

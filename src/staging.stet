@@ -25,7 +25,7 @@ pub fn stage(
           copy_in(io.Folder.open_to_read(sources).open(source), root, staged_path(batch, index))
         }
         :make_folder(_) => root.make_folders(staged_path(batch, index), durable: false)
-        :move(_, _) | :delete(_) | :delete_tree(_) => {}
+        :move(_, _) | :delete(_) | :delete_tree(_) | :install(_) => {}
       }
     }
 

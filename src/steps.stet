@@ -101,7 +101,7 @@ pub fn Steps.of(root: io.Folder, items: [Item], named_files: [Text], run: Int) -
         steps.placements.push(Step { fate: :moved, place: to, slot, stamp })
       }
       :add(staged, to) => {
-        path = staged_path(staged.batch, staged.operation)
+        path = staged_path(staged.batch, staged.number)
         stamp = stamp_at(root, path)
           else fail Obstacle { batch: staged.batch, problem: :missing, path }
 
@@ -139,7 +139,7 @@ spec fn Steps.has_steps_for(self, change: Change) -> Bool {
     :add(staged, to) => any step in @placements {
       step.fate is :added
         and step.place == to
-        and step.slot == staged_path(staged.batch, staged.operation)
+        and step.slot == staged_path(staged.batch, staged.number)
     }
   }
 }

@@ -15,7 +15,8 @@ with Fs, Disk, FileInfo, FileControl = sample_disk()
 fn steps_for(root: io.Folder, batch: Str) -> Steps {
   root.make_folders(run_folder(1))
   var future = Forecast(root)
-  footprint = future.apply(0, parse(batch.replace("; ", "\n")), _ => {})
+  footprint =
+    future.apply(0, parse(batch.replace("; ", "\n")), (_, _, _) => panic("no install"), _ => {})
   Steps.of(root, future.items, footprint.named_files, 1)
 }
 

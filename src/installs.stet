@@ -1,0 +1,123 @@
+// Works out what an install changes. A release is compared with the forecast once, when its batch
+// is queued. After that only the verdicts are needed, so the release can go.
+import ./forecast { Addition, Edits, Item, Survey }
+import ./refusals { Problem }
+import ./releases { Entry, Release }
+import ./stamps { OwnTimes, Stamp }
+import ./tree_paths { parent }
+
+// What a path held. Anything that an earlier batch or line adds is `staged`.
+pub type Occupant = file | folder | staged
+
+pub type Verdict =
+  | same(Stamp?)  // a file or a link that's left alone, with its stamp unless it's staged
+  | stays         // a folder on both sides
+  | add(Addition)
+  | replace(Occupant, Addition)
+  | delete(Occupant)
+
+// By path, with a folder before what's in it. What's below a folder that goes has no verdict.
+pub type Verdicts = Map<Text, Verdict>
+
+// The copies that it calls for are numbered from `first_number` on.
+pub fn compare<E>(
+  release: Release,
+  survey: Survey,
+  first_number: Size,
+  is_same: fn(Entry, Item) -> Bool fails E,
+) -> Verdicts {
+  var verdicts: Verdicts = Map(), number = first_number
+  for path, entry in release {
+    addition = Addition { number, is_folder: entry.is_folder() }
+    verdict: Verdict = match survey.get(path) {
+      none => :add(addition)
+      some(item) if entry.is_folder() and item.is_folder() => :stays
+      some(item) if not entry.is_folder() and not item.is_folder() and is_same(entry, item) =>
+        :same(stamp_of(item))
+      some(item) => :replace(occupant_of(item), addition)
+    }
+
+    if verdict.addition() is not none { number += 1 }
+    verdicts[path] = verdict
+  }
+
+  for path, item in survey {
+    if not release.has(path) and verdicts.get(parent(path)) is some(:stays) {
+      verdicts[path] = :delete(occupant_of(item))
+    }
+  }
+
+  verdicts
+}
+
+pub fn Verdict.addition(self) -> Addition? {
+  match self {
+    :add(addition) | :replace(_, addition) => addition
+    :same(_) | :stays | :delete(_) => none
+  }
+}
+
+// Returns the edits that turn the tree into the release, unless it no longer fits the verdicts.
+// Whether the files that they destroy are newer is for the review to say, as with any operation.
+pub fn edits_for(verdicts: Verdicts, survey: Survey, own: OwnTimes) -> Edits {
+  Edits {
+    deletions: deletions_for(verdicts, survey, own),
+    additions: additions_for(verdicts, survey),
+  }
+}
+
+fn deletions_for(verdicts: Verdicts, survey: Survey, own: OwnTimes) -> List<Text> {
+  var deletions = List<Text>(), going = Set<Text>()
+  for path, item in survey {
+    if going.has(parent(path)) {
+      _ = going.add(path)
+    } else if must_go(path, item, verdicts.get(path), own) {
+      _ = going.add(path)
+      deletions.push(path)
+    }
+  }
+
+  deletions
+}
+
+// Judges an item in a folder that stays, and fails if it isn't what the verdict was given for.
+fn must_go(path: Str, item: Item, verdict: Verdict?, own: OwnTimes) -> Bool {
+  match verdict {
+    some(:same(stamp)) if is_unchanged(stamp, item, own) => false
+    some(:stays) if item.is_folder() => false
+    some(:replace(was, _)) | some(:delete(was)) if was == occupant_of(item) => true
+    some(:add(_)) => fail Problem.taken.at(path)
+    else =>
+      fail Problem.newer.at(if item.source is :found(on_disk, _) { on_disk[..] } else { path })
+  }
+}
+
+fn additions_for(verdicts: Verdicts, survey: Survey) -> Map<Text, Addition> {
+  var additions = Map<Text, Addition>()
+  for path, verdict in verdicts {
+    match verdict {
+      :same(_) | :stays => if not survey.has(path) { fail Problem.newer.at(path) }
+      :add(addition) => additions[path] = addition
+      :replace(_, addition) => {
+        if not survey.has(path) { fail Problem.missing.at(path) }
+        additions[path] = addition
+      }
+      :delete(_) => {}
+    }
+  }
+
+  additions
+}
+
+fn is_unchanged(known: Stamp?, item: Item, own: OwnTimes) -> Bool {
+  now = stamp_of(item) else return known is none
+  known is some(stamp) and stamp.matches(now, own)
+}
+
+fn stamp_of(item: Item) -> Stamp? {
+  if item.source is :found(_, stamp) { stamp } else { none }
+}
+
+fn occupant_of(item: Item) -> Occupant {
+  if item.source is :added(_, _) { :staged } else if item.is_folder() { :folder } else { :file }
+}

@@ -1,0 +1,58 @@
+// Compares a new batch's releases with the forecast, and collects what has to be saved and staged.
+import io
+import ./forecast { BatchId, Edits, Item, Survey }
+import ./installs { Verdicts }
+import ./operations { Install, Operation }
+import ./releases { Entry }
+import ./stamps { OwnTimes }
+import ./store { staged_path }
+
+pub type Intake {
+  root: read io.Folder,
+  batch: BatchId,
+  operations: [Operation],
+  pub readonly verdicts: Map<Size, Verdicts> = Map(),  // by the install's position in the batch
+  pub readonly copies: Map<Size, Entry> = Map(),       // numbered after the batch's operations
+}
+
+pub fn Intake.new(root: io.Folder, batch: BatchId, operations: [Operation]) -> Intake {
+  Intake { root, batch, operations }
+}
+
+pub fn Intake.compare(
+  edit self,
+  sources: Path,
+  index: Size,
+  install: Install,
+  survey: Survey,
+) -> Edits {
+  from = io.Folder.open_to_read(sources)
+  release = releases.read(from, install.source, install.path)
+  first_number = @operations.size + @copies.size
+  verdicts =
+    installs.compare(release, survey, first_number, (entry, item) => @is_same(from, entry, item))
+  for path, verdict in verdicts {
+    if verdict.addition() is some(addition) { @copies[addition.number] = release[path] }
+  }
+
+  edits = installs.edits_for(verdicts, survey, OwnTimes {})
+  @verdicts[index] = verdicts
+  edits
+}
+
+fn Intake.is_same(self, sources: io.Folder, entry: Entry, item: Item) -> Bool {
+  match item.source {
+    :found(path, _) => releases.is_same(sources, entry.source, @root, path)
+    :added(batch, number) if batch != @batch =>
+      releases.is_same(sources, entry.source, @root, staged_path(batch, number))
+    :added(_, number) => releases.is_same(sources, entry.source, sources, @source_of(number))
+  }
+}
+
+// Nothing of this batch has been staged yet, so an earlier line's file is read from its source.
+fn Intake.source_of(self, number: Size) -> Text {
+  match @operations.get(number) {
+    some(:add(source, _)) | some(:replace(source, _)) => source
+    else => @copies[number].source
+  }
+}
