@@ -34,7 +34,8 @@ pub data Item {
 
 pub fn Item.is_folder(self) -> Bool { @kind is :folder }
 
-// What an install finds at and below its path. A folder comes before what's in it.
+// What an install finds at and below its path, but not below a kept one. A folder comes before
+// what's in it.
 pub type Survey = Map<Text, Item>
 
 // An install deletes these trees, and then adds these staged copies, in order.
@@ -256,9 +257,11 @@ fn Forecast.survey(edit self, install: Install) -> Survey {
     if @items[first].kind is :file { fail Problem.not_folder.at(install.path) }
   }
 
+  kept = Set.of(install.kept)
   var pending: List<(Text, ItemId)> = [(install.path, first)]
   while pending.pop() is some((path, id)) {
     survey[path] = @items[id]
+    if kept.has(path) { continue }
     if @items[id].kind is :mount { fail Problem.mounted.at(path) }
     for child in @children(id) {
       spot = @items[child].spot else panic("an item in a folder has a spot")

@@ -1,6 +1,7 @@
 // Works out what an install changes. A release is compared with the forecast once, when its batch
 // is queued. After that only the verdicts are needed, so the release can go.
 import ./forecast { Addition, Edits, Item, Survey }
+import ./kept_paths { Kept }
 import ./refusals { Problem }
 import ./releases { Entry, Release }
 import ./stamps { OwnTimes, Stamp }
@@ -16,18 +17,27 @@ pub type Verdict =
   | replace(Occupant, Addition)
   | delete(Occupant)
 
-// By path, with a folder before what's in it. What's below a folder that goes has no verdict.
+// By path, with a folder before what's in it. There's none below a folder that goes, nor for what
+// only stays because it's kept or leads to a kept path.
 pub type Verdicts = Map<Text, Verdict>
 
 // The copies that it calls for are numbered from `first_number` on.
 pub fn compare<E>(
   release: Release,
   survey: Survey,
+  kept_paths: [Text],
   first_number: Size,
   is_same: fn(Entry, Item) -> Bool fails E,
 ) -> Verdicts {
+  kept = Kept(kept_paths)
+  existing = Kept(kept_paths.filter(path => survey.has(path)))
   var verdicts: Verdicts = Map(), number = first_number
   for path, entry in release {
+    if kept.needs_folder(path) and not entry.is_folder() {
+      fail Problem.not_folder.at(entry.source)
+    }
+
+    if existing.covers(path) { continue }
     addition = Addition { number, is_folder: entry.is_folder() }
     verdict: Verdict = match survey.get(path) {
       none => :add(addition)
@@ -42,7 +52,8 @@ pub fn compare<E>(
   }
 
   for path, item in survey {
-    if not release.has(path) and verdicts.get(parent(path)) is some(:stays) {
+    if release.has(path) or is_spared(path, item, kept) { continue }
+    if verdicts.get(parent(path)) is some(:stays) or kept.needs_folder(parent(path)) {
       verdicts[path] = :delete(occupant_of(item))
     }
   }
@@ -59,18 +70,18 @@ pub fn Verdict.addition(self) -> Addition? {
 
 // Returns the edits that turn the tree into the release, unless it no longer fits the verdicts.
 // Whether the files that they destroy are newer is for the review to say, as with any operation.
-pub fn edits_for(verdicts: Verdicts, survey: Survey, own: OwnTimes) -> Edits {
-  Edits {
-    deletions: deletions_for(verdicts, survey, own),
-    additions: additions_for(verdicts, survey),
-  }
+pub fn edits_for(verdicts: Verdicts, survey: Survey, kept_paths: [Text], own: OwnTimes) -> Edits {
+  deletions = deletions_for(verdicts, survey, Kept(kept_paths), own)
+  Edits { deletions, additions: additions_for(verdicts, survey) }
 }
 
-fn deletions_for(verdicts: Verdicts, survey: Survey, own: OwnTimes) -> List<Text> {
+fn deletions_for(verdicts: Verdicts, survey: Survey, kept: Kept, own: OwnTimes) -> List<Text> {
   var deletions = List<Text>(), going = Set<Text>()
   for path, item in survey {
     if going.has(parent(path)) {
       _ = going.add(path)
+    } else if is_spared(path, item, kept) {
+      check_not_in_way(path, verdicts.get(path), kept)
     } else if must_go(path, item, verdicts.get(path), own) {
       _ = going.add(path)
       deletions.push(path)
@@ -80,7 +91,22 @@ fn deletions_for(verdicts: Verdicts, survey: Survey, own: OwnTimes) -> List<Text
   deletions
 }
 
-// Judges an item in a folder that stays, and fails if it isn't what the verdict was given for.
+fn is_spared(path: Str, item: Item, kept: Kept) -> Bool {
+  kept.covers(path) or (item.is_folder() and kept.needs_folder(path))
+}
+
+// A new folder that only leads to a kept path serves in place of the one that was to be added.
+fn check_not_in_way(path: Str, verdict: Verdict?, kept: Kept) {
+  match verdict {
+    none | some(:stays) | some(:delete(_)) => {}
+    some(:add(addition)) => if kept.covers(path) or not addition.is_folder {
+      fail Problem.taken.at(path)
+    }
+    some(:same(_)) | some(:replace(_, _)) => fail Problem.newer.at(path)
+  }
+}
+
+// Judges any other item in a folder that stays, and fails if the verdict wasn't given for it.
 fn must_go(path: Str, item: Item, verdict: Verdict?, own: OwnTimes) -> Bool {
   match verdict {
     some(:same(stamp)) if is_unchanged(stamp, item, own) => false
@@ -97,7 +123,7 @@ fn additions_for(verdicts: Verdicts, survey: Survey) -> Map<Text, Addition> {
   for path, verdict in verdicts {
     match verdict {
       :same(_) | :stays => if not survey.has(path) { fail Problem.newer.at(path) }
-      :add(addition) => additions[path] = addition
+      :add(addition) => if not survey.has(path) { additions[path] = addition }
       :replace(_, addition) => {
         if not survey.has(path) { fail Problem.missing.at(path) }
         additions[path] = addition

@@ -102,3 +102,74 @@ test result_after {
   "-d/x d/x/"     => "blocked i: d/x has changed"
   "d/e/n=N"       => "blocked i: d/e/n has changed"
 }
+
+// Installs a release with two kept paths, makes the later changes, and returns the tree or the
+// reason.
+fn keeping(before: Str, release: Str, later: Str) -> Text {
+  lay_out("app", "-a -b -d {before}")
+  lay_out("r", release)
+  queue("i", "install r . k d/s") catch Refusal(refusal) { return refusal.reason }
+  lay_out("app", later)
+  met = tree()
+  result = commands.finish("app")
+  if result == ["applied i"] { return tree() }
+  expect tree() == met
+  result.join("; ").replace(" since the batch was queued", "")
+}
+
+test keeping {
+  "k=M", "k/ k/f=R", ""                 => "k=M"
+  "k/ k/f=M", "k/ k/f=R k/g=R", "k/h=N" => "k/ k/f=M k/h=N"
+  "k>absent", "k=R", ""                 => "k>absent"
+  "k=M", "a=R k=R", "-k"                => "a=R"
+  "", "k/ k/f=R", ""                    => "k/ k/f=R"
+  "", "k/ k/f=R", "k/"                  => "blocked i: k already exists"
+  "", "a=R", "k=N"                      => "a=R k=N"
+  "d/ d/s=M d/x=X", "a=R", ""           => "a=R d/ d/s=M"
+  "d/ d/x=X", "a=R", ""                 => "a=R d/"
+  "d/ d/x=X", "a=R", "d/s=N"            => "a=R d/ d/s=N"
+  "d/ d/s=M d/x=X", "a=R", "-d"         => "a=R"
+  "d/ d/s=M", "a=R", "-d d=N"           => "blocked i: d has changed"
+  "", "a=R", "d/ d/s=N"                 => "a=R d/ d/s=N"
+  "", "a=R", "d/ d/n=N"                 => "blocked i: d/n has changed"
+  "", "d/ d/f=R", "d/ d/s=N"            => "d/ d/f=R d/s=N"
+  "", "d/ d/s=R", "d/ d/s=N"            => "blocked i: d/s already exists"
+  "d=X", "a=R", ""                      => "a=R"
+  "d=X", "a=R", "-d d/ d/s=N"           => "a=R d/ d/s=N"
+  "d=X", "d/ d/s=R", ""                 => "d/ d/s=R"
+  "d=X", "d/", "-d d/ d/s=N"            => "blocked i: d has changed"
+  "", "d=R", ""                         => "i is refused: r/d isn't a folder"
+  "d/ d/s=M", "d>e e/", ""              => "i is refused: r/d isn't a folder"
+}
+
+test "an install doesn't look in a kept folder, which may be private or have a mount" {
+  lay_out("r", "a=2")
+  set_mounts([each("d/e", "d/e/y")])
+  file_details.chmod("app/d/e", 0)
+  queue("i", "install r . d/e")
+  expect commands.finish("app") == ["applied i"]
+  Fs.ignores_modes = true
+  expect tree() == "a=2 d/ d/e/ d/e/y=Y"
+}
+
+fn relies(earlier: Str, later: Str) -> Bool {
+  lay_out("r", "x=X n=N")
+  queue("earlier", earlier)
+  queue("later", later)
+  _ = commands.cancel("app", "earlier") catch Refusal(_) { return true }
+  expect commands.finish("app") == ["canceled earlier", "applied later"]
+  false
+}
+
+test relies {
+  "move d/e/y y", "install r d"      => true
+  "move d/e/y y", "install r d e"    => false
+  "delete-tree d/e", "install r d e" => true
+  "add v2 d/k", "install r d k"      => true
+  "delete a", "install r d"          => false
+  "install r d e", "replace v2 d/x"  => false
+  "install r d e", "delete d/e/y"    => false
+  "install r d e", "add v2 d/m"      => false
+  "install r d e", "delete d/n"      => true
+  "install r d", "mkdir d/e"         => true
+}

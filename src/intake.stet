@@ -29,13 +29,18 @@ pub fn Intake.compare(
   from = io.Folder.open_to_read(sources)
   release = releases.read(from, install.source, install.path)
   first_number = @operations.size + @copies.size
-  verdicts =
-    installs.compare(release, survey, first_number, (entry, item) => @is_same(from, entry, item))
+  verdicts = installs.compare(
+    release,
+    survey,
+    install.kept,
+    first_number,
+    (entry, item) => @is_same(from, entry, item),
+  )
   for path, verdict in verdicts {
     if verdict.addition() is some(addition) { @copies[addition.number] = release[path] }
   }
 
-  edits = installs.edits_for(verdicts, survey, OwnTimes {})
+  edits = installs.edits_for(verdicts, survey, install.kept, OwnTimes {})
   @verdicts[index] = verdicts
   edits
 }

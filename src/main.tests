@@ -373,3 +373,57 @@ test "a start that loses its disk before or after the update doesn't call it hal
     check_failure(result_of(start), is_half_done: false)
   })
 }
+
+test "a release is installed around the user's own files" with scenarios {
+  files: [(Str, [u8])] = [
+    ("v3", "v3"),
+    ("app/editor/run", "run"),
+    ("app/editor/lib/core", "core"),
+    ("app/editor/themes", "dark"),
+    ("app/editor/config", "mine"),
+    ("app/editor/data/saves/one", "1"),
+    ("r2/run", "run"),
+    ("r2/lib/core", "core"),
+    ("r2/themes/dark", "dark"),
+    ("r2/config", "default"),
+    ("r3/run", "run"),
+    ("r3/data", "a file"),
+  ]
+
+  scenarios.run(main, autostart: false, files: files, () => {
+    queue("e2", "install r2 editor config data/saves")
+    expect run_command("plan app")
+      == printed(["delete editor/themes", "mkdir editor/themes", "add editor/themes/dark"])
+    queue("again", "install r2 editor config data/saves; replace v3 editor/lib/core")
+    expect run_command("cancel app e2") == complaint(1, "e2 can't be canceled: again relies on it")
+
+    write_file("app/editor/config", "edited")
+    write_file("app/editor/data/saves/two", "2")
+    expect run_command("finish app") == printed(["applied e2", "applied again"])
+    expect files_in("app/editor")
+      == "config=edited data/saves/one=1 data/saves/two=2 lib/core=v3 run=run themes/dark=dark"
+    expect try_queue("e3", "install r3 editor config data/saves")
+      == complaint(1, "e3 is refused: r3/data isn't a folder")
+    for source in ["absent", "v3"] {
+      expect try_queue("e3", "install {source} editor").exit_code == 3
+    }
+  })
+}
+
+test "an install is blocked if a file that it left alone has changed" with scenarios {
+  files: [(Str, [u8])] = [
+    ("suite/run", "v1"),
+    ("suite/lib/core", "core"),
+    ("unpacked/s2/run", "v2"),
+    ("unpacked/s2/lib/core", "core"),
+  ]
+
+  scenarios.run(main, autostart: false, files: files, () => {
+    expect run_command("queue suite s2 - --from unpacked", input: "install s2 .")
+      == printed(["queued s2"])
+    write_file("suite/lib/core", "patched")
+    expect run_command("finish suite")
+      == printed(["blocked s2: lib/core has changed since the batch was queued"])
+    expect files_in("suite") == "lib/core=patched run=v1"
+  })
+}

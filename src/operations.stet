@@ -1,7 +1,7 @@
 // The operations that an installer can queue, and the batch file that lists them.
 import shlex
 import system
-import ./tree_paths { TreePath, quoted, state_folder }
+import ./tree_paths { TreePath, join, quoted, state_folder }
 
 // A `source` is one of the installer's files. Every other path is in the folder that's updated.
 pub type Operation =
@@ -13,8 +13,8 @@ pub type Operation =
   | delete_tree(path: TreePath)
   | install(Install)
 
-// `path` is "" for the folder itself.
-pub data Install { source: TreePath, path: Text }
+// `path` is "" for the folder itself. The `kept` paths have been joined to it.
+pub data Install { source: TreePath, path: Text, kept: List<Text> }
 
 pub data BadLine { number: Int, reason: Text }
 data Invalid { reason: Text }
@@ -40,7 +40,8 @@ fn parse_line(line: Str) -> Operation? {
       :add(_, path) | :replace(_, path) => is_target(path)
       :make_folder(path) | :delete(path) | :delete_tree(path) => is_target(path)
       :move(from, to) => is_target(from) and is_target(to)
-      :install(install) => install.path == "" or is_target(install.path)
+      :install(install) => (install.path == "" or is_target(install.path))
+        and every path in install.kept { is_target(path) }
     }
   }
 
@@ -55,7 +56,7 @@ fn parse_line(line: Str) -> Operation? {
     ["move", from, to] => :move(parse_target(from), parse_target(to))
     ["delete", path] => :delete(parse_target(path))
     ["delete-tree", path] => :delete_tree(parse_target(path))
-    ["install", source, path] => :install(parse_install(source, path))
+    ["install", source, path, ..] => :install(parse_install(source, path, words[3..]))
     [verb, ..] => fail Invalid { reason: "expected {usage(verb)}" }
   }
 }
@@ -73,12 +74,15 @@ table usage(verb: Str) -> Str {
   "move"        => "move FROM TO"
   "delete"      => "delete PATH"
   "delete-tree" => "delete-tree PATH"
-  "install"     => "install SOURCE PATH"
+  "install"     => "install SOURCE PATH [KEPT ...]"
   else          => "add, replace, mkdir, move, delete, delete-tree or install"
 }
 
-fn parse_install(source: Str, path: Str) -> Install {
-  Install { source: parse_path(source), path: if path == "." { "" } else { parse_target(path) } }
+fn parse_install(source: Str, folder: Str, kept: [Text]) -> Install {
+  path: Text = if folder == "." { "" } else { parse_target(folder) }
+  var joined = List<Text>()
+  for word in kept { joined.push(parse_target(join(path, parse_path(word)))) }
+  Install { source: parse_path(source), path, kept: joined }
 }
 
 fn parse_path(word: Str) -> TreePath {

@@ -36,3 +36,35 @@ test "a name that isn't UTF-8 keeps its bytes" {
   expect parse(concat(["delete ", [0xff]])) is [:delete(path)]
     and system.raw_name_bytes(path) == [0xff]
 }
+
+test "an install may name the folder itself, and its kept paths are relative to its own" {
+  expect parse("install r . config\ninstall r a/b 'my data/saves' .finish-updates") == [
+    :install(Install { source: "r", path: "", kept: ["config"] }),
+    :install(Install {
+      source: "r",
+      path: "a/b",
+      kept: ["a/b/my data/saves", "a/b/.finish-updates"],
+    }),
+  ]
+  expect parse("install r") fails BadLine {
+    number: 1,
+    reason: "expected install SOURCE PATH [KEPT ...]",
+  }
+}
+
+test "an install's other paths are spelled as any are" {
+  words = each(
+    ". a",
+    "r ''",
+    "r ./a",
+    "r ..",
+    "r .finish-updates",
+    "r a .",
+    "r a ''",
+    "r a /k",
+    "r a ../k",
+    "r a k/",
+    "r . .finish-updates/k",
+  )
+  expect parse("install {words}") fails BadLine { number: 1, .. }
+}

@@ -76,7 +76,12 @@ pub fn review(root: io.Folder, queue: Queue, own: OwnTimes, not_undone: [BatchId
     fitted = future.apply(
       id,
       work.operations,
-      (index, _, survey) => installs.edits_for(work.verdicts[index], survey, own),
+      (index, install, survey) => installs.edits_for(
+        work.verdicts[index],
+        survey,
+        install.kept,
+        own,
+      ),
       footprint => {
         check_needs(queue, batch.needs, footprint)
         check_doomed(work.doomed, own, footprint)
