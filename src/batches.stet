@@ -49,6 +49,21 @@ pub fn Batch.blocks_dependent(self) -> Text { "it relies on {@name}, which is bl
 
 pub fn Queue.has_waiting(self) -> Bool { @batches.any(batch => batch.is_waiting()) }
 
+// The inodes of the files that the waiting installs leave alone.
+pub fn Queue.left_alone(self) -> Set<Int> {
+  var inodes = Set<Int>()
+  for batch in @batches {
+    :waiting(work) = batch.state else continue
+    for _, verdicts in work.verdicts {
+      for _, verdict in verdicts {
+        if verdict is :same(some(stamp)) { _ = inodes.add(stamp.inode) }
+      }
+    }
+  }
+
+  inodes
+}
+
 // A name can be used again once its batch is settled, so this finds the latest.
 pub fn Queue.find(self, name: Str) -> BatchId? {
   @batches.find_last_where(batch => batch.name == name)

@@ -62,7 +62,7 @@ pub spec fn is_as_accepted(doomed: Doomed, now: Stamp, own: OwnTimes) -> Bool {
 }
 
 // A rename sets `changed` too. These are the times that this program's renames have set, on files
-// that it may yet destroy.
+// that it may yet destroy, or that an install leaves alone.
 pub data OwnTimes {
   by_inode: Map<Int, FileTime> = Map(),
 

@@ -165,7 +165,7 @@ fn record_result(edit opened: Store) {
 
 fn prepare_run(edit opened: Store) {
   // The plan has the batches that the review let through, and the others are blocked.
-  claim before Steps.of(_, items, _, _) {
+  claim before Steps.of(_, items, _, _, _) {
     last review returned reviewed
       and identical(items, reviewed.future.items)
       and any Queue.block(_, reasons) returned _ { identical(reasons, reviewed.misfits) }
@@ -186,7 +186,13 @@ fn prepare_run(edit opened: Store) {
 
   opened.saved.renamed = Set()
   opened.saved.own_times.rewritten = Set()
-  planned = Steps.of(opened.root, reviewed.future.items, reviewed.named_files, opened.saved.run)
+  planned = Steps.of(
+    opened.root,
+    reviewed.future.items,
+    reviewed.named_files,
+    opened.saved.queue.left_alone(),
+    opened.saved.run,
+  )
   opened.root.make_folders(run_folder(opened.saved.run))
   opened.root.save(steps_path(opened.saved.run), json.encode(planned))
 }

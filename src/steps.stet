@@ -27,7 +27,9 @@ pub data Steps {
   placements: List<Step> = [],
   doomed: Doomed = Map(),
 
-  // The doomed inodes that have several names. Renaming one sets the change time of them all.
+  // The doomed inodes that have several names. Renaming one sets the change time of them all. A
+  // moved file that an install leaves alone is here too, since its change time is also checked if
+  // the run is undone.
   linked: Set<Int> = Set(),
 
   // The files that a batch deletes by name, but that have no step, as their folder is deleted too.
@@ -49,7 +51,13 @@ fn Step.may_lift(self, now: Stamp) -> Bool {
     or (@fate is :moved and @stamp.inode == now.inode and @stamp.is_folder == now.is_folder)
 }
 
-pub fn Steps.of(root: io.Folder, items: [Item], named_files: [Text], run: Int) -> Steps {
+pub fn Steps.of(
+  root: io.Folder,
+  items: [Item],
+  named_files: [Text],
+  left_alone: Set<Int>,
+  run: Int,
+) -> Steps {
   // Each change has its steps, and there are no others.
   claim if succeeds {
     any shorten(_) returned changes {
@@ -120,6 +128,12 @@ pub fn Steps.of(root: io.Folder, items: [Item], named_files: [Text], run: Int) -
   for lift in steps.lifts { _ = steps.named_files.swap_remove(lift.place.path) }
 
   steps.linked = linked_inodes(items, steps.doomed)
+  for lift in steps.lifts {
+    if lift.fate is :moved and left_alone.has(lift.stamp.inode) {
+      _ = steps.linked.add(lift.stamp.inode)
+    }
+  }
+
   steps.lifts.sort_by_int(step => depth(step.place.path))
   steps.placements.sort_by_int(step => depth(step.place.path))
   steps

@@ -1,0 +1,77 @@
+// Installs that are interrupted, or are undone and run again for another batch's sake.
+import file_details
+import system { FakeLog }
+import unix { FakeProcess }
+import ./commands
+import ./disks { lay_out, queue, sample_disk, tree }
+import ./faults { start_until_killed }
+
+with Fs, Disk, FileInfo, FileControl = sample_disk(),
+  Process = FakeProcess.new(),
+  Log = FakeLog.new()
+
+const refused = "blocked refused: d/e/f can't be changed: permission denied"
+
+// This batch is only found out once the others have been lifted, and placed as deep as it is.
+fn queue_refused() {
+  queue("refused", "add v2 d/e/f")
+  file_details.chmod("app/d/e", 0o555)
+  Fs.time += 1_000_000_000
+}
+
+// Returns true if the start ended first.
+fn kill_at_each_change() -> Bool {
+  changes = each(0..=140)
+  has_ended = start_until_killed(changes)
+  if changes == 140 { expect has_ended }  // So no point was left out.
+  has_ended
+}
+
+test "a start's own renames don't change a file that an install left alone" {
+  set_time_limit(120s)
+  lay_out("app", "p/ p/f=F")
+  file_details.make_hard_link("app/b", "app/p/b")
+  lay_out("r", "a=A b=B f=F n=N")
+  queue("i", "move a p/a; move b c; install r p; move p/f p/g")
+  queue_refused()
+  _ = kill_at_each_change()
+  _ = start_until_killed(each(0, 7, 9))
+  expect commands.finish("app") == ["applied i", refused]
+  expect tree() == "c=B d/ d/e/ d/e/y=Y d/x=X p/ p/a=A p/b=B p/g=F p/n=N"
+}
+
+test "nor do they hide a rewrite of it" {
+  set_time_limit(120s)
+  lay_out("r", "a=A n=N")
+  queue("rename", "mkdir p; move a p/a")
+  queue("i", "install r p")
+  queue_refused()
+  _ = kill_at_each_change()
+
+  // Once the last plan has been saved, the rewrite needn't block the install.
+  if commands.status("app").has(refused) or not tree().starts_with("a=A") { return }
+  disks.reinstall("a", "N")
+  expect commands.finish("app")
+    == ["applied rename", "blocked i: a has changed since the batch was queued", refused]
+}
+
+test "what an install only deletes may go while the update is half done" {
+  set_time_limit(120s)
+  lay_out("r", "a=2 d/")
+  queue("i", "install r .")
+  _ = kill_at_each_change()
+  lay_out("app", each("-b", "-d/e", "-b -d/e -d/x"))
+  expect commands.finish("app") == ["applied i"]
+  expect tree() == "a=2 d/"
+}
+
+test "a change that an install meets when it's half done is spared" {
+  set_time_limit(120s)
+  lay_out("r", "a=A b=2 c=2 d/")
+  queue("i", "install r .")
+  _ = kill_at_each_change()
+  change = each("a=N", "b=N", "c=N", "d/n=N", "d/x=N")
+  lay_out("app", change)
+  _ = commands.finish("app")
+  expect tree().words().has(change)
+}
