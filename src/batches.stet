@@ -49,19 +49,23 @@ pub fn Batch.blocks_dependent(self) -> Text { "it relies on {@name}, which is bl
 
 pub fn Queue.has_waiting(self) -> Bool { @batches.any(batch => batch.is_waiting()) }
 
-// The inodes of the files that the waiting installs leave alone.
-pub fn Queue.left_alone(self) -> Set<Int> {
-  var inodes = Set<Int>()
+// What the waiting installs leave alone: the inodes of the files that were the same as their
+// releases', and their kept paths.
+pub data LeftAlone { inodes: Set<Int> = Set(), kept: List<Text> = [] }
+
+pub fn Queue.left_alone(self) -> LeftAlone {
+  var left = LeftAlone {}
   for batch in @batches {
     :waiting(work) = batch.state else continue
-    for _, verdicts in work.verdicts {
+    for index, verdicts in work.verdicts {
+      if work.operations[index] is :install(install) { left.kept.extend(install.kept) }
       for _, verdict in verdicts {
-        if verdict is :same(some(stamp)) { _ = inodes.add(stamp.inode) }
+        if verdict is :same(some(stamp)) { _ = left.inodes.add(stamp.inode) }
       }
     }
   }
 
-  inodes
+  left
 }
 
 // A name can be used again once its batch is settled, so this finds the latest.

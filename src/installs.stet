@@ -52,7 +52,7 @@ pub fn compare<E>(
   }
 
   for path, item in survey {
-    if release.has(path) or is_spared(path, item, kept) { continue }
+    if release.has(path) or kept.spares(path, item.is_folder()) { continue }
     if verdicts.get(parent(path)) is some(:stays) or kept.needs_folder(parent(path)) {
       verdicts[path] = :delete(occupant_of(item))
     }
@@ -80,7 +80,7 @@ fn deletions_for(verdicts: Verdicts, survey: Survey, kept: Kept, own: OwnTimes) 
   for path, item in survey {
     if going.has(parent(path)) {
       _ = going.add(path)
-    } else if is_spared(path, item, kept) {
+    } else if kept.spares(path, item.is_folder()) {
       check_not_in_way(path, verdicts.get(path), kept)
     } else if must_go(path, item, verdicts.get(path), own) {
       _ = going.add(path)
@@ -89,10 +89,6 @@ fn deletions_for(verdicts: Verdicts, survey: Survey, kept: Kept, own: OwnTimes) 
   }
 
   deletions
-}
-
-fn is_spared(path: Str, item: Item, kept: Kept) -> Bool {
-  kept.covers(path) or (item.is_folder() and kept.needs_folder(path))
 }
 
 // A new folder that only leads to a kept path serves in place of the one that was to be added.

@@ -25,6 +25,11 @@ pub fn Kept.covers(self, path: Str) -> Bool {
 // Whether a folder at this path would be above a kept one.
 pub fn Kept.needs_folder(self, path: Str) -> Bool { @above.has(path) }
 
+// Whether an install has to leave what it finds at this path where it is.
+pub fn Kept.spares(self, path: Str, is_folder: Bool) -> Bool {
+  @covers(path) or (is_folder and @needs_folder(path))
+}
+
 test "paths are compared by whole names" {
   kept = Kept(["data/saves"])
   paths: List<Text> = ["dat", "data", "data/save", "data/saves", "data/saves/1", "data/saves2"]

@@ -75,3 +75,38 @@ test "a change that an install meets when it's half done is spared" {
   _ = commands.finish("app")
   expect tree().words().has(change)
 }
+
+test "a kept path that appears while its folders are being added blocks nothing" {
+  set_time_limit(120s)
+  lay_out("r", "f=R q/ q/g=R")
+  queue("i", "install r p q/saves")
+  is_undone = each(false, true)
+  if is_undone { queue_refused() }
+  _ = kill_at_each_change()
+  lay_out("app", "p/q/saves/ p/q/saves/1=N")
+  _ = start_until_killed(each(0, 7, 12))
+  expect commands.finish("app").join("; ")
+    == if is_undone { "applied i; {refused}" } else { "applied i" }
+  expect tree() == "{disks.untouched} p/ p/f=R p/q/ p/q/g=R p/q/saves/ p/q/saves/1=N"
+}
+
+test "nor does one whose folder takes the place of a file that was lifted" {
+  set_time_limit(120s)
+  lay_out("r", "a/ a/f=R")
+  queue("i", "install r . a/saves")
+  _ = kill_at_each_change()
+  if tree().starts_with("a=A") { return }
+  lay_out("app", "a/ a/saves=N")
+  expect commands.finish("app") == ["applied i"]
+  expect tree() == "a/ a/f=R a/saves=N"
+}
+
+test "a new folder that has more than kept paths in it is in the way" {
+  lay_out("r", "f=R")
+  queue("i", "install r p saves")
+  _ = kill_at_each_change()
+  if tree() != disks.untouched { return }
+  lay_out("app", "p/ p/other=N p/saves=N")
+  expect commands.finish("app") == ["blocked i: p/other has changed since the batch was queued"]
+  expect tree() == "{disks.untouched} p/ p/other=N p/saves=N"
+}

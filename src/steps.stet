@@ -8,7 +8,9 @@ import file_changes
 import io
 import json { Json }
 import system { FileTime }
+import ./batches { LeftAlone }
 import ./forecast { BatchId, Item }
+import ./kept_paths { Kept }
 import ./mounts { Mounts }
 import ./plan { Change, Place, shorten }
 import ./refusals { Problem, problem_of }
@@ -34,6 +36,8 @@ pub data Steps {
 
   // The files that a batch deletes by name, but that have no step, as their folder is deleted too.
   named_files: Set<Text> = Set(),
+
+  kept: List<Text> = [],  // the paths that installs leave to the user
 }
 
 pub Steps is Json { is_saved = true }
@@ -55,7 +59,7 @@ pub fn Steps.of(
   root: io.Folder,
   items: [Item],
   named_files: [Text],
-  left_alone: Set<Int>,
+  left_alone: LeftAlone,
   run: Int,
 ) -> Steps {
   // Each change has its steps, and there are no others.
@@ -89,7 +93,7 @@ pub fn Steps.of(
     is_shallowest_first(result.lifts) and is_shallowest_first(result.placements)
   }
 
-  var steps = Steps {}
+  var steps = Steps { kept: left_alone.kept }
   changes = shorten(items)
   for index, change in changes {
     invariant every lift in steps.lifts {
@@ -129,7 +133,7 @@ pub fn Steps.of(
 
   steps.linked = linked_inodes(items, steps.doomed)
   for lift in steps.lifts {
-    if lift.fate is :moved and left_alone.has(lift.stamp.inode) {
+    if lift.fate is :moved and left_alone.inodes.has(lift.stamp.inode) {
       _ = steps.linked.add(lift.stamp.inode)
     }
   }
@@ -207,12 +211,15 @@ pub fn Steps.lift(self, root: io.Folder, edit own: OwnTimes) {
   }
 
   // From here on, an item has been placed if its slot is empty, or if it's under both names.
+  kept = Kept(@kept)
   for step in @placements {
     if not root.exists(step.slot) {
       fail Obstacle { batch: step.place.batch, problem: :missing, path: step.slot }
     }
 
-    if stamp_in_reach(root, step.place.path) is not none { fail step.obstacle(:taken) }
+    if stamp_in_reach(root, step.place.path) is not none and not has_stand_in(root, step, kept) {
+      fail step.obstacle(:taken)
+    }
   }
 }
 
@@ -236,15 +243,47 @@ pub fn Steps.place(self, root: io.Folder, edit own: OwnTimes) {
     after Steps.put_out returned _ { sync_wave returned _ }
   }
 
+  kept = Kept(@kept)
   all = waves(@placements)
   for at, wave in all {
     invariant every done in all[..at] {
       every step in done { Steps.put_out(step: step) returned _ }
     }
 
-    for step in wave { attempt(step, () => @put_out(root, step, edit own)) }
+    for step in wave {
+      attempt(step, () => {
+        @give_way(root, step, kept, edit own)
+        @put_out(root, step, edit own)
+      })
+    }
+
     sync_wave(root, wave)
   }
+}
+
+// Empties the slot of a folder that has a stand-in, so that its step counts as done.
+fn Steps.give_way(self, root: io.Folder, step: Step, kept: Kept, edit own: OwnTimes) {
+  if has_stand_in(root, step, kept) and root.exists(step.slot) {
+    @rename(root, step, step.slot, "{step.slot}.unused", edit own)
+  }
+}
+
+// Whether the step adds a folder where there's one that only leads to kept paths. That one serves
+// in its place, as it would in a review, so that a change at a kept path blocks nothing.
+fn has_stand_in(root: io.Folder, step: Step, kept: Kept) -> Bool {
+  top = step.place.path
+  if step.fate is not :added or not step.stamp.is_folder { return false }
+  if not kept.needs_folder(top) or kept.covers(top) { return false }
+  if stamp_in_reach(root, top)?.is_folder != true { return false }
+
+  entries = root.walk(
+    top,
+    name => kept.needs_folder("{top}/{name}") and not kept.covers("{top}/{name}"),
+  ) catch e {
+    if problem_of(e.reason) is none { fail e } else { return false }
+  }
+
+  entries.all(entry => kept.spares("{top}/{entry.name}", is_folder: entry.stat.kind is :folder))
 }
 
 // A placement that couldn't be undone, as someone has changed its item since.
@@ -265,11 +304,13 @@ pub fn Steps.unplace(self, root: io.Folder, edit own: OwnTimes) -> List<Stranded
     sync_wave(root, wave)
   }
 
+  kept = Kept(@kept)
   origins = Map.of(@lifts, lift => (copy lift.slot, copy lift.place))
   var stranded = List<Stranded>(), going_back = Map<Text, Text>()
   for step in @placements {
     origin = origins.get(step.slot)
     if not root.exists(step.slot) {
+      if has_stand_in(root, step, kept) and not root.exists(kept_path(step.slot)) { continue }
       folder = old_path(parent(step.place.path), going_back)
       stranded.push(Stranded { step, batch: origin?.batch else step.place.batch, folder })
     } else if origin is some(place) {

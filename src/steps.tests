@@ -17,7 +17,7 @@ fn steps_for(root: io.Folder, batch: Str) -> Steps {
   var future = Forecast(root)
   footprint =
     future.apply(0, parse(batch.replace("; ", "\n")), (_, _, _) => panic("no install"), _ => {})
-  Steps.of(root, future.items, footprint.named_files, Set(), 1)
+  Steps.of(root, future.items, footprint.named_files, LeftAlone {}, 1)
 }
 
 test "a swap happens once, however often each half is repeated" {
