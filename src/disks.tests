@@ -46,7 +46,7 @@ pub fn lay_out(folder: Str, words: Str) {
     } else if word.strip_suffix("/") is some(path) {
       root.make_folders(path)
     } else if word.cut('>') is (path, some(target)) {
-      file_details.make_symlink_below(root, path, target)
+      file_details.make_symlink(system.any_path(target), system.any_path("{folder}/{path}"))
     } else {
       (path, some(contents)) = word.cut('=') else panic("a file needs contents")
       root.save(path, contents)

@@ -37,11 +37,12 @@ fn try_cancel(waiting: [(Batch, Effect)], at: Int) -> Bool {
 
 test "the short plan gives the same tree as every accepted operation in order" (seed: u32) {
   set_time_limit(120s)
+  with_installs = each(false, true)
   var rng = random.new(seed), waiting = List<(Batch, Effect)>(), outcomes = Map<Text, Text>()
   start = random_tree(edit rng)
   for number in 0..24 {
     var future = replay(start, waiting)
-    waiting.push(queue_random(edit rng, edit future, "b{number}") else continue)
+    waiting.push(queue_random(edit rng, edit future, "b{number}", with_installs) else continue)
     outcomes["b{number}"] = "applied"
     if rng.below(3) > 0 { continue }
     at = rng.below(waiting.size)
@@ -54,11 +55,12 @@ test "the short plan gives the same tree as every accepted operation in order" (
 
 test "a batch can be canceled exactly when no later one relies on it" (seed: u32) {
   set_time_limit(120s)
+  with_installs = each(false, true)
   var rng = random.new(seed), waiting = List<(Batch, Effect)>()
   start = random_tree(edit rng)
   var future = copy start
   for number in 0..12 {
-    waiting.push(queue_random(edit rng, edit future, "b{number}") else continue)
+    waiting.push(queue_random(edit rng, edit future, "b{number}", with_installs) else continue)
   }
 
   // Every batch is tried again whenever one goes, the earliest first.

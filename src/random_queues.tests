@@ -3,7 +3,9 @@ import file_details
 import io
 import random
 import ./disks
-import ./plain_model { Batch, Effect, Node, Tree, Words, after, is_within, run }
+import ./plain_model {
+  Batch, Effect, Install, Node, Tree, Words, after, after_install, is_within, run,
+}
 import ./refusals { Refusal }
 
 // With so few names, operations often meet each other's work. One begins with another.
@@ -48,12 +50,62 @@ fn random_operation(edit rng: random.Rng, tree: Tree, source: Str) -> Words {
   }
 }
 
+// Writes a release that's much like the tree at a random path, and returns its line.
+fn random_install(edit rng: random.Rng, tree: Tree, source: Str) -> (Words, Install) {
+  fresh = random_path(edit rng, tree)
+  top = pick(edit rng, tree.keys().filter(path => tree[path].is_folder()) + ["", fresh])
+  prefix = if top == "" { "" } else { "{top}/" }
+  var below: Tree = Map()
+  for path in tree.keys().sorted() {
+    if path.strip_prefix(prefix) is some(rest) { below[rest] = tree[path] }
+  }
+
+  var kept = List<Text>()
+  for _ in 0..=rng.below(4) {
+    path = random_path(edit rng, below)
+    below.retain((other, _) => not is_within(other, path))
+    match rng.below(6) {
+      0 => {}
+      1 => below[path] = Node {
+        id: "",
+        contents: ">{"../".repeat(path.count("/"))}{pick(edit rng, names)}",
+      }
+      2 | 3 => below[path] = Node { id: "", contents: source }
+      else => below[path] = Node { id: "", contents: none }
+    }
+
+    if rng.below(2) == 0 {
+      kept.push(random_path(edit rng, below) + pick(edit rng, ["", "", "/a"]))
+    }
+  }
+
+  disks.lay_out(source, plain_model.shown(below))
+  var release: Tree = Map.of_pairs(below.map((path, node) => (prefix + path, copy node)))
+  if top != "" { release[top] = Node { id: "", contents: none } }
+  words: Words = ["install", source, if top == "" { "." } else { top }]
+  (words + kept, Install { top, release, kept: kept.map(path => prefix + path), checked: tree })
+}
+
 // Tries to queue a random batch after those that lead to `future`, and expects it to be accepted
 // just if it fits. Each file that it adds holds its own id.
-pub fn queue_random(edit rng: random.Rng, edit future: Tree, name: Str) -> (Batch, Effect)? {
+pub fn queue_random(
+  edit rng: random.Rng,
+  edit future: Tree,
+  name: Str,
+  with_installs: Bool = false,
+) -> (Batch, Effect)? {
   var batch = Batch { name, operations: [] }, tree = copy future
   for index in 0..=rng.below(3) {
     id = "{name}.{index}"
+    if with_installs and rng.below(3) == 0 {
+      io.remove_tree("./{id}")  // A scene may be played twice.
+      (line, install) = random_install(edit rng, tree, source: id)
+      if after_install(tree, install, id) is some(next) { tree = next }
+      batch.operations.push(line)
+      batch.installs[index] = install
+      continue
+    }
+
     io.save("./{id}", id)
     words = random_operation(edit rng, tree, source: id)
     if after(tree, words, id) is some(next) { tree = next }
@@ -88,6 +140,23 @@ pub fn meddle(edit rng: random.Rng, edit tree: Tree, id: Str) {
     root.save(path, id)
     tree[path] = Node { id, contents: id }
   }
+}
+
+// The user saves a file at one of the installs' kept paths, and makes any folders that it needs.
+pub fn save_at_kept(edit rng: random.Rng, edit tree: Tree, batches: [Batch]) {
+  kept = batches.flat_map(batch => batch.installs.values().flat_map(install => copy install.kept))
+  if kept.is_empty() { return }
+  path = pick(edit rng, kept)
+  if tree.any((other, node) => path.starts_with("{other}/") and not node.is_folder()) { return }
+  for at, byte in path.bytes {
+    if byte != '/' or tree.has(path[..at]) { continue }
+    disks.lay_out("app", path[..=at])
+    tree[path[..at]] = Node { id: "above{at}", contents: none }
+  }
+
+  disks.lay_out("app", "-{path} {path}=saved")
+  tree.retain((other, _) => not is_within(other, path))
+  tree[path] = Node { id: "saved", contents: "saved" }
 }
 
 // Gives a file another name, if the one that's drawn is free.

@@ -9,7 +9,7 @@ import ./disks
 import ./faults { JournaledTimes, start_until_killed, start_until_planned, start_until_power_cut }
 import ./plain_model { Batch, Effect, Node, Tree, is_within, run, shown }
 import ./random_queues {
-  link_random, lock_random, meddle, pick, queue_random, random_tree, read_tree,
+  link_random, lock_random, meddle, pick, queue_random, random_tree, read_tree, save_at_kept,
 }
 
 with Fs, Disk, FileInfo, FileControl = FakeDisk.new(),
@@ -21,7 +21,7 @@ data Scene { tree: Tree, waiting: List<(Batch, Effect)>, locked: Text? }
 
 type Twist = outside_changes | hard_links
 
-fn set_scene(seed: u32, twist: Twist?) -> Scene {
+fn set_scene(seed: u32, twist: Twist?, with_installs: Bool = false) -> Scene {
   var rng = random.new(seed), waiting = List<(Batch, Effect)>()
   var tree = random_tree(edit rng)
   if twist is some(:hard_links) {
@@ -30,11 +30,12 @@ fn set_scene(seed: u32, twist: Twist?) -> Scene {
 
   var future = copy tree
   for number in 0..10 {
-    waiting.push(queue_random(edit rng, edit future, "b{number}") else continue)
+    waiting.push(queue_random(edit rng, edit future, "b{number}", with_installs) else continue)
   }
 
   if twist is some(:outside_changes) {
     for number in 0..rng.below(4) { meddle(edit rng, edit tree, "new{number}") }
+    save_at_kept(edit rng, edit tree, waiting.map(((batch, _)) => copy batch))
   }
 
   locked = if rng.below(3) == 0 { none } else { lock_random(edit rng, tree) }
@@ -80,12 +81,13 @@ fn Scene.changes_locked(self, before: Tree, after: Tree, effect: Effect?) -> Boo
 
 // Plays a scene twice: with one start, and then after some that `interrupt` cuts short.
 fn check_interrupted(seed: u32, twist: Twist, interrupt: fn(Int)) {
-  scene = set_scene(seed, twist)
+  with_installs = each(false, true)
+  scene = set_scene(seed, twist, with_installs)
   result = commands.finish("app")
   scene.check(result)
 
   io.rename("app", "uninterrupted")
-  _ = set_scene(seed, twist)
+  _ = set_scene(seed, twist, with_installs)
   var rng = random.new(seed)
   for _ in 0..=rng.below(12) { interrupt(rng.below(40)) }
   expect commands.finish("app") == result
