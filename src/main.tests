@@ -156,6 +156,16 @@ test "whatever fails, a batch is queued or canceled whole, or not at all" with s
   })
 }
 
+test "whatever fails, an install is queued whole, or not at all" with scenarios {
+  set_time_limit(120s)
+  with_app(() => {
+    write_file("r/x", "X")
+    write_file("r/n/f", "F")
+    write_file("batch", "install r d")
+    check_all_or_nothing("queue app one batch", reads: ["status app", "plan app"])
+  })
+}
+
 test "whatever fails during a start, the next one finishes the job" with scenarios {
   with_app(() => {
     queue("one", "replace v2 a; move d/e/y y; delete-tree d")

@@ -1,5 +1,6 @@
 // Installs that are interrupted, or are undone and run again for another batch's sake.
 import file_details
+import io
 import system { FakeLog }
 import unix { FakeProcess }
 import ./commands
@@ -109,4 +110,20 @@ test "a new folder that has more than kept paths in it is in the way" {
   lay_out("app", "p/ p/other=N p/saves=N")
   expect commands.finish("app") == ["blocked i: p/other has changed since the batch was queued"]
   expect tree() == "{disks.untouched} p/ p/other=N p/saves=N"
+}
+
+test "a queued release survives a power cut, with its modes and times" {
+  lay_out("r", "f=R l>f q/")
+  for name in ["f", "q"] { file_details.chmod("r/{name}", 0o775) }
+  io.sync_tree(".")
+  Fs.time += 1_000_000_000
+  queue("i", "install r p")
+  Disk.restart(each(0..16))
+  expect commands.finish("app") == ["applied i"]
+  expect tree() == "{disks.untouched} p/ p/f=R p/l>f p/q/"
+  source = file_details.metadata("r/f", follow: false) else panic("it was synced")
+  expect file_details.metadata("app/p/f", follow: false)?.modified == source.modified
+  for name in ["f", "q"] {
+    expect file_details.metadata("app/p/{name}", follow: false)?.mode == 0o775
+  }
 }
