@@ -17,7 +17,7 @@ pub type Release = Map<Text, Entry>
 pub fn Entry.is_folder(self) -> Bool { @content is :folder(_) }
 
 pub fn read(sources: io.Folder, top: Str, destination: Str) -> Release {
-  listed = sources.subfolder(top).walk("", _ => true)
+  listed = sources.walk(top, _ => true)
   if listed.is_empty() { fail Problem.not_installable.at(top) }
 
   var release: Release = Map()

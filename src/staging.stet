@@ -66,6 +66,8 @@ fn make_link(root: io.Folder, batch: BatchId, number: Size, target: Str) {
 
   var folder = "{batch_folder(batch)}/links"
   for name in target.split('/') {
+    invariant is_own(folder)
+
     if name == ".." { folder += "/down" }
   }
 
