@@ -1,11 +1,29 @@
 // The paths that an install leaves to the user.
 
-pub type Kept { paths: Set<Text>, above: Set<Text> }
+pub spec fn is_below(path: Str, folder: Str) -> Bool {
+  folder.size < path.size and path[folder.size] == '/' and path[..folder.size] == folder
+}
+
+pub type Kept { pub readonly paths: Set<Text>, above: Set<Text> }
+  claim every folder: Text {
+    @above.has(folder) == any path in @paths { is_below(path, folder) }
+  }
 
 pub fn Kept.new(paths: [Text]) -> Kept {
+  claim result.paths == Set.of(paths)
+
   var above = Set<Text>()
-  for path in paths {
+  for index, path in paths {
+    invariant every folder: Text {
+      above.has(folder) == any done in paths[..index] { is_below(done, folder) }
+    }
+
+    spec before = above
     for at, byte in path.bytes {
+      invariant every folder: Text {
+        above.has(folder) == (before.has(folder) or (folder.size < at and is_below(path, folder)))
+      }
+
       if byte == '/' { _ = above.add(path[..at]) }
     }
   }
@@ -15,6 +33,8 @@ pub fn Kept.new(paths: [Text]) -> Kept {
 
 // Whether the path is at or below a kept one.
 pub fn Kept.covers(self, path: Str) -> Bool {
+  claim result == any kept in @paths { path == kept or is_below(path, kept) }
+
   for at, byte in path.bytes {
     if byte == '/' and @paths.has(path[..at]) { return true }
   }
