@@ -39,7 +39,7 @@
 - Only `finish` blocks a batch, and that's final. Until then, a batch that has stopped fitting is
   left out when new ones are checked. If it fits again, a new one that overlaps it is blocked.
 - Deleting a file that has gone since the batch was queued blocks the batch, unless an install would
-  only have deleted it. What changes between file, link and folder is replaced, so it has to be there.
+  only have deleted it. What changes between file, link and folder is replaced, so it must be there.
 - An earlier version's batch is blocked when it can't tell a new folder from an emptied one. So its
   `delete-tree old` is blocked if all of old's files have gone since, where a new batch's is applied.
 - A file that's installed where a half-done update has deleted one stays, and the batch is applied.
@@ -66,7 +66,9 @@
 - A folder above a KEPT stays even if the KEPT doesn't exist. If the release lacks that folder, it
   may come or go without blocking the install. If the install was to add it, PATH included, and
   someone else makes it first, theirs is used, with its mode. An empty one also only leads to a KEPT.
-- Changing the mode of a folder that stays doesn't block an install.
+- Changing the mode of a folder that stays doesn't block an install. Nor does removing another name
+  of a file that it left alone, as when a SOURCE of hard links is removed.
+- An install replaces a file that it isn't allowed to read, since it can't be compared.
 - With PATH `.`, a KEPT in .finish-updates is a wrong line, as any other path there is.
 - .finish-updates belongs to the first user who queues, and commands by any other are refused.
 - A deleted file that can't be cleared out of .finish-updates gets a warning at each start. Its

@@ -1,5 +1,6 @@
 // The queue of accepted batches, and what has become of each.
 import json { Json }
+import ./fingerprints { Fingerprints }
 import ./forecast { BatchId }
 import ./installs { Verdicts }
 import ./operations { Operation }
@@ -16,6 +17,7 @@ pub data Work {
 
   // How each install's release compared then, by the install's position.
   verdicts: Map<Size, Verdicts> = Map(),
+  fingerprints: Fingerprints = Map(),
 }
 
 pub type State = waiting(Work) | applied | canceled | blocked(reason: Text)

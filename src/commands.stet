@@ -33,7 +33,13 @@ pub fn queue(folder: Path, name: Str, operations: [Operation], sources: Path) ->
   staging.stage(opened.root, id, operations, compared.copies, sources)
   doomed = Map.of(footprint.destroyed, file => (file.stamp.inode, file.stamp))
   folder_deletions = Set.of(footprint.named_folders.keys())
-  work = Work { operations, doomed, folder_deletions, verdicts: compared.verdicts }
+  work = Work {
+    operations,
+    doomed,
+    folder_deletions,
+    verdicts: compared.verdicts,
+    fingerprints: compared.fingerprints,
+  }
 
   // allow(slow-guard): it looks once at each batch that this one needs.
   queued.add(name, footprint.needs.keys(), work)

@@ -103,6 +103,28 @@ test result_after {
   "d/e/n=N"       => "blocked i: d/e/n has changed"
 }
 
+type Edit = rewrite | new_mode | unreadable
+
+test "a release that shares its files by hard links can go too, and that hides no change" {
+  lay_out("app", "d/l>x")
+  lay_out("r", "n=N")
+  for name in ["x", "l"] {
+    file_details.make_hard_link_in(io.Folder.open_to_edit("."), "app/d/{name}", "r/{name}")
+  }
+
+  queue("i", "install r d")
+  io.remove_tree("r")
+  expect commands.show_plan("app") == ["delete d/e", "add d/n"]
+
+  match each(Edit.all) {
+    :rewrite => disks.reinstall("d/x", "N")
+    :new_mode => file_details.chmod("app/d/x", 0o600)
+    :unreadable => file_details.chmod("app/d/x", 0)
+  }
+
+  expect commands.finish("app") == ["blocked i: d/x has changed since the batch was queued"]
+}
+
 // Installs a release with two kept paths, makes the later changes, and returns the tree or the
 // reason.
 fn keeping(before: Str, release: Str, later: Str) -> Text {

@@ -1,5 +1,6 @@
 // Compares a new batch's releases with the forecast, and collects what has to be saved and staged.
 import io
+import ./fingerprints { Fingerprints }
 import ./forecast { BatchId, Edits, Item, Survey }
 import ./installs { Verdicts }
 import ./operations { Install, Operation }
@@ -13,6 +14,7 @@ pub type Intake {
   operations: [Operation],
   pub readonly verdicts: Map<Size, Verdicts> = Map(),  // by the install's position in the batch
   pub readonly copies: Map<Size, Entry> = Map(),       // numbered after the batch's operations
+  pub readonly fingerprints: Fingerprints = Map(),
 }
 
 pub fn Intake.new(root: io.Folder, batch: BatchId, operations: [Operation]) -> Intake {
@@ -40,6 +42,7 @@ pub fn Intake.compare(
     if verdict.addition() is some(addition) { @copies[addition.number] = release[path] }
   }
 
+  fingerprints.record(@root, verdicts, survey, edit @fingerprints)
   edits = installs.edits_for(verdicts, survey, install.kept, OwnTimes {})
   @verdicts[index] = verdicts
   edits

@@ -1,6 +1,7 @@
 // Checks the waiting batches again, since the folder may have changed after they were queued.
 import io
 import ./batches { Queue, Work }
+import ./fingerprints
 import ./forecast { BatchId, Footprint, Forecast }
 import ./installs
 import ./refusals { Problem, Refusal }
@@ -76,12 +77,11 @@ pub fn review(root: io.Folder, queue: Queue, own: OwnTimes, not_undone: [BatchId
     fitted = future.apply(
       id,
       work.operations,
-      (index, install, survey) => installs.edits_for(
-        work.verdicts[index],
-        survey,
-        install.kept,
-        own,
-      ),
+      (index, install, survey) => {
+        verdicts = work.verdicts[index]
+        times = fingerprints.excuse(root, verdicts, survey, work.fingerprints, own)
+        installs.edits_for(verdicts, survey, install.kept, times)
+      },
       footprint => {
         check_needs(queue, batch.needs, footprint)
         check_doomed(work.doomed, own, footprint)

@@ -81,3 +81,10 @@ touch r2/lib/x
 same "$(queue e4 'install r2 editor config data/saves')" 'queued e4'
 same "$("$PROGRAM" finish app)" 'applied e4'
 check_installed r2
+
+# Removing a release of hard links sets the change time of every installed file.
+cp -al app/editor r3
+touch r3/new
+same "$(queue e5 'install r3 editor')" 'queued e5'
+rm -r r3
+same "$("$PROGRAM" finish app)" 'applied e5'
