@@ -52,7 +52,8 @@ or the result couldn't be printed. If another command can't print, it still does
 with 101, or 141 for a closed pipe.
 
 A batch file has one operation on each line, with quotes and `#` comments as in a shell. A SOURCE is
-a regular file below DIR or the current folder, and is copied at once. Other paths are below FOLDER.
+below DIR or the current folder, and is copied at once. It's a regular file, or for `install` a
+folder. Other paths are below FOLDER.
 
 | Operation | It needs |
 |-|-|
@@ -61,6 +62,7 @@ a regular file below DIR or the current folder, and is copied at once. Other pat
 | `move FROM TO` | FROM to exist, and TO to be free and outside it |
 | `delete PATH` | PATH to be a file or an empty folder |
 | `delete-tree PATH` | PATH to exist |
+| [`install SOURCE PATH [KEPT ...]`](#upgrading-to-a-new-release) | PATH to be a folder, or free in a folder that exists |
 
 A batch is **blocked** if it no longer fits, if it would destroy a file that's new or changed since
 it was queued, if the system refuses one of its changes, or if it relies on a blocked batch. It's
@@ -72,10 +74,60 @@ no files in them go with it. A batch that an earlier version queued didn't recor
 so it's blocked if one of its files has gone and it names a folder that has none of them. An update
 that an earlier version began is resumed by that version's plan.
 
+## Upgrading to a new release
+
+```sh
+mkdir -p apps/editor/data/saves r2
+echo v1 > apps/editor/run && echo core > apps/editor/core && echo old > apps/editor/help
+echo mine > apps/editor/config && echo 1 > apps/editor/data/saves/one
+echo v2 > r2/run && echo core > r2/core && echo default > r2/config && ln -s run r2/start
+
+echo 'install r2 editor config data/saves' | finish-updates queue apps e2 -
+rm -r r2
+finish-updates plan apps
+finish-updates finish apps
+```
+
+The plan leaves core alone, as well as the user's config and saves:
+
+```text
+delete editor/help
+delete editor/run
+add editor/run
+add editor/start
+```
+
+`install SOURCE PATH [KEPT ...]` makes PATH hold what SOURCE holds when the batch is queued. PATH
+may be `.`, for FOLDER itself. The release is compared with PATH as earlier batches and lines will
+leave it:
+- A file with the same bytes and permission bits, or a link with the same target, is left alone and
+  isn't copied. A folder on both sides stays, with its mode.
+- What the release lacks is deleted, and the rest is added or replaced. A new file gets its source's
+  permission bits and modification time, and a new folder gets those bits and full rights for its
+  owner. Set-ID bits are neither compared nor copied.
+- Each KEPT is relative to PATH. If it exists, it's left alone with all that's below it. Otherwise
+  the release's copy, if any, is added. No folder above it is deleted.
+
+It's **refused** if SOURCE is empty, or has a pipe, a socket, a device, anything bound for
+FOLDER/.finish-updates, or a file or link where a folder above a KEPT belongs. A link's target has
+to be any `..`s, which stay within SOURCE, and then plain names, so `./a` and `a/` are refused too.
+So is a mount below PATH, unless it's at or below a KEPT.
+
+Its changes are **blocked** as other operations' are, but what it would only have deleted may have
+gone already. It's also blocked if something that it left alone has changed or gone, or something
+new is in a folder that stays. Once the update is half done, such a change is spared but may not
+block it. Changes at or below a KEPT block nothing, unless they take the place of the release's
+copy. Nor does a new folder that only leads to a KEPT.
+
+An install relies on each batch that filled or freed a name in PATH's tree, except below a KEPT that
+it leaves alone. A later batch doesn't rely on it just for using what it left alone.
+
 ## Limits
 
 - A file counts as changed if it was only written to, or had its mode changed. So a batch that
   deletes a log which is still growing is blocked.
+- A file that's to be deleted or replaced also counts as changed if it gains or loses a hard link.
+  So if a SOURCE has a hard link to one, don't remove it before `finish`.
 - A batch relies on an earlier one even if it only replaces or deletes that one's file. So the
   earlier one can't be canceled first, and if it's blocked, both are.
 - If a batch is blocked partway, all the others are undone with it and run again. That costs a whole
@@ -99,7 +151,7 @@ renames everything that's moved or added to its final path. It saves which half 
 deleted files last, from its own folder.
 
 It's meant for a local journaling file system, such as ext4. It assumes that inode numbers last,
-that a power cut can't undo a rename yet keep the change time that it set, and that a rename dates a
+that a power cut keeps or undoes a rename together with its change time, and that a rename dates a
 file no later than the folder that it leaves. Where that's false, a file looks newer, and its batch
 is blocked.
 
@@ -108,7 +160,8 @@ in its change time, which a rename sets too. So `finish` records the times that 
 and after a kill it works them out from its own folder's. It misses such a rewrite only if that's
 made while `finish` is running: at the instant that it renames the file, or before a kill that keeps
 it from saving the time. The same readings of a clock that has been set back count as running, and
-for a file with several names, so do the 10 ms after the last rename.
+so do the 10 ms after the last rename, for a file that has several names, or that an install
+leaves alone and another operation moves.
 
 As with `rm`, what a program writes to a deleted file or folder that it still has open can be lost.
 
@@ -201,17 +254,18 @@ only the folders of runs and of batches that aren't waiting. Resuming is only te
   be undone.
 - A batch's line begins with `applied` exactly when it's marked so.
 
-Which batch an obstacle is charged to, which folders are synced, taking back what was placed, and
-writing the notes are only tested.
+Which batch an obstacle is charged to, which folders are synced, taking back what was placed, writing
+the notes, and emptying the slot of a folder that someone has made for a KEPT are only tested.
 
 **6. Nothing outside.** Proved:
 - Files are only removed, saved or created by paths that begin with `.finish-updates/` and have no
-  `..`, and only a copy that was just created there is written or given a mode. The only other
-  changes are making that folder, and renames that can't replace anything.
+  `..`, and only a copy that was just created there is written or given a mode or a time. The only
+  other changes are making that folder, and renames that can't replace anything.
 - A path that a batch file gives for FOLDER is relative, has no `.` or `..`, and isn't in
-  .finish-updates.
+  .finish-updates. Only an install's PATH can be FOLDER itself.
 
-Checked at run time: no link is followed, and no write or rename leaves FOLDER.
+Checked at run time: no link is followed, and no write or rename leaves FOLDER. Which links a release
+may have is only tested.
 
 **7. Mounts.** Proved:
 - No operation moves or deletes an item that the forecast took for a mount.
@@ -232,14 +286,31 @@ only missing during a run, and what's said when the state can't be read are only
   file and folder.
 
 Noting what each deletion names, a file that's deleted by name inside a deleted folder, and an
-earlier version's batches are only tested.
+earlier version's batches are only tested. An install counts as one deletion here, and telling its
+files from its folders is only tested.
+
+**10. Exactly the release.** Proved, of the release and of PATH's tree as they were listed:
+- When it's queued, each of the release's entries is recorded as added, as replacing what's there,
+  or as staying, unless it's at or below a KEPT that exists. Any other record is of a deletion.
+- Whenever it's found to fit, each of those entries is added or has something at its path, and only
+  what was recorded as deleted or replaced is named for deletion. All that's left in the tree was
+  recorded as staying and isn't taken to have changed, or is at, below or a folder above a KEPT.
+
+Listing the trees, comparing bytes and modes, telling that a file with several names is unchanged,
+saving the record, and making the copies and the changes are only tested.
+
+**11. KEPT paths.** Proved, whatever was recorded: an install names nothing at or below a KEPT for
+deletion, nor a folder above one, and adds nothing at a listed path that isn't being deleted.
+Passing on its line's KEPT paths, and carrying out just those changes, are only tested.
 
 **The tests** include:
 - Random trees and queues against a plain model, which says what's accepted, which cancels are
   refused, what's blocked and what the tree is. They meet outside changes, hard links, a folder
   that can't be changed, repeated kills and power cuts. When files are edited after an
   interruption, each one's path is checked. When others also add and remove them between killed
-  starts, the test only accounts for each file, and not for its path.
+  starts, the test only accounts for each file, and not for its path. Installs are mixed into
+  the queues, except those that meet a change between starts.
+- An install that's killed at each change, and then meets a new file, a missing one or a new KEPT.
 - On a simulated disk: a kill, a power cut, a disk error, a second command or a newer file at each
   file operation, and a reinstall, a new file, a folder or a link after a kill at each change. All
   but one of the power-cut tests hide change times.
@@ -247,6 +318,7 @@ earlier version's batches are only tested.
   their files, and what `finish` says after a full disk or an error at each file operation.
 - On a real one: repeated kills, a reinstall after a kill at each rename and sync, running programs,
   and links that lead out of the folder. A run of 100,000 each of replacements, moves and deletions
-  took 24 s and 330 MB.
+  took 24 s and 330 MB. Queuing a 1 GB release of 110,000 files and links took 5 s, or 2 s as an
+  upgrade with one changed file, in about 110 MB.
 
 Not tested: the systemd unit, a real power cut, real mounts, and XFS or Btrfs.
