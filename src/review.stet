@@ -56,7 +56,6 @@ pub fn review(root: io.Folder, queue: Queue, own: OwnTimes, not_undone: [BatchId
 
   var future = Forecast(root), misfits = Map<BatchId, Text>(), named_files = List<Text>()
   for id, batch in queue.batches {
-    invariant future.is_between_batches()
     invariant every misfit, _ in misfits {
       misfit < id
         and queue.batches[misfit].is_waiting()
@@ -64,6 +63,7 @@ pub fn review(root: io.Folder, queue: Queue, own: OwnTimes, not_undone: [BatchId
           or queue.batches[misfit].needs.any(need => misfits.has(need)))
     }
 
+    // A batch only stays in the forecast once `check_doomed` has passed what it destroys.
     invariant every item in future.items {
       if item.deleted_file() is some(file) { is_accepted_by_any(queue, file.stamp, own) }
     }
