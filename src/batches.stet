@@ -20,6 +20,14 @@ pub data Work {
   fingerprints: Fingerprints = Map(),
 }
 
+pub fn Work.lacks_verdicts(self) -> Bool {
+  for index, operation in @operations {
+    if operation is :install(_) and not @verdicts.has(index) { return true }
+  }
+
+  false
+}
+
 pub type State = waiting(Work) | applied | canceled | blocked(reason: Text)
 
 // `needs` has the earlier batches that this one relies on.
@@ -59,8 +67,11 @@ pub fn Queue.left_alone(self) -> LeftAlone {
   var left = LeftAlone {}
   for batch in @batches {
     :waiting(work) = batch.state else continue
-    for index, verdicts in work.verdicts {
-      if work.operations[index] is :install(install) { left.kept.extend(install.kept) }
+    for operation in work.operations {
+      if operation is :install(install) { left.kept.extend(install.kept) }
+    }
+
+    for _, verdicts in work.verdicts {
       for _, verdict in verdicts {
         if verdict is :same(some(stamp)) { _ = left.inodes.add(stamp.inode) }
       }

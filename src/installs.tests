@@ -6,6 +6,7 @@ import ./bind_mounts { set_mounts }
 import ./commands
 import ./disks { lay_out, queue, sample_disk, tree, untouched }
 import ./refusals { Refusal }
+import ./store
 
 with Fs, Disk, FileInfo, FileControl = sample_disk(),
   Process = FakeProcess.new(),
@@ -194,4 +195,13 @@ test relies {
   "install r d e", "add v2 d/m"      => false
   "install r d e", "delete d/n"      => true
   "install r d", "mkdir d/e"         => true
+}
+
+test "a saved install that has lost its verdicts is reported as damaged" {
+  lay_out("r", "a=2")
+  queue("i", "install r .")
+  state = io.read_text("app/.finish-updates/state.json")
+  io.save("app/.finish-updates/state.json", state.replace(`"verdicts":[[0,`, `"verdicts":[[1,`))
+  expect commands.finish("app") fails store.Unusable { .. }
+  expect tree() == untouched
 }

@@ -94,9 +94,15 @@ fn load(root: io.Folder) -> Saved {
     return Saved { queue: Queue() }
   }
 
-  json.decode_saved<Saved>(contents) catch e {
+  saved = json.decode_saved<Saved>(contents) catch e {
     fail Unusable { reason: "{state_path} is damaged: {e}" }
   }
+
+  if saved.queue.batches.any(batch => batch.state is :waiting(work) and work.lacks_verdicts()) {
+    fail Unusable { reason: "{state_path} is damaged: an install has no record of its release" }
+  }
+
+  saved
 }
 
 // Returns false only if the disk shows that no update is half done. This is asked after a failure,
