@@ -1,11 +1,8 @@
 # Notes
 
 ## Open questions
-- **Do an install's refusals depend on which KEPT paths exist?** Taken as no. A bad link or a pipe
-  is refused even below a KEPT that's left alone, and so is a file where a folder above a KEPT
-  belongs, even if that KEPT doesn't exist.
-- **What if PATH has a link where a folder above a KEPT belongs?** No link is followed, so the KEPT
-  is taken not to exist. The link is deleted or replaced, and what it led to isn't touched.
+- **Can a batch be superseded while a later one relies on it?** Taken as no, by rule 3, even if both
+  would be blocked, or the new batch would do as well. The refusal is the one that `cancel` gives.
 
 ## Rules that must always hold
 1. After a restart, my folder is what it would be if every applied batch had run in order.
@@ -23,6 +20,8 @@
 10. An applied install leaves exactly the release at PATH, apart from KEPT paths, the folders above
     them, and later changes.
 11. An install never changes or removes anything at or below a KEPT path.
+12. However superseding ends, even by a kill or a full disk, exactly one of the two batches is
+    waiting, with all of its files.
 
 ## Other rules
 - A batch relies on an earlier one if it looks at a name that the earlier one filled or freed. That
@@ -55,6 +54,8 @@
 - `finish` repeats its last result until another batch is queued.
 - A batch's name has letters, digits and `._+-~@`, and can be used again once it's settled.
   Canceling a canceled batch succeeds.
+- If a superseded batch's copies can't be cleared away, the command warns and still succeeds. Copies
+  that a kill or an error leaves behind go at the next `finish`, `cancel` or superseding.
 - Links are moved and deleted as files, and never followed, even in a SOURCE. Another mount below
   the folder can't be entered, moved or deleted, but goes along if a folder above it is moved. That
   includes a bind mount and a single mounted file. One that comes while an update is half done
@@ -62,6 +63,13 @@
 - A new file gets its source's permission bits, without the set-ID bits, and belongs to the user who
   queued it. It inherits nothing from the file that it replaces. A folder from `mkdir` follows the
   umask. The sticky bit is neither copied nor compared.
+- An install's refusals don't depend on which KEPT paths exist. A bad link or a pipe in SOURCE is
+  refused even below a KEPT that's left alone, and so is a file there where a folder above a KEPT
+  belongs, even if that KEPT doesn't exist.
+- An install is refused if PATH, as earlier batches and lines will leave it, has a link where a
+  folder above a KEPT belongs, unless that link is at or below another KEPT. A fault in SOURCE is
+  reported first. Any other file there is deleted or replaced, and so is a link if an earlier version
+  queued the install.
 - Whether a KEPT exists is settled when the batch is queued. If it goes later, nothing is added.
 - A folder above a KEPT stays even if the KEPT doesn't exist. If the release lacks that folder, it
   may come or go without blocking the install. If the install was to add it, PATH included, and
