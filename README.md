@@ -111,7 +111,8 @@ leave it:
 It's **refused** if SOURCE is empty, or has a pipe, a socket, a device, anything bound for
 FOLDER/.finish-updates, or a file or link where a folder above a KEPT belongs. A link's target has
 to be any `..`s, which stay within SOURCE, and then plain names, so `./a` and `a/` are refused too.
-So is a mount below PATH, unless it's at or below a KEPT.
+So is a mount below PATH, or a link there where a folder above a KEPT belongs, unless it's itself at
+or below a KEPT. If editor/data is a link to another disk, keep `data`, and not just `data/saves`.
 
 Its changes are **blocked** as other operations' are, but what it would only have deleted may have
 gone already. It's also blocked if something that it left alone has changed or gone, or something

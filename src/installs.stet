@@ -99,6 +99,17 @@ spec fn brings_about(verdict: Verdict, entry: Entry, found: Item?) -> Bool {
     or (verdict is :same(_) and not is_folder and item.kind is not :folder)
 }
 
+// The user's files may be reached through a link where a folder above a kept path belongs, so
+// deleting or replacing it would take them from their paths. This is only asked of a new batch.
+pub fn check_links<E>(survey: Survey, kept_paths: [Text], is_link: fn(Item) -> Bool fails E) {
+  kept = Kept(kept_paths)
+  for path, item in survey {
+    if kept.needs_folder(path) and not kept.covers(path) and is_link(item) {
+      fail Problem.not_folder.at(path)
+    }
+  }
+}
+
 pub fn Verdict.addition(self) -> Addition? {
   match self {
     :add(addition) | :replace(_, addition) => addition

@@ -163,6 +163,55 @@ test keeping {
   "d=X", "d/", "-d d/ d/s=N"            => "blocked i: d has changed"
   "", "d=R", ""                         => "i is refused: r/d isn't a folder"
   "d/ d/s=M", "d>e e/", ""              => "i is refused: r/d isn't a folder"
+  "d>/disk", "a=R", ""                  => "i is refused: d isn't a folder"
+  "d>e e/ e/s=M", "d/ d/s=R", ""        => "i is refused: d isn't a folder"
+  "d>e", "d>e", ""                      => "i is refused: r/d isn't a folder"
+  "d/ d/l>e d/s>e l>d", "a=R", ""       => "a=R d/ d/s>e"
+  "", "a=R", "d>e"                      => "blocked i: d has changed"
+  "", "d/ d/f=R", "d>e"                 => "blocked i: d already exists"
+  "d=X", "a=R", "-d d>e"                => "blocked i: d has changed"
+  "d/ d/s=M", "a=R", "-d d>e"           => "blocked i: d has changed"
+}
+
+test "a link above a kept path is refused, whichever batch or line puts it there" {
+  lay_out("app", "l>a")
+  lay_out("r1", "e/ e/l>absent")
+  lay_out("r2", "f=2")
+  earlier = each("move l d/e/l", "install r1 d", "install r1 n; move n/e/l d/e/l")
+  var batch = "install r2 d e/l/more/saves"
+  if each(false, true) { queue("earlier", earlier) } else { batch = "{earlier}; {batch}" }
+  expect queue("i", batch) fails Refusal { reason: "i is refused: d/e/l isn't a folder" }
+}
+
+test "a link above a kept path is no obstacle if it will have gone" {
+  lay_out("app", "d/l>e")
+  lay_out("r", "l/ l/s=R")
+  queue("earlier", each("delete d/l", "replace v2 d/l", "delete d/l; mkdir d/l"))
+  queue("i", "install r d l/s")
+  expect commands.finish("app") == ["applied earlier", "applied i"]
+  expect tree() == "a=A b=B d/ d/l/ d/l/s=R"
+}
+
+test "a link above a kept path stays if it's at or below another" {
+  lay_out("app", "d/e/l>absent")
+  lay_out("r", "e/ e/l/ e/l/s=R e/y=Y")
+  queue("i", "install r d e/l/s {each("e", "e/l")}")
+  expect commands.finish("app") == ["applied i"]
+  expect tree() == "a=A b=B d/ d/e/ d/e/l>absent d/e/y=Y"
+}
+
+test "an install that an earlier version accepted still removes a link above a kept path" {
+  lay_out("app", "l>d")
+  release = each("a=A", "a=A l/ l/s=R")
+  lay_out("r", release)
+
+  // That version gave the same verdicts with the kept path as without it.
+  queue("i", "install r . absent")
+  state = io.read_text("app/.finish-updates/state.json")
+  expect state.contains(`"kept":["absent"]`)
+  io.save("app/.finish-updates/state.json", state.replace("absent", "l/s"))
+  expect commands.finish("app") == ["applied i"]
+  expect tree() == release
 }
 
 test "an install doesn't look in a kept folder, which may be private or have a mount" {

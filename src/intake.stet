@@ -1,4 +1,5 @@
 // Compares a new batch's releases with the forecast, and collects what has to be saved and staged.
+import file_details
 import io
 import ./fingerprints { Fingerprints }
 import ./forecast { BatchId, Edits, Item, Survey }
@@ -38,6 +39,7 @@ pub fn Intake.compare(
     first_number,
     (entry, item) => @is_same(from, entry, item),
   )
+  installs.check_links(survey, install.kept, item => @is_link(item))
   for path, verdict in verdicts {
     if verdict.addition() is some(addition) { @copies[addition.number] = release[path] }
   }
@@ -55,6 +57,18 @@ fn Intake.is_same(self, sources: io.Folder, entry: Entry, item: Item) -> Bool {
       releases.is_same(sources, entry.source, @root, staged_path(batch, number))
     :added(_, number) => releases.is_same(sources, entry.source, sources, @source_of(number))
   }
+}
+
+fn Intake.is_link(self, item: Item) -> Bool {
+  match item.source {
+    :found(path, _) => is_link_at(@root, path)
+    :added(batch, number) if batch != @batch => is_link_at(@root, staged_path(batch, number))
+    :added(_, number) => @copies.get(number)?.content is some(:link(_))  // Only installs add links.
+  }
+}
+
+fn is_link_at(root: io.Folder, path: Str) -> Bool {
+  file_details.metadata_in(root, path)?.kind is some(:link)
 }
 
 // Nothing of this batch has been staged yet, so an earlier line's file is read from its source.

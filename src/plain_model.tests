@@ -79,6 +79,7 @@ pub fn after(take tree: Tree, words: Words, id: Str) -> Tree? {
 }
 
 pub fn Node.is_folder(self) -> Bool { @contents is none }
+fn Node.is_link(self) -> Bool { @contents is some(text) and text.starts_with(">") }
 fn Node.is_added(self) -> Bool { @id.has('.') }
 
 pub fn Install.reaches(self, path: Str) -> Bool { @top == "" or is_within(path, @top) }
@@ -99,6 +100,10 @@ pub fn after_install(tree: Tree, install: Install, id: Str) -> Tree? {
   if install.release.all((path, _) => path == top) { return none }
   if install.release.any((path, node) => install.is_above_kept(path) and not node.is_folder()) {
     return none
+  }
+
+  for path, node in install.checked {
+    if node.is_link() and install.is_above_kept(path) and not install.keeps(path) { return none }
   }
 
   for path, node in install.release {

@@ -88,3 +88,12 @@ touch r3/new
 same "$(queue e5 'install r3 editor')" 'queued e5'
 rm -r r3
 same "$("$PROGRAM" finish app)" 'applied e5'
+
+# Saves that are reached through a link stay at their path.
+mv app/editor/data disk
+ln -s "$PWD/disk" app/editor/data
+same "$(queue e6 'install r2 editor data/saves')" "finish-updates: e6 is refused: editor/data isn't a folder
+exit 1"
+same "$(queue e6 'install r2 editor config data data/saves')" 'queued e6'
+same "$("$PROGRAM" finish app)" 'applied e6'
+same "$(cat app/editor/data/saves/one)" 1
