@@ -40,7 +40,7 @@ canceled no-themes
 
 | Command | What it does |
 |-|-|
-| `queue FOLDER NAME BATCH [--from DIR]` | Checks the batch file, or `-` for standard input, and queues it |
+| `queue FOLDER NAME BATCH [--from DIR] [--supersede]` | Checks the batch file, or `-` for standard input, and queues it |
 | `cancel FOLDER NAME` | Withdraws a waiting batch, unless a later one relies on it |
 | `plan FOLDER` | Shows the net changes, which happen together, and what would be blocked |
 | `finish FOLDER` | Performs them, and lists each batch as applied, canceled or blocked |
@@ -122,6 +122,31 @@ copy. Nor does a new folder that only leads to a KEPT.
 
 An install relies on each batch that filled or freed a name in PATH's tree, except below a KEPT that
 it leaves alone. A later batch doesn't rely on it just for using what it left alone.
+
+## Superseding a waiting batch
+
+Only one batch of a name can be waiting. With `--supersede`, a new download takes over from it:
+
+```sh
+mkdir r3 r4 && echo v3 > r3/run && echo v4 > r4/run
+echo 'install r3 editor config data' | finish-updates queue apps editor - --supersede
+echo 'install r4 editor config data' | finish-updates queue apps editor - --supersede
+```
+
+The first `queue` finds no `editor` waiting, so the option changes nothing. The second prints:
+
+```text
+canceled editor
+queued editor
+```
+
+- The new batch goes at the end of the queue, and is checked without the old one, which needn't fit
+  any more. The old one is listed as canceled, in its old place.
+- If the new batch isn't queued, the old one goes on waiting as it was. Its copies are only cleared
+  away once it's canceled, so the disk needs room for both.
+- As with `cancel`, it's refused while a later batch relies on the old one.
+- However it ends, exactly one of the two is waiting, with all of its files. After a kill, or a disk
+  error while the queue is being saved, it may be either. It's safe to run the command again.
 
 ## Limits
 

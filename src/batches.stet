@@ -86,6 +86,10 @@ pub fn Queue.find(self, name: Str) -> BatchId? {
   @batches.find_last_where(batch => batch.name == name)
 }
 
+pub fn Queue.find_waiting(self, name: Str) -> BatchId? {
+  @batches.find_last_where(batch => batch.name == name and batch.is_waiting())
+}
+
 pub fn Queue.add(edit self, name: Str, needs: [BatchId], take work: Work) {
   require every need in needs { need < @batches.size and @batches[need].is_waiting() }
   claim identical(@batches, old @batches + [Batch { name, needs, state: :waiting(old work) }])

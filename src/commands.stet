@@ -1,5 +1,5 @@
 // What each command does. Each returns the lines to print.
-import ./batches { Batch, Work }
+import ./batches { Batch, Queue, Work }
 import ./forecast { BatchId }
 import ./intake { Intake }
 import ./operations { Operation }
@@ -10,12 +10,21 @@ import ./staging
 import ./startup
 import ./store { Saved, Store }
 
-pub fn queue(folder: Path, name: Str, operations: [Operation], sources: Path) -> List<Text> {
+// A superseded batch is only canceled in memory, until the one save that also adds the new batch.
+pub fn queue(
+  folder: Path,
+  name: Str,
+  operations: [Operation],
+  sources: Path,
+  supersede: Bool = false,
+) -> List<Text> {
   var opened = store.open_or_create(folder)
   check_idle(opened)
   edit queued = opened.saved.queue
-  if queued.find(name) is some(other) and queued.batches[other].is_waiting() {
-    fail Refusal { reason: "{name} is already waiting" }
+  superseded = queued.find_waiting(name)
+  if superseded is some(other) {
+    if not supersede { fail Refusal { reason: "{name} is already waiting" } }
+    withdraw(edit queued, other)
   }
 
   id = queued.batches.size
@@ -44,7 +53,11 @@ pub fn queue(folder: Path, name: Str, operations: [Operation], sources: Path) ->
   // allow(slow-guard): it looks once at each batch that this one needs.
   queued.add(name, footprint.needs.keys(), work)
   opened.save()
-  ["queued {name}"]
+  if superseded is none { return ["queued {name}"] }
+
+  // The new batch is queued by now, and a failure would tell the caller that it isn't.
+  opened.sweep() catch e { Log.line("finish-updates: warning: couldn't clear out {e}") }
+  ["canceled {name}", "queued {name}"]
 }
 
 pub fn cancel(folder: Path, name: Str) -> List<Text> {
@@ -53,18 +66,21 @@ pub fn cancel(folder: Path, name: Str) -> List<Text> {
   check_idle(opened)
   edit queued = opened.saved.queue
   id = queued.find(name) else fail unknown
+  withdraw(edit queued, id)
+  opened.save()
+  opened.sweep()
+  ["canceled {name}"]
+}
+
+fn withdraw(edit queued: Queue, id: BatchId) {
   queued.cancel(id) catch e {
     why = match e {
       :not_waiting => "it's no longer waiting"
       :relied_on(later) => "{queued.batches[later].name} relies on it"
     }
 
-    fail Refusal { reason: "{name} can't be canceled: {why}" }
+    fail Refusal { reason: "{queued.batches[id].name} can't be canceled: {why}" }
   }
-
-  opened.save()
-  opened.sweep()
-  ["canceled {name}"]
 }
 
 pub fn show_plan(folder: Path) -> List<Text> {

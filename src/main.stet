@@ -60,14 +60,15 @@ data Options { command: Command }
 
 type Command =
   // check a batch, and add it
-  | queue(folder: cli.File, name: Name, batch: cli.FileOrDash, Sources)
+  | queue(folder: cli.File, name: Name, batch: cli.FileOrDash, QueueOptions)
   | cancel(folder: cli.File, name: Name)  // withdraw a waiting batch
   | plan(folder: cli.File)                // show the net effect
   | finish(folder: cli.File)              // perform it, and list the results
   | status(folder: cli.File)              // list every batch
 
-data Sources {
+data QueueOptions {
   from: cli.File?,  // the folder that has the batch's new files, if it isn't the current one
+  supersede: Bool,  // cancel the waiting batch of this name, if the new one is queued
 }
 
 const name_bytes = ascii_set_where(c => c.is_letter() or c.is_digit() or "._+-~@".has(c))
@@ -77,7 +78,7 @@ type Name = Text
     "takes letters, digits and ._+-~@"
 
 Options is cli.Cli { command as "COMMAND" }
-Sources is cli.Cli { from as "--from DIR" }
+QueueOptions is cli.Cli { from as "--from DIR" }
 
 const refused: u8 = 1
 const bad_input: u8 = 2
@@ -88,10 +89,10 @@ const half_done = "the update is half done, and files may be missing from their 
 
 fn run(command: Command, edit is_known_idle: Bool) -> List<Text> {
   match command {
-    :queue(folder, name, batch, sources) => {
+    :queue(folder, name, batch, options) => {
       listed = operations.parse(io.reader_or_stdin(batch.path()).read_all())
-      from: Path = if sources.from is some(named) { named.path() } else { "." }
-      commands.queue(folder.path(), name, listed, from)
+      from: Path = if options.from is some(named) { named.path() } else { "." }
+      commands.queue(folder.path(), name, listed, from, options.supersede)
     }
     :cancel(folder, name) => commands.cancel(folder.path(), name)
     :plan(folder) => commands.show_plan(folder.path())

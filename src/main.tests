@@ -437,3 +437,94 @@ test "an install is blocked if a file that it left alone has changed" with scena
     expect files_in("suite") == "lib/core=patched run=v1"
   })
 }
+
+fn try_supersede(name: Str, batch: Str) -> CommandResult { try_queue("{name} --supersede", batch) }
+
+fn superseded(name: Str) -> CommandResult { printed(["canceled {name}", "queued {name}"]) }
+
+test "a new download supersedes the one that's waiting" with scenarios {
+  files: [(Str, [u8])] = [
+    ("app/editor/run", "v1"),
+    ("app/notes", "n"),
+    ("r2/run", "v2"),
+    ("r2/help", "help2"),
+    ("downloads/r3/run", "v3"),
+    ("downloads/r3/guide", "guide3"),
+  ]
+
+  scenarios.run(main, autostart: false, files: files, () => {
+    expect try_supersede("editor", "install r2 editor") == printed(["queued editor"])
+    queue("tidy", "delete notes")
+    expect try_supersede("editor", "delete editor/help")
+      == complaint(1, "editor is refused: editor/help doesn't exist")
+    expect try_supersede("editor", "install r9 editor")
+      == complaint(3, `"r9": no such file or folder`)
+    expect run_command("status app") == printed(["waiting editor", "waiting tidy"])
+
+    write_file("app/editor/cache", "new")
+    expect run_command("plan app").stdout.contains("would block editor")
+    expect run_command(
+      "queue app editor - --from downloads --supersede",
+      input: "install r3 editor",
+    ) == superseded("editor")
+    expect files_in("app/.finish-updates/batch-0") == ""
+    expect run_command("status app")
+      == printed(["canceled editor", "waiting tidy", "waiting editor"])
+    expect run_command("finish app")
+      == printed(["canceled editor", "applied tidy", "applied editor"])
+    expect files_in("app") == "editor/guide=guide3 editor/run=v3"
+    expect try_supersede("editor", "delete editor/guide; add r2/help editor/help")
+      == printed(["queued editor"])
+  })
+}
+
+test "a batch that isn't queued leaves the one that it would supersede as it was" with scenarios {
+  with_app(() => {
+    queue("one", "add v2 c")
+    before = files_in("app/.finish-updates")
+    for (batch, exit_code) in [("delete c", 1), ("move c", 2), ("add v3 c; add v9 f", 3)] {
+      result = try_supersede("one", batch)
+      expect result.exit_code == exit_code and result.stdout == ""
+      expect files_in("app/.finish-updates") == before
+    }
+  })
+}
+
+test "a batch can't be superseded while a later one relies on it" with scenarios {
+  with_app(() => {
+    queue("one", "mkdir n")
+    queue("two", "add v2 n/f")
+    if each(false, true) { write_file("app/n", "in the way") }
+    expect try_supersede("one", "delete a")
+      == complaint(1, "one can't be canceled: two relies on it")
+    expect run_command("status app") == printed(["waiting one", "waiting two"])
+
+    // What the old batch relied on isn't passed to the new one.
+    expect try_supersede("two", "delete b") == superseded("two")
+    expect try_supersede("one", "delete a") == superseded("one")
+  })
+}
+
+test "a new release has its own copy of what it shares with the superseded one" with scenarios {
+  with_app(() => {
+    write_file("r/x", "2")
+    queue("one", "install r d")
+    for _ in 0..2 {
+      expect try_supersede("one", "install r d") == superseded("one")
+    }
+
+    remove_file("r/x")
+    expect run_command("finish app") == printed(["canceled one", "canceled one", "applied one"])
+    expect files_in("app") == "a=A b=B d/x=2"
+  })
+}
+
+test "a batch can't be superseded while its update is half done" with scenarios {
+  with_app(() => {
+    _ = start_and_fill_disk()
+    set_full(false)
+    expect try_supersede("one", "delete b")
+      == complaint(1, "an update was interrupted: run finish to complete it")
+    expect run_command("finish app") == printed(["applied one"])
+  })
+}
