@@ -246,6 +246,18 @@ fn check_failure(result: CommandResult, is_half_done: Bool) {
 
 type Trouble = disk_fills | call_fails
 
+fn cause(trouble: Trouble) {
+  match trouble {
+    :disk_fills => set_full(true)
+    :call_fails => main_host().edit_disk(disk => { disk.failing_calls = [0] })
+  }
+}
+
+fn end_trouble() {
+  set_full(false)
+  main_host().edit_disk(disk => { disk.failing_calls = [] })
+}
+
 test "wherever a start fails, it says so just if the update is half done" with scenarios {
   set_time_limit(120s)
   with_app(() => {
@@ -261,17 +273,11 @@ test "wherever a start fails, it says so just if the update is half done" with s
       operation,
       1m,
       () => run_command("finish app"),
-      _ => {
-        match trouble {
-          :disk_fills => set_full(true)
-          :call_fails => main_host().edit_disk(disk => { disk.failing_calls = [0] })
-        }
-      },
+      _ => cause(trouble),
     )
 
     if operation == 480 { expect struck is none }  // So no operation was left out.
-    set_full(false)
-    main_host().edit_disk(disk => { disk.failing_calls = [] })
+    end_trouble()
     is_half_done = run_command("status app").stdout.contains("an update was interrupted")
     expect is_half_done or [untouched, "a=2 b=B d/e/y=Y d/x=3"].has(files_in("app"))
     if is_half_done or result.exit_code != 0 { check_failure(result, is_half_done) }
@@ -526,5 +532,87 @@ test "a batch can't be superseded while its update is half done" with scenarios 
     expect try_supersede("one", "delete b")
       == complaint(1, "an update was interrupted: run finish to complete it")
     expect run_command("finish app") == printed(["applied one"])
+  })
+}
+
+const supersede_one = "queue app one batch --supersede"
+
+fn prepare_superseding() {
+  queue("one", "replace v2 a; add v2 d/x2")
+  write_file("r/x", "3")
+  write_file("r/n/f", "F")
+  write_file("batch", "add v3 c\ninstall r d")
+}
+
+// Expects exactly one batch to be waiting, after any that it superseded, and counts those.
+fn count_superseded() -> Int {
+  status = run_command("status app")
+  count = status.stdout.count("canceled")
+  expect status == CommandResult { stdout: "canceled one\n".repeat(count) + "waiting one\n" }
+  count
+}
+
+// Expects a start to apply all of the old batch if none was superseded, or else all of the new one.
+fn finish_after_superseding(count: Int) {
+  expect run_command("finish app")
+    == CommandResult { stdout: "canceled one\n".repeat(count) + "applied one\n" }
+  expect files_in("app")
+    == if count == 0 { "a=2 b=B d/e/y=Y d/x2=2 d/x=X" } else { "a=A b=B c=3 d/n/f=F d/x=3" }
+}
+
+test "however superseding ends, one of the two batches is waiting with its files" with scenarios {
+  set_time_limit(120s)
+  with_app(() => {
+    prepare_superseding()
+    result = simulate(() => run_command(supersede_one))
+    var count = count_superseded()
+    expect count == 1 or (count == 0 and result.exit_code != 0 and result.stdout == "")
+    if each(false, true) {
+      expect run_command(supersede_one) == superseded("one")
+      count += 1
+    }
+
+    power_loss()
+    finish_after_superseding(count)
+  })
+}
+
+test "wherever superseding meets a full disk or an error, its answer is true" with scenarios {
+  set_time_limit(120s)
+  with_app(() => {
+    prepare_superseding()
+    operation = each(1..=300)
+    trouble = each(Trouble.all)
+    (result, struck) = sim.pause_at_file_operation(
+      operation,
+      1m,
+      () => run_command(supersede_one),
+      _ => cause(trouble),
+    )
+
+    if operation == 300 { expect struck is none }  // So no operation was left out.
+    end_trouble()
+    count = count_superseded()
+    finish_after_superseding(count)
+    if result.exit_code == 0 {
+      expect count == 1 and result.stdout == superseded("one").stdout
+    } else {
+      expect result.exit_code == 3 and result.stdout == ""
+
+      // A save can take effect, and then fail in its last sync.
+      expect count == 0
+        or (count == 1 and trouble is :call_fails and result.stderr.contains("state.json"))
+    }
+  })
+}
+
+test "superseding and another command act as if one ran after the other" with scenarios {
+  set_time_limit(120s)
+  with_app(() => {
+    queue("one", "add v2 c")
+    write_file("batch", "add v3 c")
+    write_file("later", "delete c")
+    other = each(supersede_one, "queue app two later", "cancel app one", "finish app", "status app")
+    check_concurrent(supersede_one, other, reads: ["status app", "plan app"])
   })
 }
