@@ -16,8 +16,8 @@ pub fn sample_disk() -> FakeDisk {
 }
 
 // A batch is written on one line, with "; " between its operations.
-pub fn queue(name: Str, batch: Str) {
-  _ = commands.queue("app", name, parse(batch.replace("; ", "\n")), ".")
+pub fn queue(name: Str, batch: Str, supersede: Bool = false) {
+  _ = commands.queue("app", name, parse(batch.replace("; ", "\n")), ".", supersede)
 }
 
 // Lists every folder, every file with its contents, and every link with its target.

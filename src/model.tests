@@ -73,3 +73,35 @@ test "a batch can be canceled exactly when no later one relies on it" (seed: u32
 
   expect commands.show_plan("app") == []
 }
+
+test "superseding is a cancel and then a queue, or else nothing" (seed: u32) {
+  set_time_limit(120s)
+  var rng = random.new(seed), waiting = List<(Batch, Effect)>()
+  var names = Map<Text, Text>()  // what each of the model's batches was queued as
+  start = random_tree(edit rng)
+  for number in 0..16 {
+    name = "n{rng.below(4)}"
+    var others = copy waiting
+    if waiting.find_where(((batch, _)) => names[batch.name] == name) is some(at) {
+      (_, effect) = others.remove(at)
+      if others[at..].any(later => later.1.relies_on(effect)) {
+        expect disks.queue(name, "mkdir free", supersede: true) fails Refusal { .. }
+        continue
+      }
+    }
+
+    var future = replay(start, others)
+    others.push(
+      queue_random(edit rng, edit future, "b{number}", with_installs: true, superseding: name)
+        else continue
+    )
+    names["b{number}"] = name
+    waiting = others
+  }
+
+  expect commands.finish("app") == names.map((id, name) => {
+    if waiting.any(((batch, _)) => batch.name == id) { "applied {name}" } else { "canceled {name}" }
+  })
+
+  expect disks.tree() == shown(replay(start, waiting))
+}

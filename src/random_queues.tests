@@ -87,12 +87,14 @@ fn random_install(edit rng: random.Rng, tree: Tree, source: Str) -> (Words, Inst
 }
 
 // Tries to queue a random batch after those that lead to `future`, and expects it to be accepted
-// just if it fits. Each file that it adds holds its own id.
+// just if it fits. Each file that it adds holds its own id. With `superseding`, the program knows
+// the batch by that name, and `name` only makes its ids.
 pub fn queue_random(
   edit rng: random.Rng,
   edit future: Tree,
   name: Str,
   with_installs: Bool = false,
+  superseding: Str? = none,
 ) -> (Batch, Effect)? {
   var batch = Batch { name, operations: [] }, tree = copy future
   for index in 0..=rng.below(3) {
@@ -114,11 +116,11 @@ pub fn queue_random(
 
   text = batch.operations.map(words => words.join(" ")).join("; ")
   effect = run(edit future, batch) else {
-    expect disks.queue(name, text) fails Refusal { .. }
+    expect disks.queue(superseding else name, text, superseding is not none) fails Refusal { .. }
     return none
   }
 
-  disks.queue(name, text)
+  disks.queue(superseding else name, text, superseding is not none)
   (batch, effect)
 }
 
