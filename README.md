@@ -329,6 +329,16 @@ saving the record, and making the copies and the changes are only tested.
 deletion, nor a folder above one, and adds nothing at a listed path that isn't being deleted.
 Passing on its line's KEPT paths, and carrying out just those changes, are only tested.
 
+**12. Superseding.** Proved:
+- `queue` saves the queue at most once. What it saves is what it loaded, with the new batch waiting
+  at the end, and the one that was waiting under that name canceled. Without `--supersede`, it
+  cancels nothing.
+- That save only begins once staging the new batch's copies has succeeded, under a number that's no
+  other batch's. Leftovers are only cleared away, and success reported, once the save has succeeded.
+
+That staging makes every copy and touches no other batch's is only tested, and so is what a kill or
+a full disk leaves.
+
 **The tests** include:
 - Random trees and queues against a plain model, which says what's accepted, which cancels are
   refused, what's blocked and what the tree is. They meet outside changes, hard links, a folder
@@ -342,7 +352,10 @@ Passing on its line's KEPT paths, and carrying out just those changes, are only 
   but one of the power-cut tests hide change times.
 - On a simulated disk too: a bind mount at each path of random queues, a folder in place of each of
   their files, and what `finish` says after a full disk or an error at each file operation.
-- On a real one: repeated kills, a reinstall after a kill at each rename and sync, running programs,
+- Superseding in random queues, against the plain model, and with a kill, a power cut, a full disk,
+  an error or a second command at each simulated file operation. On a real disk, it's killed or told
+  that the disk is full at each mkdir, link, rename, sync and removal.
+- On a real disk: repeated kills, a reinstall after a kill at each rename and sync, running programs,
   and links that lead out of the folder. A run of 100,000 each of replacements, moves and deletions
   took 24 s and 330 MB. Queuing a 1 GB release of 110,000 files and links took 5 s, or 2 s as an
   upgrade with one changed file, in about 110 MB.

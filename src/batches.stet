@@ -103,7 +103,12 @@ pub fn Queue.cancel(edit self, id: BatchId) {
   claim succeeds
     == ((old @batches)[id].state is :waiting(_) | :canceled
       and not any later in old @batches { later.is_waiting() and later.needs.has(id) })
-  claim if succeeds { @batches[id].state is :canceled } else { identical(self, old self) }
+  claim if succeeds {
+    identical(@batches[id], Batch { ..(old @batches)[id], state: :canceled })
+  } else {
+    identical(self, old self)
+  }
+
   claim every other, batch in old @batches { other == id or identical(@batches[other], batch) }
 
   if @batches[id].state is :applied | :blocked(_) { fail CancelError.not_waiting }

@@ -18,6 +18,32 @@ pub fn queue(
   sources: Path,
   supersede: Bool = false,
 ) -> List<Text> {
+  // There's one save, which both adds the new batch and cancels the one that it supersedes. By then
+  // the new one's copies have been made, in a folder that's no other batch's.
+  claim Store.save.calls.size <= 1
+  claim before Store.save(saving) {
+    last store.load returned loaded
+      and takes_over(loaded.queue.batches, saving.saved.queue.batches, name, operations)
+      and staging.stage(batch: loaded.queue.batches.size) returned _
+  }
+
+  claim before staging.stage(_, id, _, _, _) {
+    last store.load returned loaded and id == loaded.queue.batches.size
+  }
+
+  // The old one's copies are only cleared away, and success reported, once that save has succeeded.
+  claim before Store.sweep(_) { Store.save returned _ }
+  claim if succeeds { Store.save returned _ }
+  claim never uses files except [
+    files.read,
+    store.open_or_create,
+    staging.stage,
+    Store.save,
+    Store.sweep,
+  ]
+
+  claim if not supersede { Queue.cancel never called }
+
   var opened = store.open_or_create(folder)
   check_idle(opened)
   edit queued = opened.saved.queue
@@ -58,6 +84,19 @@ pub fn queue(
   // The new batch is queued by now, and a failure would tell the caller that it isn't.
   opened.sweep() catch e { Log.line("finish-updates: warning: couldn't clear out {e}") }
   ["canceled {name}", "queued {name}"]
+}
+
+// The new batch is waiting at the end. The latest that was waiting under its name, if there's one,
+// is canceled in its place, and every other is as it was.
+spec fn takes_over(were: [Batch], are: [Batch], name: Str, operations: [Operation]) -> Bool {
+  superseded = were.find_last_where(batch => batch.name == name and batch.is_waiting())
+  are.size == were.size + 1
+    and are[were.size].name == name
+    and are[were.size].state is :waiting(work)
+    and work.operations == operations
+    and every id, was in were {
+      identical(are[id], if superseded == id { Batch { ..was, state: :canceled } } else { was })
+    }
 }
 
 pub fn cancel(folder: Path, name: Str) -> List<Text> {
