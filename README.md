@@ -326,8 +326,10 @@ Listing the trees, comparing bytes and modes, telling that a file with several n
 saving the record, and making the copies and the changes are only tested.
 
 **11. KEPT paths.** Proved, whatever was recorded: an install names nothing at or below a KEPT for
-deletion, nor a folder above one, and adds nothing at a listed path that isn't being deleted.
-Passing on its line's KEPT paths, and carrying out just those changes, are only tested.
+deletion, nor a folder above one, and adds nothing at a listed path that isn't being deleted. A new
+install only passes its check if each listed thing above a KEPT was found not to be a link, or is at
+or below another KEPT. Telling what's a link, passing on its line's KEPT paths, and carrying out just
+those changes are only tested.
 
 **12. Superseding.** Proved:
 - `queue` saves the queue at most once. What it saves is what it loaded, with the new batch waiting

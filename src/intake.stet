@@ -4,6 +4,7 @@ import io
 import ./fingerprints { Fingerprints }
 import ./forecast { BatchId, Edits, Item, Survey }
 import ./installs { Verdicts }
+import ./kept_paths { is_below }
 import ./operations { Install, Operation }
 import ./releases { Entry }
 import ./stamps { OwnTimes }
@@ -29,6 +30,16 @@ pub fn Intake.compare(
   install: Install,
   survey: Survey,
 ) -> Edits {
+  // Whatever is above a kept path was found not to be a link, unless it's kept itself.
+  claim if succeeds {
+    every path, item in survey {
+      if any kept in install.kept { is_below(kept, path) } {
+        Intake.is_link(item: item) returned false
+          or any other in install.kept { path == other or is_below(path, other) }
+      }
+    }
+  }
+
   from = io.Folder.open_to_read(sources)
   release = releases.read(from, install.source, install.path)
   first_number = @operations.size + @copies.size
