@@ -68,8 +68,8 @@
   belongs, even if that KEPT doesn't exist.
 - An install is refused if PATH, as earlier batches and lines will leave it, has a link where a
   folder above a KEPT belongs, unless that link is at or below another KEPT. A fault in SOURCE is
-  reported first. Any other file there is deleted or replaced, and so is a link if an earlier version
-  queued the install.
+  reported first. Any other file there is deleted or replaced, and so is a link if an earlier
+  version queued the install.
 - Whether a KEPT exists is settled when the batch is queued. If it goes later, nothing is added.
 - A folder above a KEPT stays even if the KEPT doesn't exist. If the release lacks that folder, it
   may come or go without blocking the install. If the install was to add it, PATH included, and

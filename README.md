@@ -328,8 +328,8 @@ saving the record, and making the copies and the changes are only tested.
 **11. KEPT paths.** Proved, whatever was recorded: an install names nothing at or below a KEPT for
 deletion, nor a folder above one, and adds nothing at a listed path that isn't being deleted. A new
 install only passes its check if each listed thing above a KEPT was found not to be a link, or is at
-or below another KEPT. Telling what's a link, passing on its line's KEPT paths, and carrying out just
-those changes are only tested.
+or below another KEPT. Telling what's a link, passing on its line's KEPT paths, and carrying out
+just those changes are only tested.
 
 **12. Superseding.** Proved:
 - `queue` saves the queue at most once. What it saves is what it loaded, with the new batch waiting
@@ -357,9 +357,9 @@ a full disk leaves.
 - Superseding in random queues, against the plain model, and with a kill, a power cut, a full disk,
   an error or a second command at each simulated file operation. On a real disk, it's killed or told
   that the disk is full at each mkdir, link, rename, sync and removal.
-- On a real disk: repeated kills, a reinstall after a kill at each rename and sync, running programs,
-  and links that lead out of the folder. A run of 100,000 each of replacements, moves and deletions
-  took 24 s and 330 MB. Queuing a 1 GB release of 110,000 files and links took 5 s, or 2 s as an
-  upgrade with one changed file, in about 110 MB.
+- On a real disk: repeated kills, a reinstall after a kill at each rename and sync, running
+  programs, and links that lead out of the folder. A run of 100,000 each of replacements, moves and
+  deletions took 24 s and 330 MB. Queuing a 1 GB release of 110,000 files and links took 5 s, or 2 s
+  as an upgrade with one changed file, in about 110 MB.
 
 Not tested: the systemd unit, a real power cut, real mounts, and XFS or Btrfs.

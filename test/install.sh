@@ -92,7 +92,8 @@ same "$("$PROGRAM" finish app)" 'applied e5'
 # Saves that are reached through a link stay at their path.
 mv app/editor/data disk
 ln -s "$PWD/disk" app/editor/data
-same "$(queue e6 'install r2 editor data/saves')" "finish-updates: e6 is refused: editor/data isn't a folder
+same "$(queue e6 'install r2 editor data/saves')" \
+  "finish-updates: e6 is refused: editor/data isn't a folder
 exit 1"
 same "$(queue e6 'install r2 editor config data data/saves')" 'queued e6'
 same "$("$PROGRAM" finish app)" 'applied e6'

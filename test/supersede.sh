@@ -1,5 +1,5 @@
 #!/bin/sh
-# Supersedes a release on a real disk, with a kill or a full disk at each system call that changes it.
+# Supersedes a release on a real disk, with a kill or a full disk at each of these system calls.
 set -eu
 
 same() { [ "$1" = "$2" ] || { printf 'expected: %s\nbut got: %s\n' "$2" "$1"; exit 1; }; }
