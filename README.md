@@ -227,119 +227,134 @@ folder above, does go into .finish-updates. It's found there and put back, and t
 
 ## What's proved, and what isn't
 
-The proofs are about the calls that the program makes and the answers that it gets. None covers what
-the disk does in between, or in a crash. The numbers are those of the rules in [NOTES.md](NOTES.md).
+Each rule in [NOTES.md](NOTES.md) is proved only in part. These gaps apply to all of them, and are
+left to the tests:
+- **The disk.** The proofs are about the calls that the program makes and the answers that it gets.
+  None covers what the disk or other programs do in between, or what a crash leaves.
+- **Reading and saving.** They start from the folders as the program has listed them, and the queue
+  as it's in memory. That those listings are complete, and that the queue and the plan are saved at
+  the right moments and read back the same, isn't proved, apart from what rule 12 says.
+- **Joining the parts.** Most proofs are of one check or one step, and not that each command calls
+  it with the right values.
+- **Good batches.** Nothing proves that a batch which fits is accepted and applied.
 
-**1. The same tree.** Proved:
-- Handling just the items that the plan picks leaves every item with the folder and name that were
-  forecast for it, or deleted. None is picked twice, or if it ends where it began. This rests on the
-  forecast being a tree, which is checked at run time.
-- Each picked item gets the steps that take it from where it was found or staged to its forecast
-  path. There are no other steps, no two items are lifted to one slot, and they're in order of
-  depth.
-- A batch that's refused or doesn't fit changes no item in the forecast.
+Below, the *forecast* is the program's picture of the folder after the waiting batches, and an
+*item* is a file, link or folder. `finish` first *lifts* each item that's moved or deleted into a
+*slot* in .finish-updates, and then *places* each that's moved or added. A new item's copy is its
+slot.
 
-What each operation does to the forecast, and that the steps add up to its tree, are only tested.
+**1. The short plan gives the same tree as running every batch.** Proved:
+- The plan leaves every item where the forecast has it. It handles none twice, and none that ends
+  where it began. This needs the forecast to be a tree, which is checked at run time.
+- Each change in the plan gets the renames that it needs, in order of depth, and no others are
+  planned. No two items are lifted to one slot.
+- A batch that doesn't fit changes no item in the forecast.
 
-**2. Newer files.** Proved:
-- A run is planned to delete or replace only files that are exactly as they were recorded for a
-  waiting batch: the same inode, size and times, or with a change time that's recorded as the
-  program's own. Recording them when the batch is queued is only tested.
-- Each item is checked again just before it's lifted, and once more in its slot. So is each file
-  that's seen in a deleted folder. The change time is left out for the item in the slot, and one
-  that's only moved need only have the same inode. Only a move skips the first check, to complete a
-  rename that a power cut left under both names.
-- After an interruption, a change time outside the span that's worked out for the program's renames
-  isn't taken for its own.
+Only tested: what each operation does to the forecast, and that the renames add up to that tree.
 
-Working out that span, noting times after renames, listing a deleted folder for those checks, and
-sparing newer files while a batch is undone are only tested.
+**2. A newer file is never destroyed.** Proved:
+- The plan only deletes or replaces a file whose inode, size and times are as some waiting batch
+  recorded them. Its change time may differ if that's noted as set by the program's own rename.
+- The file is checked again just before it's lifted, and once more in its slot, there without its
+  change time. Each file that's looked at in a deleted folder is checked in full both times.
+- After an interruption, a change time is only taken for the program's own if it's within the span
+  that was worked out for its renames.
 
-**3. Relying on a batch.** Proved:
-- Between runs, a waiting batch can be canceled exactly when no waiting batch is recorded as relying
-  on it, and none is marked as applied unless those that it relies on are.
-- Each name that a batch fills or frees is credited to it. Looking up a name, or listing a folder,
-  notes the batches that are credited there, and a later operation of the batch can't lose them.
+Only tested: recording the files when a batch is queued, noting the program's own times and that
+span, looking at every file in a deleted folder, and sparing newer files while a batch is undone.
 
-That each operation looks at the right names, and saving those notes, are only tested.
+**3. A batch is never applied without those that it relies on.** Proved:
+- Unless an update is half done, a waiting batch can be canceled exactly when no waiting batch is
+  recorded as relying on it. None is marked as applied unless those that it relies on are.
+- A batch that looks up a name, or lists its folder, is noted as relying on the last batch that
+  filled or freed that name.
 
-**4. Interruptions.** Proved: when `finish` succeeds, no batch is waiting. No phase is left for the
-next until its work has succeeded. Leftovers are never cleared while a run is under way, and are
-only the folders of runs and of batches that aren't waiting. Resuming is only tested.
+Only tested: that each operation looks at the right names.
 
-**5. A true result.** Proved:
-- Only `finish` blocks a batch: if its review refused it, if a step met an obstacle in its name, or
-  if it relies on a blocked one. Every other batch is left as it was.
-- Batches are marked as applied only in the placing phase, once each placement has been renamed
-  into place, or its slot was found empty or under both names, and a sync has followed. That phase
-  begins only after every slot was seen full.
-- After an obstacle, the phase that's saved goes back. `queue` and `cancel` change the queue only
-  after checking that no run is under way.
-- Restoring ends only once each lifted item has been renamed back or set aside, or its slot was
-  found empty or under both names. No run is planned with a batch that has a note of what couldn't
-  be undone.
+**4. The next start finishes an interrupted one.** Resuming is only tested. Proved:
+- When `finish` succeeds, no batch is waiting. It only goes on from lifting to placing, or from
+  placing to the end, once that work has succeeded.
+- Leftovers in .finish-updates aren't cleared away while an update is half done, and are only
+  the folders of past attempts and of batches that aren't waiting.
+
+**5. The result is true.** Proved:
+- Only `finish` blocks a batch, and only if it failed its check at startup, was blamed for a step
+  that failed, or relies on a blocked batch.
+- Batches are marked as applied only after placing, and a sync. Each item was seen in its slot
+  before placing began. Since then it has been renamed into place, or was found gone from its slot
+  or already at its path.
+- After a step meets an obstacle, that attempt only goes backward. Undoing ends only once each
+  lifted item has been put back or set aside, or was found gone from its slot or already at its
+  path.
+- A batch that's noted as partly done is never run again.
+- `queue` and `cancel` don't add or cancel a batch while an update is half done.
 - A batch's line begins with `applied` exactly when it's marked so.
 
-Which batch an obstacle is charged to, which folders are synced, taking back what was placed, writing
-the notes, and emptying the slot of a folder that someone has made for a KEPT are only tested.
+Only tested: which batch is blamed, which folders are synced, taking back what was placed, noting
+what's out of place, using a folder that someone else made for a KEPT, and which batches are listed.
 
-**6. Nothing outside.** Proved:
-- Files are only removed, saved or created by paths that begin with `.finish-updates/` and have no
-  `..`, and only a copy that was just created there is written or given a mode or a time. The only
-  other changes are making that folder, and renames that can't replace anything.
-- A path that a batch file gives for FOLDER is relative, has no `.` or `..`, and isn't in
+**6. Nothing outside the folder is changed.** Proved:
+- The program only creates, writes or removes files in .finish-updates, and only sets the mode or
+  time of a copy that it has just made there. Its only other changes are making that folder, and
+  renames that can't replace anything.
+- A path that a batch file gives for FOLDER is relative, has no `.` or `..`, and isn't in FOLDER's
   .finish-updates. Only an install's PATH can be FOLDER itself.
 
-Checked at run time: no link is followed, and no write or rename leaves FOLDER. Which links a release
-may have is only tested.
+Checked at run time: no link below FOLDER is followed, and no write or rename leaves FOLDER. Only
+tested: which links a release may have.
 
-**7. Mounts.** Proved:
-- No operation moves or deletes an item that the forecast took for a mount.
-- The check of a deleted folder, before it's lifted and again in its slot, fails if anything that's
-  seen in it is among the mounts that the check was given.
+**7. No deletion moves or empties a mount.** Proved:
+- No operation moves or deletes an item that the forecast takes for a mount, though one goes along
+  with a moved folder.
+- A deleted folder is checked before it's lifted and again in its slot. The check fails if anything
+  that's seen in it is a known mount.
 
-Reading the mounts, telling them by their device, and putting a folder back are only tested.
+Only tested: finding the mounts, and putting such a folder back.
 
-**8. A half-done update.** Proved: when `finish` fails with an error, it reports a half-done update
-unless it remembers that no run is under way, or its look at the disk finds none. If the saved state
-can be read, that look finds one exactly when the state has one. What it remembers, that files are
-only missing during a run, and what's said when the state can't be read are only tested.
+**8. A failed `finish` says if the update is half done.** Proved: after an error, it says so unless
+it remembers that no update is under way, or looks at the disk and finds none. If the saved state
+can be read, that look agrees with it.
 
-**9. Newer folders.** Proved:
-- If a batch recorded which of its deletions named folders, the review lets no other name one that's
-  on the disk.
-- The check of an item, before it's lifted and again in its slot, fails if it has changed between
-  file and folder.
+Only tested: what it remembers, what it says when the state can't be read, and that files are only
+missing while an update is under way.
 
-Noting what each deletion names, a file that's deleted by name inside a deleted folder, and an
-earlier version's batches are only tested. An install counts as one deletion here, and telling its
-files from its folders is only tested.
+**9. A deletion that was accepted for a file never removes a folder.** Proved:
+- At startup, a deletion may only name a folder on the disk if it was recorded as naming one.
+- An item's checks, before it's lifted and in its slot, fail if it has changed between file and
+  folder.
 
-**10. Exactly the release.** Proved, of the release and of PATH's tree as they were listed:
-- When it's queued, each of the release's entries is recorded as added, as replacing what's there,
-  or as staying, unless it's at or below a KEPT that exists. Any other record is of a deletion.
-- Whenever it's found to fit, each of those entries is added or has something at its path, and only
-  what was recorded as deleted or replaced is named for deletion. All that's left in the tree was
-  recorded as staying and isn't taken to have changed, or is at, below or a folder above a KEPT.
+Only tested: noting what each deletion names, a file that's deleted by name inside a deleted folder,
+an earlier version's batches, and telling an install's files from its folders.
 
-Listing the trees, comparing bytes and modes, telling that a file with several names is unchanged,
-saving the record, and making the copies and the changes are only tested.
+**10. An install leaves exactly the release.** Proved:
+- When it's queued, each item of the release is recorded as added, as replacing what's there, or as
+  staying, unless it's at or below a KEPT that exists. Nothing else is recorded but deletions.
+- It only fits at startup if each of those items will be added, or has something at its path. It
+  only deletes what was recorded as deleted or replaced, with what's below that.
+- All that it leaves in PATH was recorded as staying and looks unchanged, or is at or below a KEPT,
+  or is a folder above one.
 
-**11. KEPT paths.** Proved, whatever was recorded: an install names nothing at or below a KEPT for
-deletion, nor a folder above one, and adds nothing at a listed path that isn't being deleted. A new
-install only passes its check if each listed thing above a KEPT was found not to be a link, or is at
-or below another KEPT. Telling what's a link, passing on its line's KEPT paths, and carrying out
-just those changes are only tested.
+Only tested: comparing bytes and modes, telling that a file with several names is unchanged, and
+making the copies and the changes.
 
-**12. Superseding.** Proved:
-- `queue` saves the queue at most once. What it saves is what it loaded, with the new batch waiting
-  at the end, and the one that was waiting under that name canceled. Without `--supersede`, it
-  cancels nothing.
-- That save only begins once staging the new batch's copies has succeeded, under a number that's no
-  other batch's. Leftovers are only cleared away, and success reported, once the save has succeeded.
+**11. An install leaves KEPT paths alone.** Proved:
+- It never asks to delete anything at or below a KEPT, or a folder above one. Nor does it ask to add
+  anything in place of a KEPT that exists.
+- A new install only passes its check if nothing above a KEPT was found to be a link, unless that's
+  at or below another KEPT.
 
-That staging makes every copy and touches no other batch's is only tested, and so is what a kill or
-a full disk leaves.
+Only tested: that it adds nothing inside a KEPT folder that exists, telling what's a link, and
+making just the changes that it asks for.
+
+**12. However superseding ends, exactly one of the two batches is waiting.** Proved:
+- `queue` saves the queue at most once. That save has the new batch waiting at the end, the one that
+  was waiting under its name canceled, and every other as it was. Without `--supersede`, it cancels
+  nothing.
+- The save only begins once copying the new batch's files has succeeded. The old copies are only
+  cleared away, and success reported, once the save has succeeded.
+
+Only tested: that the new batch is checked without the old one, that copying makes every copy and
+touches no other batch's, and what a kill or a full disk leaves.
 
 **The tests** include:
 - Random trees and queues against a plain model, which says what's accepted, which cancels are
