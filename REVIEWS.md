@@ -1,5 +1,111 @@
 # Reviews
 
+## 2027-01-08, a second look at the same code (4988945)
+
+The two bugs of the review below haven't been fixed, and aren't repeated here.
+
+### Bugs
+
+**1. A write through a memory map, made after queuing, is destroyed.**
+
+```sh
+mkdir app && echo v2 > v2 && printf 0000 > app/db
+python3 - <<'END'
+import mmap, subprocess, time
+file = open("app/db", "r+b")
+db = mmap.mmap(file.fileno(), 0)
+db[:] = b"old!"
+subprocess.run("echo replace v2 db | finish-updates queue app b -", shell=True)
+time.sleep(5)
+db[:] = b"NEW!"
+db.flush()
+END
+cat app/db   # NEW!
+finish-updates finish app
+```
+
+- Right: `blocked b: db has changed since the batch was queued`, and db keeps `NEW!`. A file is
+  newer "if it was written to" after queuing (rule 2), and README.md says that a rewrite is missed
+  only "while `finish` is running". Files that are in use are what the program is for.
+- Seen, on ext4: `applied b`, with no warning, and `NEW!` is gone. It needs a page that was written
+  before queuing, and is written again before the kernel flushes it. Linux usually waits about 30 s
+  to do that. With a flush between the two writes, the batch is blocked.
+
+**2. A release that's replaced while it's being queued is installed as a mix of two.**
+
+```sh
+mkdir -p app dl/2/r dl/3/r && ln -s 2 dl/latest
+for v in 2 3; do for i in $(seq 20000); do echo $v > dl/$v/r/$i; done; done
+echo 'install r editor' | finish-updates queue app e - --from dl/latest &
+until [ -e app/.finish-updates/batch-0/100 ]; do sleep 0.01; done
+ln -s 3 dl/new && mv -T dl/new dl/latest   # The next download arrives, in one atomic step.
+wait
+finish-updates finish app
+cat app/editor/* | sort | uniq -c
+```
+
+- Right: all of release 2, all of release 3, or an error. An install leaves "exactly the release"
+  (rule 10), or "what SOURCE holds when the batch is queued". Neither release was ever changed.
+- Seen: `queued e` and `applied e`, with no warning. In one run, editor had 356 files of release 2
+  and 19,644 of release 3. The window is most of the time that `queue` takes.
+
+**3. After a killed start, the program's own clearing up blocks a good batch.**
+
+```sh
+mkdir -p app/old app/editor r3 r4 && echo 3 > r3/lib && echo 4 > r4/lib
+echo 2 > app/editor/lib && ln app/editor/lib app/old/lib   # Two versions share a file.
+echo 'delete-tree old' | finish-updates queue app tidy -
+strace -o /dev/null -e inject=unlinkat:signal=KILL:when=1 finish-updates finish app
+echo 'install r3 editor' | finish-updates queue app editor - --supersede
+echo 'install r4 editor' | finish-updates queue app editor - --supersede
+finish-updates finish app
+```
+
+- Right: `applied editor`, as without the kill (rule 4). After the kill, `status` says `applied
+  tidy` and nothing of an interruption, and only the program has touched the folder since.
+- Seen: `queued editor`, and then `blocked editor: editor/lib has changed since the batch was
+  queued`, so neither download is applied. Canceling an unrelated batch, in place of superseding,
+  does the same. README.md warns of a file that loses a hard link, but no user removed this one.
+
+### For the owner to decide
+Each of these was seen. The documents allow them, but they could hurt a user.
+- **Moving a folder doesn't rely on the batch that fills it.** With an empty folder `next`, queue
+  `install r2 next`, and then a batch of `delete-tree cur` and `move next cur`. The first can be
+  canceled, or blocked by a stray file, and the second is still applied. The working program is
+  deleted, and cur has no release. That meets NOTES.md's meaning of "relies", but perhaps not
+  SPEC.md's.
+- **An empty folder can keep the old program from going back.** After `move editor old` and `move
+  new editor` stop on a full disk, a launcher runs `mkdir -p editor`. The next start blocks the
+  batch and leaves editor empty, with the old one in .finish-updates/kept-…, as the result says.
+- **A release can bring a queue with it.** Installing a backup of an inner FOLDER restores its
+  .finish-updates. A batch that was canceled since the backup was then applied, and moved a KEPT.
+- **A release of only empty folders,** as from a failed unpacking, deletes the installed program.
+- **A set-ID helper loses its bit without a warning** once a release changes it. New files don't
+  take a set-group-ID folder's group either, and a sparse file is written out in full.
+- **Changes that leave the bytes and mode alone block an install:** `chmod -R u+r` or `chown -R`
+  with nothing to change, `touch -a`, or an extended attribute such as an indexer sets.
+- **`chmod -R g+w` on FOLDER makes every `finish` exit with 3,** even with nothing waiting, so
+  README.md's `finish … && exec my-session` doesn't open the session.
+- **A refused batch still creates .finish-updates,** which blocks an outer FOLDER's waiting install.
+- **Blocked batches multiply the start's time,** as README.md says. With 40 one-line batches for a
+  folder that can't be changed, a 20,000-file install took 104 s, where a larger one took 3.5 s.
+
+### Tried, with nothing wrong
+- Queues saved by five earlier versions, waiting or killed at each rename and sync, with and without
+  an obstacle, and then finished by this one. The one difference: an update that the very first
+  version (9e2aad7) began can have a batch blocked as changed, as it didn't record its own times.
+- 5,100 runs with an error at each file system call of `queue` and `finish`, reads and listings
+  included (EIO, ENOMEM, EINTR, EACCES), or TERM, INT or HUP at each rename and sync.
+- 5,900 random queues with installs, nearly half with files written, replaced or removed between
+  killed starts, which the tests leave out. No user's file was lost, and no KEPT file moved.
+- CR LF, a byte order mark and continued lines in a batch. Options in other positions, and odd names
+  and spellings of FOLDER, DIR and BATCH.
+- 3,000 waiting batches, 60,000 names of one file with a kill, and five waiting installs of a
+  hard-linked 1 GB release. Each start took under 5 s.
+
+Still not tried: real mounts, a real power cut, a disk that's really full, another user, and the
+systemd unit.
+
 ## 2027-01-08, after `--supersede` (c236f1f)
 
 ### Bugs
