@@ -1,14 +1,13 @@
 # Notes
 
 ## Open questions
-- **Can a batch be superseded while a later one relies on it?** Taken as no, by rule 3, even if both
-  would be blocked, or the new batch would do as well. The refusal is the one that `cancel` gives.
+None.
 
 ## Rules that must always hold
 1. After a restart, my folder is what it would be if every applied batch had run in order.
 2. A deletion or a replacement never destroys a newer file at the same path, even when it's resumed.
-3. A batch can't be canceled while a later one relies on it, and is never applied without the
-   batches that it relies on.
+3. A batch can't be canceled or superseded while a later one relies on it, and is never applied
+   without the batches that it relies on.
 4. However often startup is interrupted, the next start finishes the job, with the same result.
 5. The result is true: an applied batch happened in full, and a canceled or blocked one left my
    files as they were, unless the result names the exception.
@@ -54,6 +53,8 @@
 - `finish` repeats its last result until another batch is queued.
 - A batch's name has letters, digits and `._+-~@`, and can be used again once it's settled.
   Canceling a canceled batch succeeds.
+- A batch that's relied on can't be superseded even if both would be blocked, or the new batch would
+  do as well. The refusal is the one that `cancel` gives.
 - If a superseded batch's copies can't be cleared away, the command warns and still succeeds. Copies
   that a kill or an error leaves behind go at the next `finish`, `cancel` or superseding.
 - Links are moved and deleted as files, and never followed, even in a SOURCE. Another mount below
