@@ -616,3 +616,22 @@ test "superseding and another command act as if one ran after the other" with sc
     check_concurrent(supersede_one, other, reads: ["status app", "plan app"])
   })
 }
+
+test "a switch to a new folder relies on the batch that fills it" with scenarios {
+  files: [(Str, [u8])] = [("app/cur/run", "v1"), ("app/next/bin/run", "v0"), ("r2/bin/run", "v2")]
+  scenarios.run(main, autostart: false, files: files, () => {
+    queue("fill", "install r2 next")
+    if each(false, true) { write_file("app/next/stray", "x") }
+    queue("switch", "delete-tree cur; move next cur")
+    relied_on = complaint(1, "fill can't be canceled: switch relies on it")
+    expect run_command("cancel app fill") == relied_on
+    expect try_supersede("fill", "install r2 next") == relied_on
+
+    write_file("app/next/stray", "x")
+    expect run_command("finish app") == printed([
+      "blocked fill: next/stray has changed since the batch was queued",
+      "blocked switch: it relies on fill, which is blocked",
+    ])
+    expect files_in("app") == "cur/run=v1 next/bin/run=v0 next/stray=x"
+  })
+}
