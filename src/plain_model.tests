@@ -20,13 +20,18 @@ pub data Effect {
   looked_at: Set<Name> = Set(),
   listed: Set<Text> = Set(),           // the folders that it looked all through
   changed: Map<Name, Text?> = Map(),   // what's left at each name that it filled or freed
+  changed_in: Set<Text> = Set(),       // the folders that have such a name in them, at any depth
+  moved: Set<Text> = Set(),            // the folders that it moved, and those that went along
   destroyed: Set<Text> = Set(),        // the ids of files
   folder_deletions: Set<Int> = Set(),  // the deletions that name a folder on the disk
 }
 
 pub fn Effect.relies_on(self, earlier: Effect) -> Bool {
   earlier.changed.any((name, _) => @looked_at.has(name) or @listed.has(name.folder))
+    or @moves_work_of(earlier)
 }
+
+pub fn Effect.moves_work_of(self, earlier: Effect) -> Bool { @moved.has_any(earlier.changed_in) }
 
 pub fn shown(tree: Tree) -> Text {
   listed = tree.map((path, node) => {
@@ -169,6 +174,12 @@ pub fn run(edit tree: Tree, batch: Batch) -> Effect? {
       }
     }
 
+    if words is ["move", from, _] {
+      for path, node in before {
+        if node.is_folder() and is_within(path, from) { _ = effect.moved.add(node.id) }
+      }
+    }
+
     if words is ["delete" | "delete-tree", path]
         and before[path].is_folder()
         and not before[path].is_added() {
@@ -187,6 +198,13 @@ pub fn run(edit tree: Tree, batch: Batch) -> Effect? {
   (were, are) = (occupants(tree), occupants(next))
   for name in were.keys() + are.keys() {
     if were.get(name) != are.get(name) { effect.changed[name] = copy are.get(name) }
+  }
+
+  for path, node in next {
+    if not effect.changed.any((name, _) => name.folder == node.id) { continue }
+    for above, folder in next {
+      if is_within(path, above) { _ = effect.changed_in.add(folder.id) }
+    }
   }
 
   tree = next

@@ -184,3 +184,36 @@ test "no file is lost or left behind, whatever others change between starts" (se
     expect files_of(found) == owed.difference(removed)
   }
 }
+
+// Returns the tree after the waiting batches that still fit.
+fn without_misfits(take tree: Tree, waiting: [(Batch, Effect)]) -> Tree {
+  plan = commands.show_plan("app")
+  for (batch, _) in waiting {
+    if plan.any(line => line.starts_with("would block {batch.name}:")) { continue }
+    expect run(edit tree, batch) is not none
+  }
+
+  tree
+}
+
+test "no folder is moved without the batches that changed what's in it, even if they don't fit" (
+  seed: u32,
+) {
+  set_time_limit(120s)
+  with_installs = each(false, true)
+  var rng = random.new(seed), waiting = List<(Batch, Effect)>()
+  var tree = random_tree(edit rng)
+  for number in 0..16 {
+    if rng.below(3) == 0 { meddle(edit rng, edit tree, "new{number}") }
+    var future = without_misfits(tree, waiting)
+    waiting.push(queue_random(edit rng, edit future, "b{number}", with_installs) else continue)
+  }
+
+  result = commands.finish("app")
+  for at, (mover, effect) in waiting {
+    if not result.has("applied {mover.name}") { continue }
+    for (batch, earlier) in waiting[..at] {
+      if effect.moves_work_of(earlier) { expect result.has("applied {batch.name}") }
+    }
+  }
+}
