@@ -21,6 +21,7 @@ None.
 11. An install never changes or removes anything at or below a KEPT path.
 12. However superseding ends, even by a kill or a full disk, exactly one of the two batches is
     waiting, with all of its files.
+13. A folder is never moved without the earlier batches that changed what's in it.
 
 ## Other rules
 - A batch relies on an earlier one if it looks at a name that the earlier one filled or freed. That
@@ -35,7 +36,10 @@ None.
 - A user other than root can't move or delete a read-only folder. The batch is blocked.
 - A batch that doesn't fit when it's queued is refused, and isn't in any result.
 - Only `finish` blocks a batch, and that's final. Until then, a batch that has stopped fitting is
-  left out when new ones are checked. If it fits again, a new one that overlaps it is blocked.
+  left out when new ones are checked. If it fits again, a new one that overlaps it is blocked. One
+  that moves a folder which it would change relies on it all the same.
+- An earlier version's waiting move relies on the batches that are still waiting, but not on one
+  that the earlier version had already canceled or blocked, as its operations weren't kept.
 - Deleting a file that has gone since the batch was queued blocks the batch, unless an install would
   only have deleted it. What changes between file, link and folder is replaced, so it must be there.
 - An earlier version's batch is blocked when it can't tell a new folder from an emptied one. So its

@@ -68,6 +68,10 @@ A batch is **blocked** if it no longer fits, if it would destroy a file that's n
 it was queued, if the system refuses one of its changes, or if it relies on a blocked batch. It's
 then undone, and the others go ahead.
 
+A batch that moves a folder **relies** on each earlier waiting batch that filled or freed a name in
+it, at any depth, even one that has stopped fitting. So after `install r2 next`, a batch of
+`delete-tree cur` and `move next cur` is only applied if the install is.
+
 A batch is also blocked if what a `delete` or `delete-tree` names was a file or a link when it was
 queued, and is now a folder. Below a folder that was accepted for deletion, other new folders with
 no files in them go with it. A batch that an earlier version queued didn't record which were files,

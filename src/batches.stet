@@ -4,6 +4,7 @@ import ./fingerprints { Fingerprints }
 import ./forecast { BatchId }
 import ./installs { Verdicts }
 import ./operations { Operation }
+import ./outlines { Outline, Waiting }
 import ./stamps { Doomed }
 
 // `doomed` has the files that the batch would have destroyed when it was queued.
@@ -18,7 +19,17 @@ pub data Work {
   // How each install's release compared then, by the install's position.
   verdicts: Map<Size, Verdicts> = Map(),
   fingerprints: Fingerprints = Map(),
+
+  // The batches whose work its check saw. Its other needs are for what's in the folders that it
+  // moves. It's none for a batch that was queued before those were needs.
+  seen: List<BatchId>? = none,
 }
+
+fn Work.has_moves(self) -> Bool { @operations.any(operation => operation is :move(_, _)) }
+
+fn Work.lacks_needs(self) -> Bool { @seen is none and @has_moves() }
+
+fn Work.outline(self) -> Outline { Outline.of(@operations, @verdicts) }
 
 pub fn Work.lacks_verdicts(self) -> Bool {
   for index, operation in @operations {
@@ -88,6 +99,41 @@ pub fn Queue.find(self, name: Str) -> BatchId? {
 
 pub fn Queue.find_waiting(self, name: Str) -> BatchId? {
   @batches.find_last_where(batch => batch.name == name and batch.is_waiting())
+}
+
+// Returns all that a new batch relies on, given those whose work its check has seen.
+pub fn Queue.needs_of(self, work: Work, seen: [BatchId]) -> List<BatchId> {
+  if not work.has_moves() { return seen }
+  var earlier = List<Waiting>()
+  for id, batch in @batches {
+    :waiting(other) = batch.state else continue
+    earlier.push(Waiting { id, needs: Set.of(batch.needs), outline: other.outline() })
+  }
+
+  work.outline().needs(seen, earlier)
+}
+
+// Gives each batch that an earlier version queued the needs that it would get today.
+pub fn Queue.complete_needs(edit self) {
+  if not @batches.any(batch => batch.state is :waiting(work) and work.lacks_needs()) { return }
+  var earlier = List<Waiting>()
+  for id in 0..@batches.size {
+    batch = @batches[id]
+    :waiting(work) = batch.state else continue
+    outline = work.outline()
+    if work.lacks_needs() {
+      @revise(id, outline.needs(batch.needs, earlier), Work { ..work, seen: batch.needs })
+    }
+
+    earlier.push(Waiting { id, needs: Set.of(@batches[id].needs), outline })
+  }
+}
+
+fn Queue.revise(edit self, id: BatchId, needs: [BatchId], take work: Work) {
+  require id < @batches.size and @batches[id].is_waiting()
+  require every need in needs { need < id and @batches[need].state is :waiting(_) | :applied }
+
+  @batches[id] = Batch { name: @batches[id].name, needs, state: :waiting(work) }
 }
 
 pub fn Queue.add(edit self, name: Str, needs: [BatchId], take work: Work) {

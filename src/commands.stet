@@ -68,16 +68,20 @@ pub fn queue(
   staging.stage(opened.root, id, operations, compared.copies, sources)
   doomed = Map.of(footprint.destroyed, file => (file.stamp.inode, file.stamp))
   folder_deletions = Set.of(footprint.named_folders.keys())
+  seen = footprint.needs.keys()
   work = Work {
     operations,
     doomed,
     folder_deletions,
     verdicts: compared.verdicts,
     fingerprints: compared.fingerprints,
+    seen,
   }
 
+  needs = queued.needs_of(work, seen)
+
   // allow(slow-guard): it looks once at each batch that this one needs.
-  queued.add(name, footprint.needs.keys(), work)
+  queued.add(name, needs, work)
   opened.save()
   if superseded is none { return ["queued {name}"] }
 

@@ -45,7 +45,7 @@ pub data Addition { number: Size, is_folder: Bool }
 // `changed_by` has the last batch that filled or freed each name.
 data Listing { items: Map<Text, ItemId> = Map(), changed_by: Map<Text, BatchId> = Map() }
 
-// The earlier batches that a batch relies on, and the files on the disk that it destroys.
+// The earlier batches whose work a batch sees, and the files on the disk that it destroys.
 pub data Footprint {
   needs: Set<BatchId> = Set(),
   destroyed: List<FoundFile> = [],

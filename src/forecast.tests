@@ -65,7 +65,7 @@ test "a batch needs those that freed a name or emptied a folder for it" {
   expect outcomes(["move d/e/y y", "delete-tree d"])[1] == "needs [0]"
 }
 
-test "a batch doesn't need one that only worked beside it, or used a name in passing" {
+test "a batch doesn't see one that only worked beside or below it, or used a name in passing" {
   expect outcomes(["add s d/b", "add s d/c", "move d n"]) == ["needs []", "needs []", "needs []"]
   expect outcomes(["move a t; move t b", "mkdir t"])[1] == "needs []"
 }

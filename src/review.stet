@@ -83,7 +83,7 @@ pub fn review(root: io.Folder, queue: Queue, own: OwnTimes, not_undone: [BatchId
         installs.edits_for(verdicts, survey, install.kept, times)
       },
       footprint => {
-        check_needs(queue, batch.needs, footprint)
+        check_needs(queue, work.seen else batch.needs, footprint)
         check_doomed(work.doomed, own, footprint)
         if not_undone.has(BatchId(id)) {
           fail Refusal { reason: "it was begun, and couldn't be undone" }

@@ -94,7 +94,7 @@ fn load(root: io.Folder) -> Saved {
     return Saved { queue: Queue() }
   }
 
-  saved = json.decode_saved<Saved>(contents) catch e {
+  var saved = json.decode_saved<Saved>(contents) catch e {
     fail Unusable { reason: "{state_path} is damaged: {e}" }
   }
 
@@ -102,6 +102,7 @@ fn load(root: io.Folder) -> Saved {
     fail Unusable { reason: "{state_path} is damaged: an install has no record of its release" }
   }
 
+  saved.queue.complete_needs()
   saved
 }
 
