@@ -635,3 +635,20 @@ test "a switch to a new folder relies on the batch that fills it" with scenarios
     expect files_in("app") == "cur/run=v1 next/bin/run=v0 next/stray=x"
   })
 }
+
+test "an install is refused if it would remove a queue inside it" with scenarios {
+  files: [(Str, [u8])] = [
+    ("app/editor/run", "v1"),
+    ("app/editor/config", "mine"),
+    ("r2/bin/run", "v2"),
+  ]
+  scenarios.run(main, autostart: false, files: files, () => {
+    queue("inner", "move config settings", folder: "app/editor")
+    expect try_queue("e2", "install r2 editor config settings")
+      == complaint(1, "e2 is refused: editor/.finish-updates is another queue")
+    queue("e2", "install r2 editor config settings .finish-updates")
+    expect run_command("finish app") == printed(["applied e2"])
+    expect run_command("finish app/editor") == printed(["applied inner"])
+    expect files_in("app/editor") == "bin/run=v2 settings=mine"
+  })
+}
