@@ -43,9 +43,9 @@ pub fn start_until_planned() {
 
 // Kills a start after so many changes to the disk, and lets a second pass. Returns true if the
 // start had ended by then.
-pub fn start_until_killed(changes: Int) -> Bool {
+pub fn start_until_killed(changes: Int, folder: Path = "app") -> Bool {
   Disk.power_loss_after = changes
-  _ = commands.finish("app") catch io.Error(_) { [] }
+  _ = commands.finish(folder) catch io.Error(_) { [] }
   has_ended = Disk.power_loss_after > 0
   Disk.power_loss_after = -1  // The power stays on, so nothing that was written is lost.
   Disk.kill_process()

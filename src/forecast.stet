@@ -250,6 +250,15 @@ fn Forecast.perform(
 }
 
 fn Forecast.survey(edit self, install: Install) -> Survey {
+  // An install only goes ahead if each queue that it finds is kept.
+  claim if succeeds {
+    every path, item in result {
+      if item.kind is :folder and tree_paths.last_name(path) == ".finish-updates" {
+        install.kept.has(path)
+      }
+    }
+  }
+
   var survey: Survey = Map(), first = top
   if not install.path.is_empty() {
     spot = @spot_at(install.path)

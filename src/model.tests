@@ -4,8 +4,8 @@ import system { FakeDisk, FakeLog }
 import unix { FakeProcess }
 import ./commands
 import ./disks
-import ./plain_model { Batch, Effect, Tree, run, shown }
-import ./random_queues { queue_random, random_tree }
+import ./plain_model { Batch, Effect, Node, Tree, run, shown }
+import ./random_queues { pick, queue_random, random_tree }
 import ./refusals { Refusal }
 
 with Fs, Disk, FileInfo, FileControl = FakeDisk.new(),
@@ -104,4 +104,23 @@ test "superseding is a cancel and then a queue, or else nothing" (seed: u32) {
   })
 
   expect disks.tree() == shown(replay(start, waiting))
+}
+
+test "only an install is stopped by another queue, wherever the batches take that" (seed: u32) {
+  set_time_limit(120s)
+  var rng = random.new(seed), applied = List<Text>()
+  var future = random_tree(edit rng)
+  folders = future.keys().filter(path => future[path].is_folder())
+  if folders.is_empty() { return }
+  inner = "{pick(edit rng, folders)}/.finish-updates"
+  disks.lay_out("app", "{inner}/")
+  future[inner] = Node { id: "inner", contents: none }
+  for number in 0..12 {
+    if queue_random(edit rng, edit future, "b{number}", with_installs: true) is not none {
+      applied.push("applied b{number}")
+    }
+  }
+
+  expect commands.finish("app") == applied
+  expect disks.tree() == shown(future)
 }

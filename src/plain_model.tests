@@ -107,6 +107,15 @@ pub fn after_install(tree: Tree, install: Install, id: Str) -> Tree? {
     return none
   }
 
+  for path, node in tree {
+    if node.is_folder()
+        and "{path}/".contains("/.finish-updates/")
+        and install.reaches(path)
+        and not install.keeps(path) {
+      return none
+    }
+  }
+
   for path, node in install.checked {
     if node.is_link() and install.is_above_kept(path) and not install.keeps(path) { return none }
   }

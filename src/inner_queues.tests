@@ -1,0 +1,55 @@
+// Installs over the folder app/d/e, which has a queue of its own.
+import io
+import system { FakeLog }
+import unix { FakeProcess }
+import ./commands
+import ./disks { lay_out, queue, sample_disk }
+import ./faults { start_until_killed, start_until_planned }
+import ./operations { parse }
+import ./refusals { Refusal }
+
+with Fs, Disk, FileInfo, FileControl = sample_disk(),
+  Process = FakeProcess.new(),
+  Log = FakeLog.new()
+
+const another_queue = "d/e/.finish-updates is another queue"
+
+fn queue_inner() {
+  _ = commands.queue("app/d/e", "inner", parse("move y z"), ".")
+}
+
+test "an inner update is finished after any install, wherever it was killed" {
+  set_time_limit(120s)
+  queue_inner()
+  changes = each(0..=50)
+  has_ended = start_until_killed(changes, folder: "app/d/e")
+  if changes == 50 { expect has_ended }  // So no point was left out.
+
+  lay_out("r", "f=R " + each("", "e=R", "e/", "e/.finish-updates/"))
+  for place in [
+    ".",
+    "d",
+    "d e/y e/z",
+    "d/e y z",
+    "d/e .finish-updates/state.json",
+    "d/e/.finish-updates",
+  ] {
+    expect queue("i", "install r {place}") fails Refusal {
+      reason: ("i is refused: {another_queue}"),
+    }
+  }
+
+  queue("i", "install r " + each(". d", "d e", "d/e y z .finish-updates"))
+  expect commands.finish("app") == ["applied i"]
+  expect commands.finish("app/d/e") == ["applied inner"]
+  expect io.read_text("app/d/e/z") == "Y"
+}
+
+test "a queue that's made later blocks the install, even if it's empty and the plan is saved" {
+  lay_out("r", each("f=R", "e=R"))
+  queue("i", "install r " + each(".", "d"))
+  if each(false, true) { start_until_planned() }
+  if each(false, true) { queue_inner() } else { lay_out("app", "d/e/.finish-updates/") }
+  expect commands.finish("app") == ["blocked i: {another_queue}"]
+  expect io.exists("app/d/e/.finish-updates")
+}
