@@ -22,6 +22,7 @@ None.
 12. However superseding ends, even by a kill or a full disk, exactly one of the two batches is
     waiting, with all of its files.
 13. A folder is never moved without the earlier batches that changed what's in it.
+14. An install never removes another queue, or the files that it holds.
 
 ## Other rules
 - A batch relies on an earlier one if it looks at a name that the earlier one filled or freed. That
@@ -75,6 +76,9 @@ None.
   folder above a KEPT belongs, unless that link is at or below another KEPT. A fault in SOURCE is
   reported first. Any other file there is deleted or replaced, and so is a link if an earlier
   version queued the install.
+- Any folder named .finish-updates counts as another queue, even an empty one, or one that a release
+  brought. An install is also refused if PATH is a folder inside one. That's reported before a fault
+  in SOURCE, and a waiting install is blocked in the same cases, with the same words.
 - Whether a KEPT exists is settled when the batch is queued. If it goes later, nothing is added.
 - A folder above a KEPT stays even if the KEPT doesn't exist. If the release lacks that folder, it
   may come or go without blocking the install. If the install was to add it, PATH included, and

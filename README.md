@@ -118,6 +118,10 @@ to be any `..`s, which stay within SOURCE, and then plain names, so `./a` and `a
 So is a mount below PATH, or a link there where a folder above a KEPT belongs, unless it's itself at
 or below a KEPT. If editor/data is a link to another disk, keep `data`, and not just `data/saves`.
 
+It's refused too, or blocked if it's already waiting, if PATH's tree has **another queue**: a folder
+named .finish-updates, other than FOLDER's own, that isn't at or below a KEPT. So if editor is a
+FOLDER as well, keep `.finish-updates`. `delete-tree` and `move` do take such a folder along.
+
 Its changes are **blocked** as other operations' are, but what it would only have deleted may have
 gone already. It's also blocked if something that it left alone has changed or gone, or something
 new is in a folder that stays. Once the update is half done, such a change is spared but may not

@@ -272,6 +272,7 @@ fn Forecast.survey(edit self, install: Install) -> Survey {
     survey[path] = @items[id]
     if kept.has(path) { continue }
     if @items[id].kind is :mount { fail Problem.mounted.at(path) }
+    if @items[id].is_folder() { check_outside_queues(path) }
     for child in @children(id) {
       spot = @items[child].spot else panic("an item in a folder has a spot")
       pending.push((tree_paths.join(path, spot.name), child))
@@ -279,6 +280,15 @@ fn Forecast.survey(edit self, install: Install) -> Survey {
   }
 
   survey
+}
+
+// The forecast never lists FOLDER's own state folder, so any that's met is an inner FOLDER's.
+fn check_outside_queues(folder: Str) {
+  var above = folder
+  while not above.is_empty() {
+    if tree_paths.names_queue(above) { fail Problem.another_queue.at(above) }
+    above = tree_paths.parent(above)
+  }
 }
 
 fn Forecast.make_edits(edit self, batch: BatchId, index: Size, edits: Edits) {

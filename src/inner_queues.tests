@@ -53,3 +53,50 @@ test "a queue that's made later blocks the install, even if it's empty and the p
   expect commands.finish("app") == ["blocked i: {another_queue}"]
   expect io.exists("app/d/e/.finish-updates")
 }
+
+test "an install can't replace a folder that's in a queue" {
+  lay_out("app", "d/e/.finish-updates/kept-run-1-0/ d/e/.finish-updates/kept-run-1-0/f=mine")
+  lay_out("r", "f=R")
+  expect queue("i", "install r d/e/.finish-updates/kept-run-1-0") fails Refusal {
+    reason: ("i is refused: {another_queue}"),
+  }
+}
+
+test "an install that an earlier version accepted over a queue is blocked" {
+  lay_out("app", "d/e/unnoticed/ d/e/unnoticed/f=mine")
+  lay_out("r", "f=R")
+  queue("i", "install r " + each("d", "d/e"))
+  var saved: List<Text> = ["state.json"]
+  if each(false, true) {
+    start_until_planned()
+    saved.push("run-1/steps.json")
+  }
+
+  // That version took a queue for any other folder.
+  io.rename("app/d/e/unnoticed", "app/d/e/.finish-updates")
+  own = io.Folder.open_to_edit("app/.finish-updates")
+  for name in saved {
+    own.save(name, own.read_text(name).replace("unnoticed", ".finish-updates"))
+  }
+
+  expect commands.finish("app") == ["blocked i: {another_queue}"]
+  expect io.read_text("app/d/e/.finish-updates/f") == "mine"
+}
+
+test "a file or a link of that name isn't a queue" {
+  lay_out("app", each("d/.finish-updates=F", "d/.finish-updates>e"))
+  lay_out("r", "f=R")
+  queue("i", "install r d")
+  expect commands.finish("app") == ["applied i"]
+}
+
+test "a deletion or a move takes a queue along, whenever that was made" {
+  moment = each(0..3)
+  if moment == 0 { queue_inner() }
+  is_moved = each(false, true)
+  queue("b", if is_moved { "move d n" } else { "delete-tree d" })
+  if moment == 2 { start_until_planned() }
+  lay_out("app", "d/e/.finish-updates/")
+  expect commands.finish("app") == ["applied b"]
+  expect not io.exists("app/d") and io.exists("app/n/e/.finish-updates") == is_moved
+}

@@ -15,6 +15,7 @@ pub table Problem  | message: Str {
   denied           | "can't be changed: permission denied"
   unsupported      | "isn't a path that this file system can take"
   not_installable  | "can't be installed"
+  another_queue    | "is another queue"
 }
 
 pub data Refusal { reason: Text }

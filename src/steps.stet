@@ -16,7 +16,7 @@ import ./plan { Change, Place, shorten }
 import ./refusals { Problem, problem_of }
 import ./stamps { Doomed, OwnTimes, Stamp, is_as_accepted, may_destroy, stamp_at }
 import ./store { kept_path, run_folder, staged_path }
-import ./tree_paths { depth, parent, state_folder }
+import ./tree_paths { depth, names_queue, parent, state_folder }
 
 pub type Fate = deleted | moved | added
 
@@ -38,6 +38,9 @@ pub data Steps {
   named_files: Set<Text> = Set(),
 
   kept: List<Text> = [],  // the paths that installs leave to the user
+
+  // The other queues that the review saw and let go. No install deletes one of these.
+  deleted_queues: Set<Text> = Set(),
 }
 
 pub Steps is Json { is_saved = true }
@@ -93,7 +96,7 @@ pub fn Steps.of(
     is_shallowest_first(result.lifts) and is_shallowest_first(result.placements)
   }
 
-  var steps = Steps { kept: left_alone.kept }
+  var steps = Steps { kept: left_alone.kept, deleted_queues: deleted_queues(items) }
   changes = shorten(items)
   for index, change in changes {
     invariant every lift in steps.lifts {
@@ -166,6 +169,17 @@ spec fn is_shallowest_first(steps: [Step]) -> Bool {
   every at in 1..steps.size {
     depth(steps[at - 1].place.path) <= depth(steps[at].place.path)
   }
+}
+
+fn deleted_queues(items: [Item]) -> Set<Text> {
+  Set.of(items.filter_map(item => {
+    :found(path, _) = item.source else return none
+    if item.spot is none and item.is_folder() and names_queue(path) {
+      some(copy path)
+    } else {
+      none
+    }
+  }))
 }
 
 fn linked_inodes(items: [Item], doomed: Doomed) -> Set<Int> {
@@ -502,7 +516,7 @@ pub fn Steps.lifted_inodes(self, root: io.Folder) -> Set<Int> {
 }
 
 // Checks that the step's item is at `path`, and that a deleted folder has only doomed files in it,
-// and no mount.
+// and no mount or unreviewed queue.
 fn Steps.check_unchanged(
   self,
   root: io.Folder,
@@ -544,16 +558,21 @@ fn Steps.check_unchanged(
   if not is_same { fail step.obstacle(:newer) }
   if step.fate is not :deleted or not now.is_folder { return }
 
-  // A mount here has come since the review, and the next one will name it.
+  // A mount or a queue here has come since the review, and the next one will judge it.
+  if @is_unreviewed_queue(step.place.path) { fail step.obstacle(:newer) }
   for entry in root.walk(path, name => not mounts.listed.has("{path}/{name}")) {
     below = "{path}/{entry.name}"
     if mounts.has(below, entry.stat.kind, entry.stat.device) { fail step.obstacle(:newer) }
     inner = stamp_at(root, below) else continue
     if not may_destroy(@doomed, inner, own) { fail step.obstacle(:newer) }
-    if inner.is_folder and @named_files.has("{step.place.path}/{entry.name}") {
-      fail step.obstacle(:newer)
-    }
+    if not inner.is_folder { continue }
+    folder = "{step.place.path}/{entry.name}"
+    if @named_files.has(folder) or @is_unreviewed_queue(folder) { fail step.obstacle(:newer) }
   }
+}
+
+fn Steps.is_unreviewed_queue(self, folder: Str) -> Bool {
+  names_queue(folder) and not @deleted_queues.has(folder)
 }
 
 // Steps are taken one depth at a time, with a sync after each. Steps at one depth don't affect each

@@ -28,6 +28,8 @@ pub fn join(folder: Str, name: Str) -> Text {
   if folder.is_empty() { name } else { "{folder}/{name}" }
 }
 
+pub fn names_queue(folder: Str) -> Bool { last_name(folder) == state_folder }
+
 pub fn depth(path: Str) -> Int { path.count("/") }
 
 // Spells a path as a batch file would, but safe to print on a terminal.
