@@ -1,4 +1,6 @@
 // What each command does. Each returns the lines to print.
+import io
+import unix { FileControl }
 import ./batches { Batch, Queue, Work }
 import ./forecast { BatchId }
 import ./intake { Intake }
@@ -29,6 +31,15 @@ pub fn queue(
 
   claim before staging.stage(_, id, _, _, _) {
     last store.load returned loaded and id == loaded.queue.batches.size
+  }
+
+  // No file that it would destroy is left with a dirty page, in which a write wouldn't show.
+  claim before Store.save(_) {
+    last forecast.Forecast.apply returned footprint and every file in footprint.destroyed {
+      file.stamp.size == 0
+        or io.Folder.sync(path: file.path) called
+        or FileControl.sync_filesystem returned :done
+    }
   }
 
   // The old one's copies are only cleared away, and success reported, once that save has succeeded.
