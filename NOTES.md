@@ -29,7 +29,8 @@ None.
   includes only replacing or deleting the earlier one's file.
 - A file is newer if it was written to, or had its mode changed, after the batch was queued.
 - Rule 2 leaves out a rewrite that keeps a file's size and modification time, if it's made while
-  `finish` is running, at the moments that README.md lists under "At startup".
+  `finish` is running, at the moments that README.md lists under "At startup". It also leaves out
+  the writes that README.md lists under "Mapped files".
 - One batch's obstacle undoes all the others, which are then run again. One whose placed file was
   edited meanwhile ends up blocked and partly done.
 - A full disk doesn't undo the update. `finish` exits with 3, and files may be missing from their

@@ -170,6 +170,7 @@ queued editor
 - A user other than root can't move or delete a read-only folder. The batch is blocked, even where
   `mv` would work, so make the folder writable first.
 - A rewrite that keeps a file's size and time can be [missed](#at-startup) while `finish` runs.
+- A write through a memory map [can't always be seen](#mapped-files), as on tmpfs.
 - A full disk [leaves the update half done](#if-finish-fails).
 - A few [mounts](#mounts) can't be recognized.
 
@@ -198,6 +199,21 @@ so do the 10 ms after the last rename, for a file that has several names, or tha
 leaves alone and another operation moves.
 
 As with `rm`, what a program writes to a deleted file or folder that it still has open can be lost.
+
+## Mapped files
+
+A write through a memory map counts as a change, and a file that's only mapped blocks nothing. Linux
+only dates such a write if its page was clean, so `queue` writes back each file that the batch would
+destroy. For more than 32, or one that it may not open, it syncs FOLDER's whole file system, and so
+waits for other programs' unsaved data too.
+
+A write to a page that had been used through the same map before still **can't be seen**:
+- On a file system that never writes pages back, such as tmpfs, or that doesn't date mapped writes
+  at once, as FUSE and network ones may not.
+- If it's made while `queue` is still running, or if an earlier version queued the batch.
+- In a file that `queue` may not open, where the file system can't be synced as a whole, as on an
+  overlay or before Linux 5.17.
+- In a file that an install leaves alone. That file stays, but the install may not be blocked.
 
 ## If `finish` fails
 

@@ -11,6 +11,7 @@ import ./review { review }
 import ./staging
 import ./startup
 import ./store { Saved, Store }
+import ./writeback
 
 // A superseded batch is only canceled in memory, until the one save that also adds the new batch.
 pub fn queue(
@@ -48,6 +49,7 @@ pub fn queue(
   claim never uses files except [
     files.read,
     store.open_or_create,
+    writeback.clean_pages,
     staging.stage,
     Store.save,
     Store.sweep,
@@ -76,6 +78,7 @@ pub fn queue(
     fail Refusal { reason: "{name} is refused: {refusal.reason}" }
   }
 
+  writeback.clean_pages(opened.root, footprint.destroyed)
   staging.stage(opened.root, id, operations, compared.copies, sources)
   doomed = Map.of(footprint.destroyed, file => (file.stamp.inode, file.stamp))
   folder_deletions = Set.of(footprint.named_folders.keys())

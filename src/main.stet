@@ -4,6 +4,7 @@ import file_changes
 import file_details
 import io
 import system
+import unix { FileControl }
 import ./batches
 import ./commands
 import ./operations { BadLine }
@@ -44,6 +45,7 @@ claim never uses files except [
   io.Folder.sync,
   io.Folder.sync_tree,
   file_changes.sync_reachable,
+  FileControl.sync_filesystem,
   io.Folder.rename_new,
   io.Folder.remove_tree,
   io.Folder.save,
