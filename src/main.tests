@@ -652,3 +652,23 @@ test "an install is refused if it would remove a queue inside it" with scenarios
     expect files_in("app/editor") == "bin/run=v2 settings=mine"
   })
 }
+
+test "a download that came out empty replaces neither the program nor its update" with scenarios {
+  with_app(() => {
+    main_host().edit_disk(disk => {
+      for folder in ["bad", "bad/bin", "bad/lib"] { disk.folders[folder] = true }
+    })
+
+    queue("editor", "replace v2 a")
+    (batch, why) = each(
+      ("install bad d", "bad can't be installed"),
+      ("", "it has no operations"),
+      ("# the download failed; ", "it has no operations"),
+    )
+
+    expect try_supersede("editor", batch) == complaint(1, "editor is refused: {why}")
+    expect try_supersede("other", "") == printed(["queued other"])
+    expect run_command("finish app") == printed(["applied editor", "applied other"])
+    expect files_in("app") == "a=2 b=B d/e/y=Y d/x=X"
+  })
+}
