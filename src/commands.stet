@@ -55,7 +55,8 @@ pub fn queue(
     Store.sweep,
   ]
 
-  claim if not supersede { Queue.cancel never called }
+  // An update only gives way on request, and to a batch that has something to do.
+  claim if not supersede or operations.is_empty() { Queue.cancel never called }
 
   var opened = store.open_or_create(folder)
   check_idle(opened)

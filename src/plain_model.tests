@@ -102,7 +102,7 @@ fn is_still(was: Node?, now: Node?) -> Bool {
 pub fn after_install(tree: Tree, install: Install, id: Str) -> Tree? {
   top = install.top
   if not (top == "" or is_free(tree, top) or tree.get(top)?.is_folder() == true) { return none }
-  if install.release.all((path, _) => path == top) { return none }
+  if install.release.all((_, node) => node.is_folder()) { return none }
   if install.release.any((path, node) => install.is_above_kept(path) and not node.is_folder()) {
     return none
   }

@@ -17,6 +17,11 @@ pub type Release = Map<Text, Entry>
 pub fn Entry.is_folder(self) -> Bool { @content is :folder(_) }
 
 pub fn read(sources: io.Folder, top: Str, destination: Str) -> Release {
+  // There's more to a release than folders.
+  claim if succeeds {
+    any _, entry in result { entry.content is :file | :link(_) }
+  }
+
   listed = sources.walk(top, _ => true)
   if listed.is_empty() { fail Problem.not_installable.at(top) }
 
