@@ -60,7 +60,7 @@ None.
 - A batch's name has letters, digits and `._+-~@`, and can be used again once it's settled.
   Canceling a canceled batch succeeds.
 - A batch that's relied on can't be superseded even if both would be blocked, or the new batch would
-  do as well. The refusal is the one that `cancel` gives.
+  do as well. The refusal is the one that `cancel` gives, unless the new batch has no operations.
 - If a superseded batch's copies can't be cleared away, the command warns and still succeeds. Copies
   that a kill or an error leaves behind go at the next `finish`, `cancel` or superseding.
 - Links are moved and deleted as files, and never followed, even in a SOURCE. Another mount below
@@ -80,6 +80,7 @@ None.
 - Any folder named .finish-updates counts as another queue, even an empty one, or one that a release
   brought. An install is also refused if PATH is a folder inside one. That's reported before a fault
   in SOURCE, and a waiting install is blocked in the same cases, with the same words.
+- A release of only folders is still installed if an earlier version queued it.
 - Whether a KEPT exists is settled when the batch is queued. If it goes later, nothing is added.
 - A folder above a KEPT stays even if the KEPT doesn't exist. If the release lacks that folder, it
   may come or go without blocking the install. If the install was to add it, PATH included, and

@@ -112,7 +112,8 @@ leave it:
 - Each KEPT is relative to PATH. If it exists, it's left alone with all that's below it. Otherwise
   the release's copy, if any, is added. No folder above it is deleted.
 
-It's **refused** if SOURCE is empty, or has a pipe, a socket, a device, anything bound for
+It's **refused** if SOURCE has no file or link at any depth, as after a failed unpacking. It's also
+refused if SOURCE has a pipe, a socket, a device, anything that's bound for
 FOLDER/.finish-updates, or a file or link where a folder above a KEPT belongs. A link's target has
 to be any `..`s, which stay within SOURCE, and then plain names, so `./a` and `a/` are refused too.
 So is a mount below PATH, or a link there where a folder above a KEPT belongs, unless it's itself at
@@ -152,6 +153,7 @@ queued editor
   any more. The old one is listed as canceled, in its old place.
 - If the new batch isn't queued, the old one goes on waiting as it was. Its copies are only cleared
   away once it's canceled, so the disk needs room for both.
+- A batch with no operations is refused, unless there's nothing to supersede.
 - As with `cancel`, it's refused while a later batch relies on the old one.
 - However it ends, exactly one of the two is waiting, with all of its files. After a kill, or a disk
   error while the queue is being saved, it may be either. It's safe to run the command again.

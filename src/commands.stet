@@ -64,6 +64,10 @@ pub fn queue(
   superseded = queued.find_waiting(name)
   if superseded is some(other) {
     if not supersede { fail Refusal { reason: "{name} is already waiting" } }
+    if operations.is_empty() {
+      fail Refusal { reason: "{name} is refused: it has no operations" }
+    }
+
     withdraw(edit queued, other)
   }
 

@@ -160,7 +160,7 @@ test keeping {
   "d=X", "a=R", ""                      => "a=R"
   "d=X", "a=R", "-d d/ d/s=N"           => "a=R d/ d/s=N"
   "d=X", "d/ d/s=R", ""                 => "d/ d/s=R"
-  "d=X", "d/", "-d d/ d/s=N"            => "blocked i: d has changed"
+  "d=X", "a=R d/", "-d d/ d/s=N"        => "blocked i: d has changed"
   "", "d=R", ""                         => "i is refused: r/d isn't a folder"
   "d/ d/s=M", "d>e e/", ""              => "i is refused: r/d isn't a folder"
   "d>/disk", "a=R", ""                  => "i is refused: d isn't a folder"

@@ -23,8 +23,6 @@ pub fn read(sources: io.Folder, top: Str, destination: Str) -> Release {
   }
 
   listed = sources.walk(top, _ => true)
-  if listed.is_empty() { fail Problem.not_installable.at(top) }
-
   var release: Release = Map()
   release[destination] = read_entry(sources, top, max_climbs: 0)
   for found in listed {
@@ -34,6 +32,7 @@ pub fn read(sources: io.Folder, top: Str, destination: Str) -> Release {
     release[path] = read_entry(sources, source, max_climbs: depth(found.name))
   }
 
+  if release.all((_, entry) => entry.is_folder()) { fail Problem.not_installable.at(top) }
   release
 }
 
