@@ -23,6 +23,7 @@ None.
     waiting, with all of its files.
 13. A folder is never moved without the earlier batches that changed what's in it.
 14. An install never removes another queue, or the files that it holds.
+15. Swapping one release for another never installs a mix of the two.
 
 ## Other rules
 - A batch relies on an earlier one if it looks at a name that the earlier one filled or freed. That

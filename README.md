@@ -132,6 +132,21 @@ copy. Nor does a new folder that only leads to a KEPT.
 An install relies on each batch that filled or freed a name in PATH's tree, except below a KEPT that
 it leaves alone. A later batch doesn't rely on it just for using what it left alone.
 
+### If the release changes during `queue`
+
+If DIR, SOURCE or a folder between them **comes to name another folder**, as when a `latest` link is
+switched, `queue` exits with 3 and queues nothing, so run it again. If that happens before its first
+look or after its last, it queues one release whole. The same goes for a batch that takes a release
+by several lines.
+
+**Changes inside a release can give a mix,** so finish unpacking first. SOURCE is listed once, and
+each file is taken as it is when it's compared or copied:
+- A file that's added after its folder was listed is left out, as is one that's removed before.
+- A file that's rewritten or replaced, even with its whole subfolder, is taken in its new form if it
+  was still to be read, and otherwise in its old one.
+- `queue` exits with 3 if a listed file has gone when it's to be read, or if its size or modification
+  time changes while it's being read.
+
 ## Superseding a waiting batch
 
 Only one batch of a name can be waiting. With `--supersede`, a new download takes over from it:

@@ -122,6 +122,7 @@ pub fn Queue.complete_needs(edit self) {
     :waiting(work) = batch.state else continue
     outline = work.outline()
     if work.lacks_needs() {
+      // allow(slow-guard): it looks once at each batch that this one needs.
       @revise(id, outline.needs(batch.needs, earlier), Work { ..work, seen: batch.needs })
     }
 

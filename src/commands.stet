@@ -8,6 +8,7 @@ import ./operations { Operation }
 import ./plan { shorten }
 import ./refusals { Refusal }
 import ./review { review }
+import ./sources { Sources }
 import ./staging
 import ./startup
 import ./store { Saved, Store }
@@ -18,7 +19,7 @@ pub fn queue(
   folder: Path,
   name: Str,
   operations: [Operation],
-  sources: Path,
+  from: Path,
   supersede: Bool = false,
 ) -> List<Text> {
   // There's one save, which both adds the new batch and cancels the one that it supersedes. By then
@@ -73,18 +74,18 @@ pub fn queue(
 
   id = queued.batches.size
   var reviewed = review(opened.root, queued, opened.saved.own_times, opened.saved.notes.keys())
-  var compared = Intake(opened.root, id, operations)
+  var compared = Intake(opened.root, id, operations), sources = Sources(from)
   footprint = reviewed.future.apply(
     id,
     operations,
-    (index, install, survey) => compared.compare(sources, index, install, survey),
+    (index, install, survey) => compared.compare(edit sources, index, install, survey),
     _ => {},
   ) catch Refusal(refusal) {
     fail Refusal { reason: "{name} is refused: {refusal.reason}" }
   }
 
   writeback.clean_pages(opened.root, footprint.destroyed)
-  staging.stage(opened.root, id, operations, compared.copies, sources)
+  staging.stage(opened.root, id, operations, compared.copies, edit sources)
   doomed = Map.of(footprint.destroyed, file => (file.stamp.inode, file.stamp))
   folder_deletions = Set.of(footprint.named_folders.keys())
   seen = footprint.needs.keys()

@@ -61,7 +61,7 @@ pub fn compare<E>(
     }
 
     if kept.needs_folder(path) and not entry.is_folder() {
-      fail Problem.not_folder.at(entry.source)
+      fail Problem.not_folder.at(entry.source())
     }
 
     if existing.covers(path) { continue }

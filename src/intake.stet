@@ -7,6 +7,7 @@ import ./installs { Verdicts }
 import ./kept_paths { is_below }
 import ./operations { Install, Operation }
 import ./releases { Entry }
+import ./sources { Sources }
 import ./stamps { OwnTimes }
 import ./store { staged_path }
 
@@ -25,7 +26,7 @@ pub fn Intake.new(root: io.Folder, batch: BatchId, operations: [Operation]) -> I
 
 pub fn Intake.compare(
   edit self,
-  sources: Path,
+  edit sources: Sources,
   index: Size,
   install: Install,
   survey: Survey,
@@ -40,15 +41,15 @@ pub fn Intake.compare(
     }
   }
 
-  from = io.Folder.open_to_read(sources)
-  release = releases.read(from, install.source, install.path)
+  release = releases.read(edit sources, install.source, install.path)
+  from = sources.folder(install.source)
   first_number = @operations.size + @copies.size
   verdicts = installs.compare(
     release,
     survey,
     install.kept,
     first_number,
-    (entry, item) => @is_same(from, entry, item),
+    (entry, item) => @is_same(edit sources, from, entry.path, item),
   )
   installs.check_links(survey, install.kept, item => @is_link(item))
   for path, verdict in verdicts {
@@ -61,12 +62,21 @@ pub fn Intake.compare(
   edits
 }
 
-fn Intake.is_same(self, sources: io.Folder, entry: Entry, item: Item) -> Bool {
+fn Intake.is_same(self, edit sources: Sources, release: io.Folder, path: Str, item: Item) -> Bool {
   match item.source {
-    :found(path, _) => releases.is_same(sources, entry.source, @root, path)
+    :found(on_disk, _) => releases.is_same(release, path, @root, on_disk)
     :added(batch, number) if batch != @batch =>
-      releases.is_same(sources, entry.source, @root, staged_path(batch, number))
-    :added(_, number) => releases.is_same(sources, entry.source, sources, @source_of(number))
+      releases.is_same(release, path, @root, staged_path(batch, number))
+
+    // Nothing of this batch has been staged yet, so an earlier line's file is read from its source.
+    :added(_, number) => match @operations.get(number) {
+      some(:add(source, _)) | some(:replace(source, _)) =>
+        sources.reach(source, (above, rest) => releases.is_same(release, path, above, rest))
+      else => {
+        earlier = @copies[number]
+        releases.is_same(release, path, sources.folder(earlier.top), earlier.path)
+      }
+    }
   }
 }
 
@@ -80,12 +90,4 @@ fn Intake.is_link(self, item: Item) -> Bool {
 
 fn is_link_at(root: io.Folder, path: Str) -> Bool {
   file_details.metadata_in(root, path)?.kind is some(:link)
-}
-
-// Nothing of this batch has been staged yet, so an earlier line's file is read from its source.
-fn Intake.source_of(self, number: Size) -> Text {
-  match @operations.get(number) {
-    some(:add(source, _)) | some(:replace(source, _)) => source
-    else => @copies[number].source
-  }
 }

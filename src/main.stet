@@ -9,6 +9,7 @@ import ./batches
 import ./commands
 import ./operations { BadLine }
 import ./refusals { Refusal }
+import ./sources
 import ./staging
 import ./startup
 import ./steps
@@ -24,13 +25,23 @@ claim before file_details.make_symlink_below(_, path, _) { is_own(path) }
 claim before io.Folder.rename_new(_, _, _, _, into) { into is none }
 claim never uses io.Folder.rename_new except [steps.Steps.rename, staging.make_link]
 
-// Those paths start at the one folder that's opened for changes, or in its state folder.
+// Those paths start at the one folder that's opened for changes, or in its state folder. The
+// installer's folders are only opened to read.
 claim before io.Folder.open_to_edit(_) { io.Folder.open_to_edit never called }
-claim before io.Folder.subfolder(_, path) { path == ".finish-updates" or is_own(path) }
+
+claim never uses io.Folder.subfolder except [
+  store.lock_and_load,
+  sources.Sources.reach,
+  sources.Sources.folder,
+  io.Folder.sync_tree,
+]
 
 // All that's written, or given a mode or a time, is a copy that has just been created there.
 claim never uses io.File.add except [staging.copy_in, io.Folder.save]
 claim never uses file_details.set_metadata except [staging.copy_in, staging.make_folder]
+
+// The installer's folder is only opened where it's checked to be the same one each time.
+claim never uses io.Folder.open_to_read except [sources.Sources.reach, store.may_be_half_done]
 
 // Only a start marks a batch as applied or blocked, and no batch comes or goes during a run.
 claim never uses batches.Queue.apply_waiting except [startup.advance]

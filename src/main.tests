@@ -731,7 +731,7 @@ test "whenever a release is swapped, one is queued whole, or nothing is" with sc
     )
 
     event = each(Event.all)
-    operation = each(1..=300)
+    operation = each(1..=260)
     (result, struck) = sim.pause_at_file_operation(
       operation,
       1m,
@@ -743,7 +743,7 @@ test "whenever a release is swapped, one is queued whole, or nothing is" with sc
       }),
     )
 
-    if operation == 300 { expect struck is none }  // So no operation was left out.
+    if operation == 260 { expect struck is none }  // So no operation was left out.
     if result.exit_code == 3 and struck is not none and event is not :name_added_beside {
       expect run_command("status app") == printed([])
       return

@@ -3,12 +3,13 @@ import file_details
 import io
 import system
 import ./refusals { Problem }
+import ./sources { Sources }
 import ./tree_paths { depth, join, state_folder }
 
 pub type Content = file | folder(mode: Int) | link(target: Text)
 
-// `source` is its path among the installer's files.
-pub data Entry { source: Text, content: Content }
+// `top` is the install's SOURCE, and `path` is below that.
+pub data Entry { top: Text, path: Text, content: Content }
 
 // Each entry by the path that it's bound for, starting with the release's own folder. A folder
 // comes before what's in it.
@@ -16,40 +17,52 @@ pub type Release = Map<Text, Entry>
 
 pub fn Entry.is_folder(self) -> Bool { @content is :folder(_) }
 
-pub fn read(sources: io.Folder, top: Str, destination: Str) -> Release {
+// Its path among the installer's files.
+pub fn Entry.source(self) -> Text {
+  if @path.is_empty() { @top } else { join(@top, @path) }
+}
+
+pub fn read(edit sources: Sources, top: Str, destination: Str) -> Release {
   // There's more to a release than folders.
   claim if succeeds {
     any _, entry in result { entry.content is :file | :link(_) }
   }
 
-  listed = sources.walk(top, _ => true)
+  folder = sources.folder(top)
   var release: Release = Map()
-  release[destination] = read_entry(sources, top, max_climbs: 0)
-  for found in listed {
-    source = join(top, found.name)
-    path = join(destination, found.name)
-    if path == state_folder { fail Problem.not_installable.at(source) }
-    release[path] = read_entry(sources, source, max_climbs: depth(found.name))
+  release[destination] = Entry {
+    top,
+    path: "",
+    content: :folder(file_details.metadata_of(folder).mode),
   }
 
+  for found in folder.walk("", _ => true) {
+    path = join(destination, found.name)
+    content = read_content(folder, found.name)
+    if path != state_folder and content is some(allowed) {
+      release[path] = Entry { top, path: found.name, content: allowed }
+    } else {
+      fail Problem.not_installable.at(join(top, found.name))
+    }
+  }
+
+  sources.check_in_place(top)
   if release.all((_, entry) => entry.is_folder()) { fail Problem.not_installable.at(top) }
   release
 }
 
-fn read_entry(sources: io.Folder, source: Str, max_climbs: Int) -> Entry {
-  metadata = file_details.metadata_in(sources, source) else fail sources.error(source, :missing)
-  content: Content = match metadata.kind {
+// Returns none if it can't be installed.
+fn read_content(release: io.Folder, path: Str) -> Content? {
+  metadata = file_details.metadata_in(release, path) else fail release.error(path, :missing)
+  match metadata.kind {
     :file => :file
     :folder => :folder(metadata.mode)
     :link => {
-      target = system.decode_file_name(file_details.link_target_in(sources, source))
-      if not is_allowed_target(target, max_climbs) { fail Problem.not_installable.at(source) }
-      :link(target)
+      target = system.decode_file_name(file_details.link_target_in(release, path))
+      if is_allowed_target(target, max_climbs: depth(path)) { :link(target) } else { none }
     }
-    else => fail Problem.not_installable.at(source)
+    else => none
   }
-
-  Entry { source, content }
 }
 
 // A `..` after a name could lead anywhere, since that name may be a link.

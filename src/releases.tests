@@ -10,7 +10,8 @@ fn sample_disk() -> FakeDisk {
 with Fs, Disk, FileInfo, FileControl = sample_disk()
 
 fn read_for(destination: Str, top: Str = "r2") -> Release {
-  read(io.Folder.open_to_read("."), top, destination)
+  var sources = Sources(".")
+  read(edit sources, top, destination)
 }
 
 test "a release has its hidden files, empty folders and links, and no link is followed" {

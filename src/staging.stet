@@ -4,6 +4,7 @@ import io
 import ./forecast { BatchId }
 import ./operations { Operation }
 import ./releases { Entry }
+import ./sources { Sources }
 import ./store { batch_folder, is_own, staged_path }
 
 // The copies are durable when this returns. An operation's copy is numbered by its position, and
@@ -13,7 +14,7 @@ pub fn stage(
   batch: BatchId,
   operations: [Operation],
   installed: Map<Size, Entry>,
-  sources: Path,
+  edit sources: Sources,
 ) {
   folder = batch_folder(batch)
   root.remove_tree(folder)  // An interrupted command may have used this id.
@@ -22,14 +23,14 @@ pub fn stage(
     for index, operation in operations {
       match operation {
         :add(source, _) | :replace(source, _) => {
-          copy_in(io.Folder.open_to_read(sources).open(source), root, staged_path(batch, index))
+          copy_in(sources.file(source), root, staged_path(batch, index))
         }
         :make_folder(_) => root.make_folders(staged_path(batch, index), durable: false)
         :move(_, _) | :delete(_) | :delete_tree(_) | :install(_) => {}
       }
     }
 
-    for number, entry in installed { stage_entry(root, batch, number, entry, sources) }
+    stage_releases(root, batch, installed, edit sources)
     root.sync_tree(folder)
   } catch e {
     root.remove_tree(folder) catch _ {}  // The first error is the one to report.
@@ -37,11 +38,23 @@ pub fn stage(
   }
 }
 
-fn stage_entry(root: io.Folder, batch: BatchId, number: Size, entry: Entry, sources: Path) {
+fn stage_releases(
+  root: io.Folder,
+  batch: BatchId,
+  installed: Map<Size, Entry>,
+  edit sources: Sources,
+) {
+  for top, numbers in installed.keys().group_by(number => copy installed[number].top) {
+    release = sources.folder(top)
+    for number in numbers { stage_entry(root, batch, number, installed[number], release) }
+    sources.check_in_place(top)
+  }
+}
+
+fn stage_entry(root: io.Folder, batch: BatchId, number: Size, entry: Entry, release: io.Folder) {
   path = staged_path(batch, number)
   match entry.content {
-    :file =>
-      copy_in(io.Folder.open_to_read(sources).open(entry.source), root, path, keeps_time: true)
+    :file => copy_in(release.open(entry.path), root, path, keeps_time: true)
     :folder(mode) => make_folder(root, path, mode)
     :link(target) => make_link(root, batch, number, target)
   }

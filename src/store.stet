@@ -62,6 +62,8 @@ pub fn open_or_create(path: Path) -> Store {
 }
 
 fn lock_and_load(take root: io.Folder) -> Store {
+  claim before io.Folder.subfolder(_, path) { path == ".finish-updates" }
+
   own = root.subfolder(state_folder)
 
   // Whoever can write the queue decides what this user deletes.

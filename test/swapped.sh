@@ -27,3 +27,5 @@ try() {
 }
 
 try 'ln -s 3 dl/new && mv -T dl/new dl/latest'
+try 'mv dl/2/r dl/2/old && mv dl/3/r dl/2/r'
+try 'rm -r dl/2/r && cp -r dl/3/r dl/2/r'  # The new folder may get the old one's inode.
