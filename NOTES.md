@@ -1,7 +1,8 @@
 # Notes
 
 ## Open questions
-None.
+- **Does a move rely on a waiting batch that had already stopped fitting when the move was queued?**
+  Taken as yes, by rule 13. So cancel or supersede a stale batch before queuing the move.
 
 ## Rules that must always hold
 1. After a restart, my folder is what it would be if every applied batch had run in order.
@@ -81,6 +82,8 @@ None.
 - Any folder named .finish-updates counts as another queue, even an empty one, or one that a release
   brought. An install is also refused if PATH is a folder inside one. That's reported before a fault
   in SOURCE, and a waiting install is blocked in the same cases, with the same words.
+- Rule 14 leaves out an install that an earlier version began, if that version had already taken
+  all of the old files from their paths.
 - A release of only folders is still installed if an earlier version queued it.
 - Whether a KEPT exists is settled when the batch is queued. If it goes later, nothing is added.
 - A folder above a KEPT stays even if the KEPT doesn't exist. If the release lacks that folder, it

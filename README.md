@@ -113,11 +113,11 @@ leave it:
   the release's copy, if any, is added. No folder above it is deleted.
 
 It's **refused** if SOURCE has no file or link at any depth, as after a failed unpacking. It's also
-refused if SOURCE has a pipe, a socket, a device, anything that's bound for
-FOLDER/.finish-updates, or a file or link where a folder above a KEPT belongs. A link's target has
-to be any `..`s, which stay within SOURCE, and then plain names, so `./a` and `a/` are refused too.
-So is a mount below PATH, or a link there where a folder above a KEPT belongs, unless it's itself at
-or below a KEPT. If editor/data is a link to another disk, keep `data`, and not just `data/saves`.
+refused if SOURCE has a pipe, a socket, a device, anything bound for FOLDER/.finish-updates, or a
+file or link where a folder above a KEPT belongs. A link's target has to be any `..`s, which stay
+within SOURCE, and then plain names, so `./a` and `a/` are refused too. So is a mount below PATH, or
+a link there where a folder above a KEPT belongs, unless it's itself at or below a KEPT. If
+editor/data is a link to another disk, keep `data`, and not just `data/saves`.
 
 It's refused too, or blocked if it's already waiting, if PATH's tree has **another queue**: a folder
 named .finish-updates, other than FOLDER's own, that isn't at or below a KEPT. So if editor is a
@@ -144,8 +144,8 @@ each file is taken as it is when it's compared or copied:
 - A file that's added after its folder was listed is left out, as is one that's removed before.
 - A file that's rewritten or replaced, even with its whole subfolder, is taken in its new form if it
   was still to be read, and otherwise in its old one.
-- `queue` exits with 3 if a listed file has gone when it's to be read, or if its size or modification
-  time changes while it's being read.
+- `queue` exits with 3 if a listed file has gone when it's to be read, or if its size or
+  modification time changes while it's being read.
 
 ## Superseding a waiting batch
 
@@ -300,9 +300,12 @@ Only tested: what each operation does to the forecast, and that the renames add 
   change time. Each file that's looked at in a deleted folder is checked in full both times.
 - After an interruption, a change time is only taken for the program's own if it's within the span
   that was worked out for its renames.
+- Before a batch is queued, the file system has been synced, or a sync has been tried on each file
+  that the batch would destroy, unless that's empty.
 
 Only tested: recording the files when a batch is queued, noting the program's own times and that
-span, looking at every file in a deleted folder, and sparing newer files while a batch is undone.
+span, looking at every file in a deleted folder, sparing newer files while a batch is undone, and
+that the sync makes a later write through a map show.
 
 **3. A batch is never applied without those that it relies on.** Proved:
 - Unless an update is half done, a waiting batch can be canceled exactly when no waiting batch is
@@ -368,6 +371,7 @@ Only tested: noting what each deletion names, a file that's deleted by name insi
 an earlier version's batches, and telling an install's files from its folders.
 
 **10. An install leaves exactly the release.** Proved:
+- A release is only accepted if a file or a link was found in it.
 - When it's queued, each item of the release is recorded as added, as replacing what's there, or as
   staying, unless it's at or below a KEPT that exists. Nothing else is recorded but deletions.
 - It only fits at startup if each of those items will be added, or has something at its path. It
@@ -389,13 +393,25 @@ making just the changes that it asks for.
 
 **12. However superseding ends, exactly one of the two batches is waiting.** Proved:
 - `queue` saves the queue at most once. That save has the new batch waiting at the end, the one that
-  was waiting under its name canceled, and every other as it was. Without `--supersede`, it cancels
-  nothing.
+  was waiting under its name canceled, and every other as it was. Without `--supersede`, or with no
+  operations, it cancels nothing.
 - The save only begins once copying the new batch's files has succeeded. The old copies are only
   cleared away, and success reported, once the save has succeeded.
 
 Only tested: that the new batch is checked without the old one, that copying makes every copy and
 touches no other batch's, and what a kill or a full disk leaves.
+
+**13. A folder is never moved without the batches that changed it.** Rule 3's proofs cover the
+batches that a move is recorded as relying on. Finding those batches is only tested.
+
+**14. An install never removes another queue.** Proved: an install's look at PATH's tree fails if it
+finds a folder named .finish-updates that isn't a KEPT.
+
+Only tested: that it looks at the whole tree, a PATH inside a queue, and a queue that's made once
+the plan is saved.
+
+**15. A swapped release is never mixed.** Proved: DIR is only opened by the function that checks
+which folder it is. That those checks catch each swap is only tested.
 
 **The tests** include:
 - Random trees and queues against a plain model, which says what's accepted, which cancels are
@@ -413,6 +429,10 @@ touches no other batch's, and what a kill or a full disk leaves.
 - Superseding in random queues, against the plain model, and with a kill, a power cut, a full disk,
   an error or a second command at each simulated file operation. On a real disk, it's killed or told
   that the disk is full at each mkdir, link, rename, sync and removal.
+- Random queues in which batches stop fitting before a folder is moved, or that carry another queue
+  about, and installs over an inner update that was killed at each change.
+- A release that's swapped in four ways at each simulated file operation, and on a real disk.
+- Each way to destroy a mapped file, on ext4, with and without a later write.
 - On a real disk: repeated kills, a reinstall after a kill at each rename and sync, running
   programs, and links that lead out of the folder. A run of 100,000 each of replacements, moves and
   deletions took 24 s and 330 MB. Queuing a 1 GB release of 110,000 files and links took 5 s, or 2 s

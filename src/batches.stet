@@ -103,6 +103,8 @@ pub fn Queue.find_waiting(self, name: Str) -> BatchId? {
 
 // Returns all that a new batch relies on, given those whose work its check has seen.
 pub fn Queue.needs_of(self, work: Work, seen: [BatchId]) -> List<BatchId> {
+  claim every id in seen { result.has(id) }
+
   if not work.has_moves() { return seen }
   var earlier = List<Waiting>()
   for id, batch in @batches {

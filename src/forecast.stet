@@ -269,6 +269,10 @@ fn Forecast.survey(edit self, install: Install) -> Survey {
   kept = Set.of(install.kept)
   var pending: List<(Text, ItemId)> = [(install.path, first)]
   while pending.pop() is some((path, id)) {
+    invariant every done, item in survey {
+      if item.is_folder() and tree_paths.names_queue(done) { kept.has(done) }
+    }
+
     survey[path] = @items[id]
     if kept.has(path) { continue }
     if @items[id].kind is :mount { fail Problem.mounted.at(path) }
@@ -284,6 +288,8 @@ fn Forecast.survey(edit self, install: Install) -> Survey {
 
 // The forecast never lists FOLDER's own state folder, so any that's met is an inner FOLDER's.
 fn check_outside_queues(folder: Str) {
+  claim if succeeds { not tree_paths.names_queue(folder) }
+
   var above = folder
   while not above.is_empty() {
     if tree_paths.names_queue(above) { fail Problem.another_queue.at(above) }
