@@ -68,9 +68,10 @@ A batch is **blocked** if it no longer fits, if it would destroy a file that's n
 it was queued, if the system refuses one of its changes, or if it relies on a blocked batch. It's
 then undone, and the others go ahead.
 
-A batch that moves a folder **relies** on each earlier waiting batch that filled or freed a name in
-it, at any depth, even one that has stopped fitting. So after `install r2 next`, a batch of
-`delete-tree cur` and `move next cur` is only applied if the install is.
+A batch **relies** on an earlier waiting one if it looks at a name that the earlier one filled or
+freed. A batch that moves a folder also relies on each that filled or freed a name in it, at any
+depth, even one that has stopped fitting. So after `install r2 next`, a batch of `delete-tree cur`
+and `move next cur` is only applied if the install is.
 
 A batch is also blocked if what a `delete` or `delete-tree` names was a file or a link when it was
 queued, and is now a folder. Below a folder that was accepted for deletion, other new folders with
@@ -274,7 +275,7 @@ left to the tests:
   None covers what the disk or other programs do in between, or what a crash leaves.
 - **Reading and saving.** They start from the folders as the program has listed them, and the queue
   as it's in memory. That those listings are complete, and that the queue and the plan are saved at
-  the right moments and read back the same, isn't proved, apart from what rule 12 says.
+  the right moments and read back the same, isn't proved, apart from what rule 11 says.
 - **Joining the parts.** Most proofs are of one check or one step, and not that each command calls
   it with the right values.
 - **Good batches.** Nothing proves that a batch which fits is accepted and applied.
@@ -293,7 +294,7 @@ slot.
 
 Only tested: what each operation does to the forecast, and that the renames add up to that tree.
 
-**2. A newer file is never destroyed.** Proved:
+**2. A newer file is never destroyed, and a file's deletion never removes a folder.** Proved:
 - The plan only deletes or replaces a file whose inode, size and times are as some waiting batch
   recorded them. Its change time may differ if that's noted as set by the program's own rename.
 - The file is checked again just before it's lifted, and once more in its slot, there without its
@@ -302,10 +303,15 @@ Only tested: what each operation does to the forecast, and that the renames add 
   that was worked out for its renames.
 - Before a batch is queued, the file system has been synced, or a sync has been tried on each file
   that the batch would destroy, unless that's empty.
+- At startup, a deletion may only name a folder on the disk if it was recorded as naming one.
+- An item's checks, before it's lifted and in its slot, fail if it has changed between file and
+  folder.
 
 Only tested: recording the files when a batch is queued, noting the program's own times and that
 span, looking at every file in a deleted folder, sparing newer files while a batch is undone, and
-that the sync makes a later write through a map show.
+that the sync makes a later write through a map show. So are noting what each deletion names, a file
+that's deleted by name inside a deleted folder, an earlier version's batches, and telling an
+install's files from its folders.
 
 **3. A batch is never applied without those that it relies on.** Proved:
 - Unless an update is half done, a waiting batch can be canceled exactly when no waiting batch is
@@ -313,7 +319,8 @@ that the sync makes a later write through a map show.
 - A batch that looks up a name, or lists its folder, is noted as relying on the last batch that
   filled or freed that name.
 
-Only tested: that each operation looks at the right names.
+Only tested: that each operation looks at the right names, and finding the batches that changed
+what's in a moved folder.
 
 **4. The next start finishes an interrupted one.** Resuming is only tested. Proved:
 - When `finish` succeeds, no batch is waiting. It only goes on from lifting to placing, or from
@@ -362,15 +369,7 @@ can be read, that look agrees with it.
 Only tested: what it remembers, what it says when the state can't be read, and that files are only
 missing while an update is under way.
 
-**9. A deletion that was accepted for a file never removes a folder.** Proved:
-- At startup, a deletion may only name a folder on the disk if it was recorded as naming one.
-- An item's checks, before it's lifted and in its slot, fail if it has changed between file and
-  folder.
-
-Only tested: noting what each deletion names, a file that's deleted by name inside a deleted folder,
-an earlier version's batches, and telling an install's files from its folders.
-
-**10. An install leaves exactly the release.** Proved:
+**9. An install leaves exactly the release, and never a mix of two.** Proved:
 - A release is only accepted if a file or a link was found in it.
 - When it's queued, each item of the release is recorded as added, as replacing what's there, or as
   staying, unless it's at or below a KEPT that exists. Nothing else is recorded but deletions.
@@ -378,11 +377,12 @@ an earlier version's batches, and telling an install's files from its folders.
   only deletes what was recorded as deleted or replaced, with what's below that.
 - All that it leaves in PATH was recorded as staying and looks unchanged, or is at or below a KEPT,
   or is a folder above one.
+- DIR is only opened by the function that checks which folder it is.
 
-Only tested: comparing bytes and modes, telling that a file with several names is unchanged, and
-making the copies and the changes.
+Only tested: comparing bytes and modes, telling that a file with several names is unchanged, making
+the copies and the changes, and that those checks catch each swap of a release.
 
-**11. An install leaves KEPT paths alone.** Proved:
+**10. An install leaves KEPT paths alone.** Proved:
 - It never asks to delete anything at or below a KEPT, or a folder above one. Nor does it ask to add
   anything in place of a KEPT that exists.
 - A new install only passes its check if nothing above a KEPT was found to be a link, unless that's
@@ -391,7 +391,7 @@ making the copies and the changes.
 Only tested: that it adds nothing inside a KEPT folder that exists, telling what's a link, and
 making just the changes that it asks for.
 
-**12. However superseding ends, exactly one of the two batches is waiting.** Proved:
+**11. However superseding ends, exactly one of the two batches is waiting.** Proved:
 - `queue` saves the queue at most once. That save has the new batch waiting at the end, the one that
   was waiting under its name canceled, and every other as it was. Without `--supersede`, or with no
   operations, it cancels nothing.
@@ -401,17 +401,11 @@ making just the changes that it asks for.
 Only tested: that the new batch is checked without the old one, that copying makes every copy and
 touches no other batch's, and what a kill or a full disk leaves.
 
-**13. A folder is never moved without the batches that changed it.** Rule 3's proofs cover the
-batches that a move is recorded as relying on. Finding those batches is only tested.
-
-**14. An install never removes another queue.** Proved: an install's look at PATH's tree fails if it
+**12. An install never removes another queue.** Proved: an install's look at PATH's tree fails if it
 finds a folder named .finish-updates that isn't a KEPT.
 
 Only tested: that it looks at the whole tree, a PATH inside a queue, and a queue that's made once
 the plan is saved.
-
-**15. A swapped release is never mixed.** Proved: DIR is only opened by the function that checks
-which folder it is. That those checks catch each swap is only tested.
 
 **The tests** include:
 - Random trees and queues against a plain model, which says what's accepted, which cancels are

@@ -80,7 +80,7 @@ test "a move doesn't rely on a misfit that would only move or delete the same fo
   expect commands.finish("app")[1] == "applied switch"
 }
 
-// Saves the waiting batches as the version before rule 13 would have.
+// Saves the waiting batches as an earlier version would have, with no needs for a moved folder.
 fn save_as_earlier_version() {
   var opened = store.open("app") else panic("a batch was queued"), earlier = Queue()
   for batch in opened.saved.queue.batches {
