@@ -4,7 +4,7 @@
 //
 // Whether a slot is full says whether its step is done, so each function here can be interrupted
 // and called again. A deleted file is only removed from its slot, and never from its old path.
-part steps/planning, steps/carrying_out, steps/undoing, steps/renames, steps/recovery
+part steps/planning, steps/carrying_out, steps/checks, steps/undoing, steps/renames, steps/recovery
 
 import file_changes
 import io

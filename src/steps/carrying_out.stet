@@ -9,14 +9,12 @@ pub fn Steps.lift(self, root: io.Folder, edit own: OwnTimes) {
   // An item is checked just before it's lifted, and again in its slot. Only a move, which keeps the
   // file, may take a name without that check.
   claim before Steps.rename(_, _, step, from, _, _, _) {
-    last Steps.check_unchanged(step: step, path: from) returned _
+    last Steps.check_liftable(step: step, path: from) returned _
       or (step.fate is :moved and last has_both_names(step: step) returned true)
   }
 
   claim if succeeds {
-    every step in @lifts {
-      Steps.check_unchanged(step: step, path: step.slot) returned _
-    }
+    every step in @lifts { Steps.check_liftable(step: step, path: step.slot) returned _ }
   }
 
   deepest_first = @lifts.reversed()
@@ -29,7 +27,7 @@ pub fn Steps.lift(self, root: io.Folder, edit own: OwnTimes) {
   // A newer file or a mount may have arrived between a check and its rename. None can in a slot.
   mounts = Mounts.below(root)
   for step in @lifts {
-    attempt(step, () => @check_unchanged(root, step, step.slot, mounts, own))
+    attempt(step, () => @check_liftable(root, step, step.slot, mounts, own))
   }
 
   // From here on, an item has been placed if its slot is empty, or if it's under both names.
@@ -47,79 +45,13 @@ pub fn Steps.lift(self, root: io.Folder, edit own: OwnTimes) {
 
 fn Steps.take_in(self, root: io.Folder, step: Step, mounts: Mounts, edit own: OwnTimes) {
   if not root.exists(step.slot) {
-    @check_unchanged(root, step, step.place.path, mounts, own)
+    @check_liftable(root, step, step.place.path, mounts, own)
     @rename(root, step, step.place.path, step.slot, edit own)
   } else if step.fate is :moved {
     @drop_second_name(root, step, edit own)
   } else if has_both_names(root, step) {
     fail step.obstacle(:newer)
   }
-}
-
-// Checks that the step's item is at `path`, and that a deleted folder has only doomed files in it,
-// and no mount or unreviewed queue.
-fn Steps.check_unchanged(
-  self,
-  root: io.Folder,
-  step: Step,
-  path: Str,
-  mounts: Mounts,
-  own: OwnTimes,
-) {
-  claim if succeeds {
-    any stamp_at(_, at) returned some(now) {
-      at == path
-        and now.is_folder == step.stamp.is_folder
-        and (step.stamp.resembles(now) or (step.fate is :moved and step.stamp.inode == now.inode))
-        and (path != step.place.path or not @doomed.has(now.inode) or step.stamp.matches(now, own))
-    }
-  }
-
-  claim if succeeds {
-    every stamp_at(_, at) returned found {
-      at == path
-        or not (found is some(file)
-          and not file.is_folder
-          and not is_as_accepted(@doomed, file, own))
-    }
-  }
-
-  // A deleted folder is listed, and none of what's in it is in the table of mounts.
-  claim if succeeds and step.fate is :deleted and step.stamp.is_folder {
-    any io.Folder.walk(_, top, _, _) returned entries {
-      top == path and every entry in entries { not mounts.listed.has("{path}/{entry.name}") }
-    }
-  }
-
-  now = stamp_at(root, path) else fail step.obstacle(:missing)
-
-  // The change time only matters for a doomed file, before its rename hides it.
-  is_at_risk = @doomed.has(step.stamp.inode) and path == step.place.path
-  is_same = if is_at_risk { step.stamp.matches(now, own) } else { step.may_lift(now) }
-  if not is_same { fail step.obstacle(:newer) }
-  if step.fate is not :deleted or not now.is_folder { return }
-
-  // A mount or a queue here has come since the review, and the next one will judge it.
-  if @is_unreviewed_queue(step.place.path) { fail step.obstacle(:newer) }
-  for entry in root.walk(path, name => not mounts.listed.has("{path}/{name}")) {
-    below = "{path}/{entry.name}"
-    if mounts.has(below, entry.stat.kind, entry.stat.device) { fail step.obstacle(:newer) }
-    inner = stamp_at(root, below) else continue
-    if not may_destroy(@doomed, inner, own) { fail step.obstacle(:newer) }
-    if not inner.is_folder { continue }
-    folder = "{step.place.path}/{entry.name}"
-    if @named_files.has(folder) or @is_unreviewed_queue(folder) { fail step.obstacle(:newer) }
-  }
-}
-
-// A file that's only moved may be written to on its way, as a log is.
-fn Step.may_lift(self, now: Stamp) -> Bool {
-  @stamp.resembles(now)
-    or (@fate is :moved and @stamp.inode == now.inode and @stamp.is_folder == now.is_folder)
-}
-
-fn Steps.is_unreviewed_queue(self, folder: Str) -> Bool {
-  names_queue(folder) and not @deleted_queues.has(folder)
 }
 
 pub fn Steps.place(self, root: io.Folder, edit own: OwnTimes) {
