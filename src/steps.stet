@@ -34,10 +34,10 @@ pub data Steps {
   placements: List<Step> = [],
   doomed: Doomed = Map(),
 
-  // The doomed inodes that have several names. Renaming one sets the change time of them all. A
-  // moved file that an install leaves alone is here too, since its change time is also checked if
-  // the run is undone.
-  linked: Set<Int> = Set(),
+  // The files whose change times are noted at every rename, as they're checked again later. These
+  // are the doomed ones that have several names, since renaming one name sets the time of them all,
+  // and the moved ones that an install leaves alone, which are checked if the run is undone.
+  watched: Set<Int> = Set(),
 
   // The files that a batch deletes by name, but that have no step, as their folder is deleted too.
   named_files: Set<Text> = Set(),
@@ -48,7 +48,10 @@ pub data Steps {
   deleted_queues: Set<Text> = Set(),
 }
 
-pub Steps is Json { is_saved = true }
+pub Steps is Json {
+  is_saved = true
+  watched as "linked"
+}
 
 // Something in the folder that keeps a step from being taken.
 pub data Obstacle { batch: BatchId, problem: Problem, path: Text }

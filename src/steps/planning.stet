@@ -77,13 +77,7 @@ pub fn Steps.of(
   steps.named_files = Set.of(named_files)
   for lift in steps.lifts { _ = steps.named_files.swap_remove(lift.place.path) }
 
-  steps.linked = linked_inodes(items, steps.doomed)
-  for lift in steps.lifts {
-    if lift.fate is :moved and left_alone.inodes.has(lift.stamp.inode) {
-      _ = steps.linked.add(lift.stamp.inode)
-    }
-  }
-
+  steps.watched = watched_inodes(items, steps, left_alone)
   steps.lifts.sort_by_int(step => depth(step.place.path))
   steps.placements.sort_by_int(step => depth(step.place.path))
   steps
@@ -125,13 +119,24 @@ fn deleted_queues(items: [Item]) -> Set<Text> {
   }))
 }
 
-fn linked_inodes(items: [Item], doomed: Doomed) -> Set<Int> {
-  var seen = Set<Int>(), linked = Set<Int>()
-  for item in items {
-    if item.source is :found(_, stamp) and doomed.has(stamp.inode) and not seen.add(stamp.inode) {
-      _ = linked.add(stamp.inode)
+fn watched_inodes(items: [Item], steps: Steps, left_alone: LeftAlone) -> Set<Int> {
+  var watched = with_several_names(items, steps.doomed)
+  for lift in steps.lifts {
+    if lift.fate is :moved and left_alone.inodes.has(lift.stamp.inode) {
+      _ = watched.add(lift.stamp.inode)
     }
   }
 
-  linked
+  watched
+}
+
+fn with_several_names(items: [Item], doomed: Doomed) -> Set<Int> {
+  var met = Set<Int>(), met_again = Set<Int>()
+  for item in items {
+    if item.source is :found(_, stamp) and doomed.has(stamp.inode) and not met.add(stamp.inode) {
+      _ = met_again.add(stamp.inode)
+    }
+  }
+
+  met_again
 }

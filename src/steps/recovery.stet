@@ -12,29 +12,43 @@ pub fn Steps.recover_times(
   edit own: OwnTimes,
 ) {
   for step in @lifts + @placements {
-    if step.fate is not :added and not lifted.has(step.stamp.inode) { continue }
-    is_linked = @linked.has(step.stamp.inode)
-    is_held = root.exists(step.slot)
-    if not is_linked and not is_held and not step.may_be_destroyed() { continue }
-
-    // A held file's path is looked at for a second name, which a deletion never takes as its own.
-    if not is_linked and is_held and step.fate is :deleted { continue }
-    path = if is_held and is_linked { step.slot } else { step.place.path }
-    now = stamp_in_reach(root, path) else continue
-    folder = stamp_at(root, parent(step.slot)) else continue
-    latest = if is_held or is_linked {
-      FileTime.of(folder.changed.moment() + tick)
-    } else {
-      folder.changed
+    if step.fate is :added or lifted.has(step.stamp.inode) {
+      @recover_time(root, step, began, edit own)
     }
-
-    own.recover(step.stamp, now, earliest: began, latest)
   }
 }
 
+fn Steps.recover_time(self, root: io.Folder, step: Step, began: FileTime, edit own: OwnTimes) {
+  look = @look_for(step, is_in_slot: root.exists(step.slot)) else return
+  now = stamp_in_reach(root, look.path) else return
+  folder = stamp_at(root, parent(step.slot)) else return
+  latest = if look.may_lag { FileTime.of(folder.changed.moment() + tick) } else { folder.changed }
+  own.recover(step.stamp, now, earliest: began, latest)
+}
+
+// Where a step's file is judged. If its last rename may have been into the slot, its change time
+// may lag a tick behind that of the slot's folder.
+data Look { path: Str, may_lag: Bool }
+
 // ext4 sets a renamed file's time before that of the folder that it leaves, but up to a tick of the
-// kernel's clock after that of the one that it enters. A linked file's time is noted both ways.
+// kernel's clock after that of the one that it enters.
 const tick = 10ms
+
+// Returns none if nothing depends on the file's change time.
+fn Steps.look_for(self, step: Step, is_in_slot: Bool) -> Look? {
+  if @watched.has(step.stamp.inode) {
+    // It's judged wherever it is, and any of its names may have been renamed last.
+    Look { path: if is_in_slot { step.slot } else { step.place.path }, may_lag: true }
+  } else if is_in_slot and step.fate is not :deleted {
+    // It may have a second name at its path. A deletion never takes such a name as its own.
+    Look { path: step.place.path, may_lag: true }
+  } else if not is_in_slot and step.may_be_destroyed() {
+    // It has been placed or put back, where someone could have written to it.
+    Look { path: step.place.path, may_lag: false }
+  } else {
+    none
+  }
+}
 
 pub fn Steps.lifted_inodes(self, root: io.Folder) -> Set<Int> {
   Set.of(@lifts.filter(step => root.exists(step.slot)).map(step => step.stamp.inode))

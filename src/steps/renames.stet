@@ -12,13 +12,13 @@ fn Steps.rename(
   edit own: OwnTimes,
   durable: Bool = false,
 ) {
-  is_linked = @linked.has(step.stamp.inode)
-  if is_linked and stamp_in_reach(root, from) is some(now) and not step.stamp.matches(now, own) {
+  is_watched = @watched.has(step.stamp.inode)
+  if is_watched and stamp_in_reach(root, from) is some(now) and not step.stamp.matches(now, own) {
     _ = own.rewritten.add(now.inode)
   }
 
   root.rename_new(from, to, durable)
-  is_exposed = is_linked or (step.may_be_destroyed() and to == step.place.path)
+  is_exposed = is_watched or (step.may_be_destroyed() and to == step.place.path)
   if is_exposed and stamp_in_reach(root, to) is some(now) { own.note(step.stamp, now) }
 }
 
