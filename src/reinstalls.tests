@@ -55,7 +55,7 @@ test "a file that was only put back is deleted, wherever the start is killed" {
     queue("links", "add v3 n")
   }
 
-  kept = if holds("m", "A") { "A" } else { "3" }
+  moved = if holds("m", "A") { "A" } else { "3" }
   queue("remove", "delete a; replace v2 b")
   queue_refused()
   changes = each(0..=140)
@@ -63,7 +63,7 @@ test "a file that was only put back is deleted, wherever the start is killed" {
   if changes == 140 { expect has_ended }
   _ = start_until_killed(each(0, 7, 9))
   expect commands.finish("app") == ["applied links", "applied remove", refused]
-  expect tree() == "b=2 d/ d/e/ d/e/y=Y d/x=X n={kept}"
+  expect tree() == "b=2 d/ d/e/ d/e/y=Y d/x=X n={moved}"
 }
 
 test "a file that's rewritten after another of its names was renamed is never deleted" {

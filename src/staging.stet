@@ -5,7 +5,7 @@ import ./forecast { BatchId }
 import ./operations { Operation }
 import ./releases { Entry }
 import ./sources { Sources }
-import ./store { batch_folder, is_own, staged_path }
+import ./store { batch_folder, is_own, link_folder, new_link_path, staged_path }
 
 // The copies are durable when this returns. An operation's copy is numbered by its position, and
 // `installed` has those that the batch's installs need, by their own numbers.
@@ -72,21 +72,14 @@ fn make_folder(root: io.Folder, path: Str, source_mode: Int) {
   file_details.set_metadata(root, path, mode: (source_mode & 0o777) | 0o700)
 }
 
-// A link can only be made where its target stays inside the folder. So it's made a level down for
-// each `..`, and then renamed.
 fn make_link(root: io.Folder, batch: BatchId, number: Size, target: Str) {
   claim before io.Folder.rename_new(_, from, to, _, _) { is_own(from) and is_own(to) }
 
-  var folder = "{batch_folder(batch)}/links"
-  for name in target.split('/') {
-    invariant is_own(folder)
-
-    if name == ".." { folder += "/down" }
-  }
-
+  folder = link_folder(batch, target)
+  link = new_link_path(folder)
   root.make_folders(folder, durable: false)
-  file_details.make_symlink_below(root, "{folder}/link", target)
-  root.rename_new("{folder}/link", staged_path(batch, number), durable: false)
+  file_details.make_symlink_below(root, link, target)
+  root.rename_new(link, staged_path(batch, number), durable: false)
 }
 
 fn copy_in(source: io.File, root: io.Folder, path: Str, keeps_time: Bool = false) {

@@ -9,7 +9,7 @@ import ./forecast { BatchId }
 import ./review { review }
 import ./stamps { OwnTimes, stamp_at }
 import ./steps { Obstacle, Steps, Stranded }
-import ./store { Phase, Saved, Store, kept_path, run_folder }
+import ./store { Phase, Saved, Store, run_folder, set_aside_path, steps_path }
 import ./tree_paths { parent, quoted }
 
 pub fn finish(edit opened: Store) {
@@ -115,8 +115,8 @@ fn advance(edit opened: Store) -> Phase {
     }
     :restoring => {
       for step in load_steps(opened).restore(opened.root, edit opened.saved.own_times) {
-        note =
-          "the old {quoted(step.place.path)} couldn't go back, and is now {kept_path(step.slot)}"
+        aside = set_aside_path(step.slot)
+        note = "the old {quoted(step.place.path)} couldn't go back, and is now {aside}"
         add_note(edit opened.saved, step.place.batch, note)
       }
 
@@ -137,9 +137,9 @@ claim every phase: Phase {
 
 fn describe(root: io.Folder, stranded: Stranded) -> Text {
   path = stranded.step.place.path
-  kept = kept_path(stranded.step.slot)
-  outcome = if root.exists(kept) {
-    "now {kept}"
+  aside = set_aside_path(stranded.step.slot)
+  outcome = if root.exists(aside) {
+    "now {aside}"
   } else if stranded.folder == parent(path) {
     "left as it is"
   } else {
@@ -196,8 +196,6 @@ fn prepare_run(edit opened: Store) {
   opened.root.make_folders(run_folder(opened.saved.run))
   opened.root.save(steps_path(opened.saved.run), json.encode(planned))
 }
-
-fn steps_path(run: Int) -> Text { "{run_folder(run)}/steps.json" }
 
 fn load_steps(opened: Store) -> Steps {
   path = steps_path(opened.saved.run)

@@ -167,7 +167,7 @@ test "losing the saved state doesn't lose the files that a run is holding" {
   expect io.read_text("app/.finish-updates/run-1/0") == "A"
 }
 
-test "losing the saved state doesn't let a kept file's name be used again" {
+test "losing the saved state doesn't let a set-aside file's name be used again" {
   queue("update", "replace v2 a")
   interrupt_after(:lifting)
   io.save("app/a", "newer")
@@ -249,7 +249,7 @@ test "a folder that can't be read blocks only the batches that look in it" {
     == ["blocked inside: d/e can't be changed: permission denied", "applied beside"]
 }
 
-test "a newer file that was taken back by mistake, just before a kill, is returned or kept" {
+test "a newer file that was taken back by mistake, just before a kill, is returned or set aside" {
   queue("install", "add v2 c; add v2 d/e/z")
   file_details.chmod("app/d/e", 0o555)
   expect interrupt_after(:placing) fails Obstacle { problem: :denied, .. }
@@ -323,7 +323,7 @@ test "a move whose file was set aside doesn't take the one that was left in its 
 
 // Returns the path where a note of the result says that something is.
 fn noted_path(note: Str) -> Text {
-  if note.cut_text(" is now ").1 is some(kept) { return kept }
+  if note.cut_text(" is now ").1 is some(aside) { return aside }
   path = note.trim().cut(' ').0
   folder = note.cut_text(" went back to ").1 else return path
   "{folder}/{path.cut_last('/').1 else panic("it was in a moved folder")}"

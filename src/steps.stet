@@ -17,7 +17,7 @@ import ./mounts { Mounts }
 import ./plan { Change, Place, shorten }
 import ./refusals { Problem, problem_of }
 import ./stamps { Doomed, OwnTimes, Stamp, is_as_accepted, may_destroy, stamp_at }
-import ./store { kept_path, run_folder, staged_path }
+import ./store { second_name_path, set_aside_path, slot_path, staged_path, unused_path }
 import ./tree_paths { depth, names_queue, parent, state_folder }
 
 pub type Fate = deleted | moved | added

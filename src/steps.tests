@@ -3,6 +3,7 @@ import system { FakeDisk }
 import ./disks
 import ./forecast { Forecast }
 import ./operations { parse }
+import ./store { run_folder }
 
 fn sample_disk() -> FakeDisk {
   var disk = FakeDisk.new()

@@ -1,5 +1,14 @@
 // The program's own files. They're inside the folder that's updated, so that a rename can reach
-// them.
+// them. This module spells all of their names:
+//
+//   state.json        the queue, and the phase of any update that's under way
+//   batch-B/N         a copy that batch B adds
+//   batch-B/links/    where its links are made
+//   run-R/steps.json  the renames of run R
+//   run-R/N           a slot, which holds an item that run R has taken from its path
+//   SLOT.N            a second name that a power cut left of a slot's item
+//   SLOT.unused       the copy of a folder that someone else made first
+//   kept-…            an item that was set aside, which has nothing to do with an install's KEPT
 import file_details
 import io
 import json { Json }
@@ -135,7 +144,7 @@ pub fn Store.save(edit self) {
 // Removes the files that the saved state no longer needs. What can't be removed only wastes space,
 // so it gets a warning, and is tried again the next time.
 pub fn Store.sweep(self) {
-  // In any other phase, a run's folder may have the only copy of a file that's to be kept.
+  // In any other phase, a run's folder may have the only copy of a file that mustn't be lost.
   proved require @saved.phase is :idle
 
   claim before io.Folder.remove_tree(_, path, _) { is_own(path) }
@@ -178,10 +187,35 @@ pub fn batch_folder(batch: BatchId) -> Text { "{state_folder}/batch-{batch}" }
 
 pub fn staged_path(batch: BatchId, number: Size) -> Text { "{batch_folder(batch)}/{number}" }
 
+// Where a link to `target` is made, before it's renamed to its staged path. A link can only be made
+// where its target stays inside the folder, so this is a level down for each `..`.
+pub fn link_folder(batch: BatchId, target: Str) -> Text {
+  claim is_own(result)
+
+  var folder = "{batch_folder(batch)}/links"
+  for name in target.split('/') {
+    invariant is_own(folder)
+
+    if name == ".." { folder += "/down" }
+  }
+
+  folder
+}
+
+pub fn new_link_path(folder: Str) -> Text { "{folder}/link" }
+
 // This folder holds one attempt's steps, and the files that it has taken from their paths.
 pub fn run_folder(run: Int) -> Text { "{state_folder}/run-{run}" }
 
-// Where the item in a run's slot is set aside. `sweep` leaves such a name alone.
-pub fn kept_path(slot: Str) -> Text {
+pub fn steps_path(run: Int) -> Text { "{run_folder(run)}/steps.json" }
+
+pub fn slot_path(run: Int, number: Int) -> Text { "{run_folder(run)}/{number}" }
+
+pub fn second_name_path(slot: Str, number: Int) -> Text { "{slot}.{number}" }
+
+pub fn unused_path(slot: Str) -> Text { "{slot}.unused" }
+
+// Where a slot's item is set aside. `sweep` leaves such a name alone.
+pub fn set_aside_path(slot: Str) -> Text {
   "{state_folder}/kept-{last_name(parent(slot))}-{last_name(slot)}"
 }

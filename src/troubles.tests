@@ -173,7 +173,7 @@ test "no file is lost or left behind, whatever others change between starts" (se
   var found = read_tree(with_own_files: true)
   found.retain((path, _) => {
     not path.starts_with(".")
-      or result.any(line => line.cut_text(" is now ").1 is some(kept) and is_within(path, kept))
+      or result.any(line => line.cut_text(" is now ").1 is some(aside) and is_within(path, aside))
   })
 
   expect files_of(found).has_all(owed.difference(removed))

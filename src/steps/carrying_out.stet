@@ -84,7 +84,7 @@ pub fn Steps.place(self, root: io.Folder, edit own: OwnTimes) {
 // Empties the slot of a folder that has a stand-in, so that its step counts as done.
 fn Steps.give_way(self, root: io.Folder, step: Step, kept: Kept, edit own: OwnTimes) {
   if has_stand_in(root, step, kept) and root.exists(step.slot) {
-    @rename(root, step, step.slot, "{step.slot}.unused", edit own)
+    @rename(root, step, step.slot, unused_path(step.slot), edit own)
   }
 }
 

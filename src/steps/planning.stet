@@ -44,14 +44,14 @@ pub fn Steps.of(
   for index, change in changes {
     invariant every lift in steps.lifts {
       steps.lifts.count(other => other.slot == lift.slot) == 1
-        and any number in 0..index { lift.slot == "{run_folder(run)}/{number}" }
+        and any number in 0..index { lift.slot == slot_path(run, number) }
     }
 
     invariant every done in changes[..index] { steps.has_steps_for(done) }
     invariant steps.lifts.size == changes[..index].count(done => done is not :add(_, _))
     invariant steps.placements.size == changes[..index].count(done => done is not :delete(_, _))
 
-    slot = "{run_folder(run)}/{index}"
+    slot = slot_path(run, index)
     match change {
       :delete(stamp, from) => steps.lifts.push(Step { fate: :deleted, place: from, slot, stamp })
       :move(stamp, from, to) => {

@@ -40,8 +40,8 @@ fn Steps.put_out(self, root: io.Folder, step: Step, edit own: OwnTimes) {
 fn Steps.drop_second_name(self, root: io.Folder, step: Step, edit own: OwnTimes) {
   if own.rewritten.has(step.stamp.inode) or not has_both_names(root, step) { return }
   var number = 0
-  while root.exists("{step.slot}.{number}") { number += 1 }
-  @rename(root, step, step.place.path, "{step.slot}.{number}", edit own)
+  while root.exists(second_name_path(step.slot, number)) { number += 1 }
+  @rename(root, step, step.place.path, second_name_path(step.slot, number), edit own)
 }
 
 // On some disks, a power cut during a rename between folders leaves the item under both names. So

@@ -25,7 +25,7 @@ pub fn Steps.unplace(self, root: io.Folder, edit own: OwnTimes) -> List<Stranded
   for step in @placements {
     origin = origins.get(step.slot)
     if not root.exists(step.slot) {
-      if has_stand_in(root, step, kept) and not root.exists(kept_path(step.slot)) { continue }
+      if has_stand_in(root, step, kept) and not root.exists(set_aside_path(step.slot)) { continue }
       folder = old_path(parent(step.place.path), going_back)
       stranded.push(Stranded { step, batch: origin?.batch else step.place.batch, folder })
     } else if origin is some(place) {
@@ -92,21 +92,21 @@ pub fn Steps.restore(self, root: io.Folder, edit own: OwnTimes) -> List<Step> {
   }
 
   root.sync(state_folder)  // An interrupted call may have set something aside.
-  @lifts.filter(step => root.exists(kept_path(step.slot)))
+  @lifts.filter(step => root.exists(set_aside_path(step.slot)))
 }
 
 fn Steps.put_back(self, root: io.Folder, step: Step, edit own: OwnTimes) {
   // The slot is swept away later, so it mustn't be left with a file's only name.
   claim if succeeds {
     Steps.put_out(step: step) returned _
-      or io.Folder.rename_new(from: step.slot, to: kept_path(step.slot)) returned _
-      or is_one_file(_, step.slot, kept_path(step.slot)) returned true
+      or io.Folder.rename_new(from: step.slot, to: set_aside_path(step.slot)) returned _
+      or is_one_file(_, step.slot, set_aside_path(step.slot)) returned true
   }
 
   attempt(step, () => @put_out(root, step, edit own)) catch Obstacle(_) {
-    kept = kept_path(step.slot)
-    if not is_one_file(root, step.slot, kept) {
-      @rename(root, step, step.slot, kept, edit own, durable: true)
+    aside = set_aside_path(step.slot)
+    if not is_one_file(root, step.slot, aside) {
+      @rename(root, step, step.slot, aside, edit own, durable: true)
     }
   }
 }
