@@ -7,7 +7,7 @@ import sha256 { Sha256 }
 import ./forecast { FoundFile, Survey }
 import ./installs { Verdicts }
 import ./refusals { problem_of }
-import ./stamps { OwnTimes, stamp_at }
+import ./stamps { ExcusedTimes, OwnTimes, stamp_at }
 
 pub data Fingerprint { mode: Int, digest: Text }
 
@@ -28,31 +28,32 @@ pub fn record(root: io.Folder, verdicts: Verdicts, survey: Survey, edit recorded
   }
 }
 
-// Adds the change times of the left-alone files that still have their fingerprints. The result is
-// only for judging those, and mustn't decide what may be destroyed.
+// Excuses the program's own change times, and those of the left-alone files that still have their
+// fingerprints.
 pub fn excuse(
   root: io.Folder,
   verdicts: Verdicts,
   survey: Survey,
   recorded: Fingerprints,
-  take times: OwnTimes,
-) -> OwnTimes {
+  own: OwnTimes,
+) -> ExcusedTimes {
+  var excused = ExcusedTimes { by_inode: own.by_inode }
   for path, verdict in verdicts {
     :same(some(known)) = verdict else continue
     fingerprint = recorded.get(known.inode) else continue
     file = found_at(survey, path) else continue
     if known.resembles(file.stamp)
-        and not known.matches(file.stamp, times)
+        and not known.is_unchanged(file.stamp, excused)
         and fingerprint_of(root, file.path) == fingerprint {
-      times.by_inode[known.inode] = file.stamp.changed
+      excused.by_inode[known.inode] = file.stamp.changed
     }
   }
 
-  times
+  excused
 }
 
 fn found_at(survey: Survey, path: Str) -> FoundFile? {
-  if survey.get(path)?.source is some(:found(on_disk, stamp)) {
+  if survey.get(path)?.origin is some(:found(on_disk, stamp)) {
     FoundFile { path: on_disk, stamp }
   } else {
     none

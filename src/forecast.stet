@@ -19,13 +19,13 @@ pub data Spot { folder: ItemId, name: Text }
 // A link, a pipe or a device counts as a file.
 pub type Kind = file | folder | mount
 
-// `number` says which of the batch's staged copies an added item is.
-pub type Source = found(path: Text, stamp: Stamp) | added(batch: BatchId, number: Size)
+// Where an item comes from: the disk, or the staged copy that has this number in a batch.
+pub type Origin = found(path: Text, stamp: Stamp) | added(batch: BatchId, number: Size)
 
 // A file or a folder, wherever the batches take it.
 pub data Item {
   kind: Kind,
-  source: Source,
+  origin: Origin,
   start: Spot? = none,        // where it is on the disk, or none if it's added
   spot: Spot? = none,         // where it will be, or none if it's deleted
   taken_by: BatchId? = none,  // the last batch that took it from its start
@@ -80,7 +80,7 @@ pub type Forecast {
   claim every method except [apply, commit, revert, set_spot] { continues_trial(old self, self) }
 
 pub spec fn Item.deleted_file(self) -> FoundFile? {
-  :found(path, stamp) = @source else return none
+  :found(path, stamp) = @origin else return none
   is_deleted = @start is not none and @spot is none
   if is_deleted and not stamp.is_folder { FoundFile { path, stamp } } else { none }
 }
@@ -112,7 +112,7 @@ spec fn continues_trial(was: Forecast, now: Forecast) -> Bool {
 
 pub fn Forecast.new(root: io.Folder) -> Forecast {
   metadata = file_details.metadata_of(root)
-  top_item = Item { kind: :folder, source: :found("", Stamp.of(metadata)) }
+  top_item = Item { kind: :folder, origin: :found("", Stamp.of(metadata)) }
   Forecast { root, mounts: Mounts.below(root), items: [top_item] }
 }
 
@@ -217,15 +217,15 @@ fn Forecast.perform(
   operation: Operation,
   edits_for: fn(Size, Install, Survey) -> Edits fails Refusal | io.Error,
 ) {
-  source = Source.added(batch, index)
+  origin = Origin.added(batch, index)
   match operation {
-    :add(_, path) => @add(path, :file, source)
-    :make_folder(path) => @add(path, :folder, source)
+    :add(_, path) => @add(path, :file, origin)
+    :make_folder(path) => @add(path, :folder, origin)
     :replace(_, path) => {
       id = @find(path)
       if @items[id].kind is :folder { fail Problem.is_folder.at(path) }
       @delete_tree(id, index)
-      @add(path, :file, source)
+      @add(path, :file, origin)
     }
     :move(from, to) => {
       id = @find(from)
@@ -308,16 +308,16 @@ fn Forecast.make_edits(edit self, batch: BatchId, index: Size, edits: Edits) {
   }
 }
 
-fn Forecast.add(edit self, path: Str, kind: Kind, source: Source) {
+fn Forecast.add(edit self, path: Str, kind: Kind, origin: Origin) {
   proved require kind is not :mount
 
   spot = @free_spot(path)
-  @items.push(Item { kind, source })
+  @items.push(Item { kind, origin })
   @relocate(@items.size - 1, spot)
 }
 
 fn Forecast.delete_tree(edit self, first: ItemId, operation: Size) {
-  if @items[first].source is :found(path, stamp) {
+  if @items[first].origin is :found(path, stamp) {
     edit footprint = @trial.footprint
     if stamp.is_folder {
       footprint.named_folders[operation] = FoundFile { path, stamp }
@@ -329,7 +329,7 @@ fn Forecast.delete_tree(edit self, first: ItemId, operation: Size) {
   var pending: List<ItemId> = [first]
   while pending.pop() is some(id) {
     pending.append(@children(id))
-    if @items[id].source is :found(path, stamp) {
+    if @items[id].origin is :found(path, stamp) {
       if @items[id].kind is :mount { fail Problem.mounted.at(path) }
       if not stamp.is_folder { @trial.footprint.destroyed.push(FoundFile { path, stamp }) }
     }
@@ -349,7 +349,7 @@ fn Forecast.relocate(edit self, id: ItemId, spot: Spot?) {
 }
 
 spec fn Forecast.is_mount(self, id: ItemId) -> Bool {
-  id != top and @items.get(id) is some(item) and item.kind is :mount and item.source is :found(_, _)
+  id != top and @items.get(id) is some(item) and item.kind is :mount and item.origin is :found(_, _)
 }
 
 // A file on the disk is only deleted once the footprint has it.
@@ -454,7 +454,7 @@ fn Forecast.read_folder(self, folder: ItemId) -> List<(Text, Item)> {
     every (_, item) in result { item.spot == item.start }
   }
 
-  :found(folder_path, _) = @items[folder].source else return []
+  :found(folder_path, _) = @items[folder].origin else return []
   @root.list_names(folder_path).filter_map(name => {
     path = tree_paths.join(folder_path, name)
     if path == tree_paths.state_folder { return none }
@@ -466,7 +466,7 @@ fn Forecast.read_folder(self, folder: ItemId) -> List<(Text, Item)> {
     }
 
     spot = Spot { folder, name }
-    some((copy name, Item { kind, source: :found(path, Stamp.of(metadata)), start: spot, spot }))
+    some((copy name, Item { kind, origin: :found(path, Stamp.of(metadata)), start: spot, spot }))
   }) catch e {
     problem = problem_of(e.reason) else fail e
     fail problem.at(folder_path)

@@ -4,7 +4,7 @@ import ./forecast { Addition, Edits, Item, Survey }
 import ./kept_paths { Kept, is_below }
 import ./refusals { Problem }
 import ./releases { Entry, Release }
-import ./stamps { OwnTimes, Stamp }
+import ./stamps { ExcusedTimes, Stamp }
 import ./tree_paths { parent }
 
 // What a path held. Anything that an earlier batch or line adds is `staged`.
@@ -119,7 +119,12 @@ pub fn Verdict.addition(self) -> Addition? {
 
 // Returns the edits that turn the tree into the release, unless it no longer fits the verdicts.
 // Whether the files that they destroy are newer is for the review to say, as with any operation.
-pub fn edits_for(verdicts: Verdicts, survey: Survey, kept_paths: [Text], own: OwnTimes) -> Edits {
+pub fn edits_for(
+  verdicts: Verdicts,
+  survey: Survey,
+  kept_paths: [Text],
+  excused: ExcusedTimes,
+) -> Edits {
   // Nothing at or below a kept path is deleted, and no folder above one, whatever was saved.
   claim if succeeds {
     every path in result.deletions {
@@ -140,7 +145,7 @@ pub fn edits_for(verdicts: Verdicts, survey: Survey, kept_paths: [Text], own: Ow
   claim if succeeds {
     every path, item in survey {
       is_going(result.deletions, path)
-        or is_as_compared(item, verdicts.get(path), own)
+        or is_as_compared(item, verdicts.get(path), excused)
         or any kept in kept_paths {
           path == kept or is_below(path, kept) or (item.kind is :folder and is_below(kept, path))
         }
@@ -161,7 +166,7 @@ pub fn edits_for(verdicts: Verdicts, survey: Survey, kept_paths: [Text], own: Ow
     }
   }
 
-  deletions = deletions_for(verdicts, survey, Kept(kept_paths), own)
+  deletions = deletions_for(verdicts, survey, Kept(kept_paths), excused)
   Edits { deletions, additions: additions_for(verdicts, survey) }
 }
 
@@ -182,20 +187,25 @@ spec fn is_supplied(verdict: Verdict, is_there: Bool, added: Addition?) -> Bool 
   }
 }
 
-spec fn is_as_compared(item: Item, verdict: Verdict?, own: OwnTimes) -> Bool {
+spec fn is_as_compared(item: Item, verdict: Verdict?, excused: ExcusedTimes) -> Bool {
   match verdict {
     some(:stays) => item.kind is :folder
-    some(:same(none)) => item.source is :added(_, _)
-    some(:same(some(known))) => item.source is :found(_, now) and known.matches(now, own)
+    some(:same(none)) => item.origin is :added(_, _)
+    some(:same(some(known))) => item.origin is :found(_, now) and known.is_unchanged(now, excused)
     else => false
   }
 }
 
-fn deletions_for(verdicts: Verdicts, survey: Survey, kept: Kept, own: OwnTimes) -> List<Text> {
+fn deletions_for(
+  verdicts: Verdicts,
+  survey: Survey,
+  kept: Kept,
+  excused: ExcusedTimes,
+) -> List<Text> {
   claim if succeeds {
     every path, item in survey {
       is_going(result, path)
-        or is_as_compared(item, verdicts.get(path), own)
+        or is_as_compared(item, verdicts.get(path), excused)
         or (kept.spares(path, item.kind is :folder)
           and verdicts.get(path) is not some(:replace(_, _)))
     }
@@ -210,7 +220,7 @@ fn deletions_for(verdicts: Verdicts, survey: Survey, kept: Kept, own: OwnTimes) 
       _ = going.add(path)
     } else if kept.spares(path, item.is_folder()) {
       check_not_in_way(path, verdicts.get(path), kept)
-    } else if must_go(path, item, verdicts.get(path), own) {
+    } else if must_go(path, item, verdicts.get(path), excused) {
       _ = going.add(path)
       deletions.push(path)
     }
@@ -231,14 +241,14 @@ fn check_not_in_way(path: Str, verdict: Verdict?, kept: Kept) {
 }
 
 // Judges any other item in a folder that stays, and fails if the verdict wasn't given for it.
-fn must_go(path: Str, item: Item, verdict: Verdict?, own: OwnTimes) -> Bool {
+fn must_go(path: Str, item: Item, verdict: Verdict?, excused: ExcusedTimes) -> Bool {
   match verdict {
-    some(:same(stamp)) if is_unchanged(stamp, item, own) => false
+    some(:same(stamp)) if is_unchanged(stamp, item, excused) => false
     some(:stays) if item.is_folder() => false
     some(:replace(was, _)) | some(:delete(was)) if was == occupant_of(item) => true
     some(:add(_)) => fail Problem.taken.at(path)
     else =>
-      fail Problem.newer.at(if item.source is :found(on_disk, _) { on_disk[..] } else { path })
+      fail Problem.newer.at(if item.origin is :found(on_disk, _) { on_disk[..] } else { path })
   }
 }
 
@@ -263,15 +273,15 @@ fn additions_for(verdicts: Verdicts, survey: Survey) -> Map<Text, Addition> {
   additions
 }
 
-fn is_unchanged(known: Stamp?, item: Item, own: OwnTimes) -> Bool {
+fn is_unchanged(known: Stamp?, item: Item, excused: ExcusedTimes) -> Bool {
   now = stamp_of(item) else return known is none
-  known is some(stamp) and stamp.matches(now, own)
+  known is some(stamp) and stamp.is_unchanged(now, excused)
 }
 
 fn stamp_of(item: Item) -> Stamp? {
-  if item.source is :found(_, stamp) { stamp } else { none }
+  if item.origin is :found(_, stamp) { stamp } else { none }
 }
 
 fn occupant_of(item: Item) -> Occupant {
-  if item.source is :added(_, _) { :staged } else if item.is_folder() { :folder } else { :file }
+  if item.origin is :added(_, _) { :staged } else if item.is_folder() { :folder } else { :file }
 }

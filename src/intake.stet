@@ -8,7 +8,7 @@ import ./kept_paths { is_below }
 import ./operations { Install, Operation }
 import ./releases { Entry }
 import ./sources { Sources }
-import ./stamps { OwnTimes }
+import ./stamps { ExcusedTimes }
 import ./store { staged_path }
 
 pub type Intake {
@@ -57,13 +57,13 @@ pub fn Intake.compare(
   }
 
   fingerprints.record(@root, verdicts, survey, edit @fingerprints)
-  edits = installs.edits_for(verdicts, survey, install.kept, OwnTimes {})
+  edits = installs.edits_for(verdicts, survey, install.kept, ExcusedTimes {})
   @verdicts[index] = verdicts
   edits
 }
 
 fn Intake.is_same(self, edit sources: Sources, release: io.Folder, path: Str, item: Item) -> Bool {
-  match item.source {
+  match item.origin {
     :found(on_disk, _) => releases.is_same(release, path, @root, on_disk)
     :added(batch, number) if batch != @batch =>
       releases.is_same(release, path, @root, staged_path(batch, number))
@@ -81,7 +81,7 @@ fn Intake.is_same(self, edit sources: Sources, release: io.Folder, path: Str, it
 }
 
 fn Intake.is_link(self, item: Item) -> Bool {
-  match item.source {
+  match item.origin {
     :found(path, _) => is_link_at(@root, path)
     :added(batch, number) if batch != @batch => is_link_at(@root, staged_path(batch, number))
     :added(_, number) => @copies.get(number)?.content is some(:link(_))  // Only installs add links.

@@ -82,12 +82,12 @@ spec fn spot_after(items: [Item], changed: [ItemId], id: ItemId) -> Spot? {
 spec fn carries_out(change: Change, items: [Item], id: ItemId) -> Bool {
   item = items.get(id) else return false
   match change {
-    :delete(stamp, from) => item.source == :found(from.path, stamp) and item.spot is none
-    :move(stamp, from, to) => item.source == :found(from.path, stamp)
+    :delete(stamp, from) => item.origin == :found(from.path, stamp) and item.spot is none
+    :move(stamp, from, to) => item.origin == :found(from.path, stamp)
       and item.spot is not none
       and ends_at(items, id, to.path)
     :add(staged, to) =>
-      item.source == :added(staged.batch, staged.number) and ends_at(items, id, to.path)
+      item.origin == :added(staged.batch, staged.number) and ends_at(items, id, to.path)
   }
 }
 
@@ -112,7 +112,7 @@ fn change_for(items: [Item], id: ItemId) -> Change {
   claim carries_out(result, items, id)
 
   item = items[id]
-  match item.source {
+  match item.origin {
     :added(batch, number) => {
       :add(Staged { batch, number, is_folder: item.kind is :folder }, destination(items, id))
     }

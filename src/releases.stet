@@ -73,16 +73,16 @@ fn is_allowed_target(target: Str, max_climbs: Int) -> Bool {
 }
 
 // Whether a release's file or link is the same as what's at `path`, which may be anything.
-pub fn is_same(sources: io.Folder, source: Str, folder: io.Folder, path: Str) -> Bool {
-  wanted = file_details.metadata_in(sources, source) else fail sources.error(source, :missing)
+pub fn is_same(release: io.Folder, source: Str, folder: io.Folder, path: Str) -> Bool {
+  wanted = file_details.metadata_in(release, source) else fail release.error(source, :missing)
   present = file_details.metadata_in(folder, path) else return false
   if wanted.kind != present.kind { return false }
   if wanted.kind is :link {
-    return file_details.link_target_in(sources, source) == file_details.link_target_in(folder, path)
+    return file_details.link_target_in(release, source) == file_details.link_target_in(folder, path)
   }
 
   if wanted.size != present.size or (wanted.mode & 0o777) != (present.mode & 0o777) { return false }
-  original = sources.open(source)
+  original = release.open(source)
 
   // A file that can't be read can still be replaced.
   installed = folder.open(path) catch io.Error { reason: :denied, .. } { return false }

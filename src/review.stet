@@ -79,8 +79,8 @@ pub fn review(root: io.Folder, queue: Queue, own: OwnTimes, not_undone: [BatchId
       work.operations,
       (index, install, survey) => {
         verdicts = work.verdicts[index]
-        times = fingerprints.excuse(root, verdicts, survey, work.fingerprints, own)
-        installs.edits_for(verdicts, survey, install.kept, times)
+        excused = fingerprints.excuse(root, verdicts, survey, work.fingerprints, own)
+        installs.edits_for(verdicts, survey, install.kept, excused)
       },
       footprint => {
         check_needs(queue, work.seen else batch.needs, footprint)

@@ -7,7 +7,7 @@ import unix { FileInfo }
 // A new folder often gets the inode of the one that it replaces, but not its time of creation.
 data Identity { device: Int, inode: Int, created: Int? }
 
-pub type Sources { dir: Path, known: Map<Text, Identity> = Map() }
+pub type Sources { dir: Path, pinned: Map<Text, Identity> = Map() }
 
 pub fn Sources.new(take dir: Path) -> Sources { Sources { dir } }
 
@@ -54,25 +54,20 @@ pub fn Sources.reach<T: Owned>(
 }
 
 fn Sources.check_same(edit self, folder: io.Folder, path: Str) {
-  if not @is_same(path, identity_of(folder)) { fail folder.error("", :changed) }
+  now = identity_of(folder)
+  if @pin(path, now) != now { fail folder.error("", :changed) }
 }
 
 // A folder that can only be searched is looked at by its path, before and after it's passed.
 fn Sources.check_closed(edit self, path: Str) {
   dir = io.Folder.open_to_read(@dir)
   metadata = file_details.metadata_in(dir, path) else fail dir.error(path, :missing)
-  if not @is_same(path, Identity {
-    device: metadata.device,
-    inode: metadata.inode,
-    created: none,
-  }) {
-    fail dir.error(path, :changed)
-  }
+  now = Identity { device: metadata.device, inode: metadata.inode, created: none }
+  if @pin(path, now) != now { fail dir.error(path, :changed) }
 }
 
-fn Sources.is_same(edit self, path: Str, now: Identity) -> Bool {
-  @known.get_or_insert(path, now) == now
-}
+// Records the first folder that's met at a path, and returns that one from then on.
+fn Sources.pin(edit self, path: Str, now: Identity) -> Identity { @pinned.get_or_insert(path, now) }
 
 fn identity_of(folder: io.Folder) -> Identity {
   metadata = file_details.metadata_of(folder)

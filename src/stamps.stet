@@ -41,8 +41,23 @@ pub fn Stamp.matches(self, now: Stamp, own: OwnTimes) -> Bool {
         or (own.by_inode.get(now.inode) is some(changed) and now == Stamp { ..self, changed }))
   }
 
+  @matches_allowing(now, own.by_inode)
+}
+
+// Whether a file that an install leaves alone is still as it was, apart from an excused time.
+pub fn Stamp.is_unchanged(self, now: Stamp, excused: ExcusedTimes) -> Bool {
+  claim if not now.is_folder {
+    result
+      == (now == self
+        or (excused.by_inode.get(now.inode) is some(changed) and now == Stamp { ..self, changed }))
+  }
+
+  @matches_allowing(now, excused.by_inode)
+}
+
+fn Stamp.matches_allowing(self, now: Stamp, allowed: Map<Int, FileTime>) -> Bool {
   @resembles(now)
-    and (@is_folder or @changed == now.changed or own.by_inode.get(now.inode) == now.changed)
+    and (@is_folder or @changed == now.changed or allowed.get(now.inode) == now.changed)
 }
 
 // The files that may be destroyed, by inode. An empty folder holds nothing, so none is listed.
@@ -93,3 +108,8 @@ pub fn OwnTimes.recover(edit self, known: Stamp, now: Stamp, earliest: FileTime,
   if known.inode != now.inode or known.matches(now, self) { return }
   if earliest <= now.changed <= latest { @note(known, now) } else { _ = @rewritten.add(now.inode) }
 }
+
+// The change times that don't block an install, on the files that it leaves alone. They're this
+// program's own, and those that others set without changing the file. So they aren't `OwnTimes`,
+// and can't decide what may be destroyed.
+pub data ExcusedTimes { by_inode: Map<Int, FileTime> = Map() }

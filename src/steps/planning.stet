@@ -24,7 +24,7 @@ pub fn Steps.of(
     })
       and every _, stamp in result.doomed {
         any item in items {
-          item.spot is none and item.source is :found(_, found) and found == stamp
+          item.spot is none and item.origin is :found(_, found) and found == stamp
         }
       }
   }
@@ -69,7 +69,7 @@ pub fn Steps.of(
   }
 
   for item in items {
-    if item.spot is none and item.source is :found(_, stamp) and not stamp.is_folder {
+    if item.spot is none and item.origin is :found(_, stamp) and not stamp.is_folder {
       steps.doomed[stamp.inode] = stamp
     }
   }
@@ -110,7 +110,7 @@ spec fn is_shallowest_first(steps: [Step]) -> Bool {
 
 fn deleted_queues(items: [Item]) -> Set<Text> {
   Set.of(items.filter_map(item => {
-    :found(path, _) = item.source else return none
+    :found(path, _) = item.origin else return none
     if item.spot is none and item.is_folder() and names_queue(path) {
       some(copy path)
     } else {
@@ -133,7 +133,7 @@ fn watched_inodes(items: [Item], steps: Steps, left_alone: LeftAlone) -> Set<Int
 fn with_several_names(items: [Item], doomed: Doomed) -> Set<Int> {
   var met = Set<Int>(), met_again = Set<Int>()
   for item in items {
-    if item.source is :found(_, stamp) and doomed.has(stamp.inode) and not met.add(stamp.inode) {
+    if item.origin is :found(_, stamp) and doomed.has(stamp.inode) and not met.add(stamp.inode) {
       _ = met_again.add(stamp.inode)
     }
   }

@@ -20,15 +20,15 @@ pub fn Steps.unplace(self, root: io.Folder, edit own: OwnTimes) -> List<Stranded
   }
 
   kept = Kept(@kept)
-  origins = Map.of(@lifts, lift => (copy lift.slot, copy lift.place))
+  starts = Map.of(@lifts, lift => (copy lift.slot, copy lift.place))
   var stranded = List<Stranded>(), going_back = Map<Text, Text>()
   for step in @placements {
-    origin = origins.get(step.slot)
+    start = starts.get(step.slot)
     if not root.exists(step.slot) {
       if has_stand_in(root, step, kept) and not root.exists(set_aside_path(step.slot)) { continue }
       folder = old_path(parent(step.place.path), going_back)
-      stranded.push(Stranded { step, batch: origin?.batch else step.place.batch, folder })
-    } else if origin is some(place) {
+      stranded.push(Stranded { step, batch: start?.batch else step.place.batch, folder })
+    } else if start is some(place) {
       going_back[step.place.path] = place.path
     }
   }
