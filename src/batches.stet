@@ -7,27 +7,27 @@ import ./operations { Operation }
 import ./outlines { Outline, Waiting }
 import ./stamps { Doomed }
 
-// `doomed` has the files that the batch would have destroyed when it was queued.
+// A waiting batch's operations, and what its check found when it was queued. The optional fields
+// are only none if an earlier version queued it, which earlier_versions.stet makes up for.
 pub data Work {
   operations: List<Operation>,
-  doomed: Doomed,
+  doomed: Doomed,  // the files that it would have destroyed
 
-  // The positions of the deletions that named a folder on the disk then. It's none for a batch that
-  // was queued before these were recorded.
+  // The positions of the deletions that named a folder on the disk.
   folder_deletions: Set<Size>? = none,
 
-  // How each install's release compared then, by the install's position.
+  // How each install's release compared, by the install's position.
   verdicts: Map<Size, Verdicts> = Map(),
   fingerprints: Fingerprints = Map(),
 
-  // The batches whose work its check saw. Its other needs are for what's in the folders that it
-  // moves. It's none for a batch that was queued before those were needs.
-  seen: List<BatchId>? = none,
+  seen: List<BatchId>? = none,  // the batches whose work it saw, as in its `Footprint`
 }
 
-fn Work.has_moves(self) -> Bool { @operations.any(operation => operation is :move(_, _)) }
+pub fn Work.seen_batches(self) -> [BatchId] {
+  @seen else panic("every batch is given this when the queue is loaded")
+}
 
-fn Work.lacks_needs(self) -> Bool { @seen is none and @has_moves() }
+pub fn Work.has_moves(self) -> Bool { @operations.any(operation => operation is :move(_, _)) }
 
 fn Work.outline(self) -> Outline { Outline.of(@operations, @verdicts) }
 
@@ -41,7 +41,7 @@ pub fn Work.lacks_verdicts(self) -> Bool {
 
 pub type State = waiting(Work) | applied | canceled | blocked(reason: Text)
 
-// `needs` has the earlier batches that this one relies on.
+// `needs` has all of the earlier batches that this one relies on, as `Queue.needs_of` finds them.
 pub data Batch { name: Text, needs: List<BatchId>, state: State }
 
 pub type CancelError = not_waiting | relied_on(by: BatchId)
@@ -101,42 +101,35 @@ pub fn Queue.find_waiting(self, name: Str) -> BatchId? {
   @batches.find_last_where(batch => batch.name == name and batch.is_waiting())
 }
 
-// Returns all that a new batch relies on, given those whose work its check has seen.
-pub fn Queue.needs_of(self, work: Work, seen: [BatchId]) -> List<BatchId> {
-  claim every id in seen { result.has(id) }
+// Returns all that a new batch relies on: the batches whose work its check saw, and those that
+// changed what's in a folder that it moves.
+pub fn Queue.needs_of(self, work: Work) -> List<BatchId> {
+  claim if work.seen is some(seen) {
+    every id in seen { result.has(id) }
+  }
 
-  if not work.has_moves() { return seen }
-  var earlier = List<Waiting>()
+  if not work.has_moves() { return work.seen_batches() }
+  work.outline().needs(work.seen_batches(), @waiting_outlines())
+}
+
+pub fn Queue.waiting_outlines(self) -> List<Waiting> {
+  var waiting = List<Waiting>()
   for id, batch in @batches {
-    :waiting(other) = batch.state else continue
-    earlier.push(Waiting { id, needs: Set.of(batch.needs), outline: other.outline() })
-  }
-
-  work.outline().needs(seen, earlier)
-}
-
-// Gives each batch that an earlier version queued the needs that it would get today.
-pub fn Queue.complete_needs(edit self) {
-  if not @batches.any(batch => batch.state is :waiting(work) and work.lacks_needs()) { return }
-  var earlier = List<Waiting>()
-  for id in 0..@batches.size {
-    batch = @batches[id]
     :waiting(work) = batch.state else continue
-    outline = work.outline()
-    if work.lacks_needs() {
-      // allow(slow-guard): it looks once at each batch that this one needs.
-      @revise(id, outline.needs(batch.needs, earlier), Work { ..work, seen: batch.needs })
-    }
-
-    earlier.push(Waiting { id, needs: Set.of(@batches[id].needs), outline })
+    waiting.push(Waiting { id, needs: Set.of(batch.needs), outline: work.outline() })
   }
+
+  waiting
 }
 
-fn Queue.revise(edit self, id: BatchId, needs: [BatchId], take work: Work) {
+// Fills in what an earlier version didn't record of a waiting batch.
+pub fn Queue.revise(edit self, id: BatchId, seen: [BatchId], needs: [BatchId]) {
   require id < @batches.size and @batches[id].is_waiting()
   require every need in needs { need < id and @batches[need].state is :waiting(_) | :applied }
 
-  @batches[id] = Batch { name: @batches[id].name, needs, state: :waiting(work) }
+  edit batch = @batches[id]
+  batch.needs = needs
+  if edit batch.state is :waiting(work) { work.seen = copy seen }
 }
 
 pub fn Queue.add(edit self, name: Str, needs: [BatchId], take work: Work) {

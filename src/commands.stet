@@ -88,17 +88,16 @@ pub fn queue(
   staging.stage(opened.root, id, operations, compared.copies, edit sources)
   doomed = Map.of(footprint.destroyed, file => (file.stamp.inode, file.stamp))
   folder_deletions = Set.of(footprint.named_folders.keys())
-  seen = footprint.needs.keys()
   work = Work {
     operations,
     doomed,
     folder_deletions,
     verdicts: compared.verdicts,
     fingerprints: compared.fingerprints,
-    seen,
+    seen: footprint.seen.keys(),
   }
 
-  needs = queued.needs_of(work, seen)
+  needs = queued.needs_of(work)
 
   // allow(slow-guard): it looks once at each batch that this one needs.
   queued.add(name, needs, work)

@@ -47,7 +47,7 @@ data Listing { items: Map<Text, ItemId> = Map(), changed_by: Map<Text, BatchId> 
 
 // The earlier batches whose work a batch sees, and the files on the disk that it destroys.
 pub data Footprint {
-  needs: Set<BatchId> = Set(),
+  seen: Set<BatchId> = Set(),
   destroyed: List<FoundFile> = [],
 
   // What it deletes or replaces on the disk by name, and not just with a folder above.
@@ -98,7 +98,7 @@ spec fn spot_before(left: [(ItemId, Spot?)], items: [Item], id: ItemId) -> Spot?
 
 spec fn continues_trial(was: Forecast, now: Forecast) -> Bool {
   was.items.size <= now.items.size
-    and now.trial.footprint.needs.has_all(was.trial.footprint.needs)
+    and now.trial.footprint.seen.has_all(was.trial.footprint.seen)
     and every id, item in now.items {
       if id < was.items.size {
         item == Item { ..was.items[id], spot: item.spot }
@@ -401,12 +401,12 @@ fn Forecast.spot_at(edit self, path: Str) -> Spot {
 // Operations look in a folder only by `child` and `children`, which note whose work they've seen.
 fn Forecast.child(edit self, folder: ItemId, name: Str) -> ItemId? {
   claim if succeeds and @last_to_change(Spot { folder, name }) is some(batch) {
-    @trial.footprint.needs.has(batch)
+    @trial.footprint.seen.has(batch)
   }
 
   @load(folder)
   listing = @listings[folder]
-  if listing.changed_by.get(name) is some(batch) { _ = @trial.footprint.needs.add(batch) }
+  if listing.changed_by.get(name) is some(batch) { _ = @trial.footprint.seen.add(batch) }
   listing.items.get(name)
 }
 
@@ -414,7 +414,7 @@ fn Forecast.children(edit self, id: ItemId) -> List<ItemId> {
   claim if succeeds and @items[id].kind is :folder {
     every name: Text {
       if @last_to_change(Spot { folder: id, name }) is some(batch) {
-        @trial.footprint.needs.has(batch)
+        @trial.footprint.seen.has(batch)
       }
     }
   }
@@ -422,7 +422,7 @@ fn Forecast.children(edit self, id: ItemId) -> List<ItemId> {
   if @items[id].kind is not :folder { return [] }
   @load(id)
   listing = @listings[id]
-  @trial.footprint.needs.extend(listing.changed_by.values())
+  @trial.footprint.seen.extend(listing.changed_by.values())
   listing.items.values()
 }
 

@@ -7,6 +7,7 @@ import system
 import unix { FileControl }
 import ./batches
 import ./commands
+import ./earlier_versions
 import ./operations { BadLine }
 import ./refusals { Refusal }
 import ./sources
@@ -48,6 +49,9 @@ claim never uses batches.Queue.apply_waiting except [startup.advance]
 claim never uses batches.Queue.block except [startup.finish]
 claim before batches.Queue.add(_, _, _, _) { last commands.check_idle returned _ }
 claim before batches.Queue.cancel(_, _) { last commands.check_idle returned _ }
+
+// What a batch relies on is settled when it's queued, unless an earlier version queued it.
+claim never uses batches.Queue.revise except [earlier_versions.bring_up_to_date]
 
 claim never uses files except [
   files.read,

@@ -85,7 +85,7 @@ fn save_as_earlier_version() {
   var opened = store.open("app") else panic("a batch was queued"), earlier = Queue()
   for batch in opened.saved.queue.batches {
     :waiting(work) = batch.state else panic("no batch is settled")
-    earlier.add(batch.name, work.seen else batch.needs, Work { ..work, seen: none })
+    earlier.add(batch.name, work.seen_batches(), Work { ..work, seen: none })
   }
 
   opened.saved.queue = earlier

@@ -1,12 +1,12 @@
 // Checks the waiting batches again, since the folder may have changed after they were queued.
 import io
 import ./batches { Queue, Work }
+import ./earlier_versions
 import ./fingerprints
 import ./forecast { BatchId, Footprint, Forecast }
 import ./installs
 import ./refusals { Problem, Refusal }
 import ./stamps { Doomed, OwnTimes, Stamp, is_as_accepted, may_destroy }
-import ./tree_paths { parent }
 
 // `future` is the folder after the batches that still fit, and `misfits` says why the others don't.
 // `named_files` has the files on the disk that those batches delete or replace by name.
@@ -83,7 +83,7 @@ pub fn review(root: io.Folder, queue: Queue, own: OwnTimes, not_undone: [BatchId
         installs.edits_for(verdicts, survey, install.kept, excused)
       },
       footprint => {
-        check_needs(queue, work.seen else batch.needs, footprint)
+        check_seen(queue, work.seen_batches(), footprint)
         check_doomed(work.doomed, own, footprint)
         if not_undone.has(BatchId(id)) {
           fail Refusal { reason: "it was begun, and couldn't be undone" }
@@ -113,10 +113,10 @@ spec fn keeps_to_folders(work: Work, footprint: Footprint) -> Bool {
   every operation, _ in footprint.named_folders { accepted.has(operation) }
 }
 
-// A batch gains a need if an earlier one didn't fit when it was queued, and fits again now.
-fn check_needs(queue: Queue, accepted: [BatchId], footprint: Footprint) {
-  if footprint.needs.difference(Set.of(accepted)).keys().first() is some(need) {
-    fail Refusal { reason: "it overlaps {queue.batches[need].name}, and was checked without it" }
+// A batch sees more than it did if an earlier one didn't fit when it was queued, and fits now.
+fn check_seen(queue: Queue, accepted: [BatchId], footprint: Footprint) {
+  if footprint.seen.difference(Set.of(accepted)).keys().first() is some(other) {
+    fail Refusal { reason: "it overlaps {queue.batches[other].name}, and was checked without it" }
   }
 }
 
@@ -133,26 +133,9 @@ fn check_doomed(accepted: Doomed, own: OwnTimes, footprint: Footprint) {
 fn check_folders(work: Work, footprint: Footprint) {
   claim if work.folder_deletions is not none { succeeds == keeps_to_folders(work, footprint) }
 
-  accepted = work.folder_deletions else return check_unrecorded_folders(work.doomed, footprint)
+  accepted =
+    work.folder_deletions else return earlier_versions.check_folders(work.doomed, footprint)
   for operation, folder in footprint.named_folders {
     if not accepted.has(operation) { fail Problem.newer.at(folder.path) }
-  }
-}
-
-// An older batch only recorded its files. If one of those has gone, any folder that it names, and
-// that has none of them, may have taken that file's place. The latest is the likeliest.
-fn check_unrecorded_folders(doomed: Doomed, footprint: Footprint) {
-  remaining = Set.of(footprint.destroyed.map(file => file.stamp.inode))
-  if doomed.all((inode, _) => remaining.has(inode)) { return }
-
-  var with_files = Set<Text>()
-  for file in footprint.destroyed {
-    var above = parent(file.path)
-    while with_files.add(above) { above = parent(above) }
-  }
-
-  suspects = footprint.named_folders.values().filter(folder => not with_files.has(folder.path))
-  if suspects.max_by(folder => folder.stamp.changed) is some(latest) {
-    fail Problem.newer.at(latest.path)
   }
 }

@@ -14,6 +14,7 @@ import io
 import json { Json }
 import unix { Process }
 import ./batches { Queue }
+import ./earlier_versions
 import ./forecast { BatchId }
 import ./stamps { OwnTimes }
 import ./tree_paths { last_name, parent, state_folder }
@@ -113,7 +114,7 @@ fn load(root: io.Folder) -> Saved {
     fail Unusable { reason: "{state_path} is damaged: an install has no record of its release" }
   }
 
-  saved.queue.complete_needs()
+  earlier_versions.bring_up_to_date(edit saved.queue)
   saved
 }
 
