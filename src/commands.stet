@@ -1,20 +1,20 @@
 // What each command does. Each returns the lines to print.
 import io
 import unix { FileControl }
-import ./batches { Batch, Queue, Work }
+import ./batches { Batch, Queue }
 import ./forecast { BatchId }
-import ./intake { Intake }
+import ./intake
 import ./operations { Operation }
 import ./plan { shorten }
 import ./refusals { Refusal }
 import ./review { review }
-import ./sources { Sources }
 import ./staging
 import ./startup
 import ./store { Saved, Store }
 import ./writeback
 
-// A superseded batch is only canceled in memory, until the one save that also adds the new batch.
+// Checks a batch, makes its copies, and saves it at the end of the queue. A batch that it
+// supersedes is only canceled in memory until that save, so it goes on waiting if anything fails.
 pub fn queue(
   folder: Path,
   name: Str,
@@ -61,52 +61,33 @@ pub fn queue(
 
   var opened = store.open_or_create(folder)
   check_idle(opened)
-  edit queued = opened.saved.queue
-  superseded = queued.find_waiting(name)
-  if superseded is some(other) {
-    if not supersede { fail Refusal { reason: "{name} is already waiting" } }
-    if operations.is_empty() {
-      fail Refusal { reason: "{name} is refused: it has no operations" }
-    }
-
-    withdraw(edit queued, other)
-  }
-
-  id = queued.batches.size
-  var reviewed = review(opened.root, queued, opened.saved.own_times, opened.saved.notes.keys())
-  var compared = Intake(opened.root, id, operations), sources = Sources(from)
-  footprint = reviewed.future.apply(
-    id,
-    operations,
-    (index, install, survey) => compared.compare(edit sources, index, install, survey),
-    _ => {},
-  ) catch Refusal(refusal) {
+  has_superseded = free_name(edit opened.saved.queue, name, operations, supersede)
+  work = intake.accept(opened, operations, from) catch Refusal(refusal) {
     fail Refusal { reason: "{name} is refused: {refusal.reason}" }
   }
 
-  writeback.clean_pages(opened.root, footprint.destroyed)
-  staging.stage(opened.root, id, operations, compared.copies, edit sources)
-  doomed = Map.of(footprint.destroyed, file => (file.stamp.inode, file.stamp))
-  folder_deletions = Set.of(footprint.named_folders.keys())
-  work = Work {
-    operations,
-    doomed,
-    folder_deletions,
-    verdicts: compared.verdicts,
-    fingerprints: compared.fingerprints,
-    seen: footprint.seen.keys(),
-  }
-
-  needs = queued.needs_of(work)
+  needs = opened.saved.queue.needs_of(work)
 
   // allow(slow-guard): it looks once at each batch that this one needs.
-  queued.add(name, needs, work)
+  opened.saved.queue.add(name, needs, work)
   opened.save()
-  if superseded is none { return ["queued {name}"] }
+  if not has_superseded { return ["queued {name}"] }
 
   // The new batch is queued by now, and a failure would tell the caller that it isn't.
   opened.sweep() catch e { Log.line("finish-updates: warning: couldn't clear out {e}") }
   ["canceled {name}", "queued {name}"]
+}
+
+// Only one batch of a name can be waiting. Returns true if there was one, which is now canceled.
+fn free_name(edit queued: Queue, name: Str, operations: [Operation], supersede: Bool) -> Bool {
+  waiting = queued.find_waiting(name) else return false
+  if not supersede { fail Refusal { reason: "{name} is already waiting" } }
+  if operations.is_empty() {
+    fail Refusal { reason: "{name} is refused: it has no operations" }
+  }
+
+  withdraw(edit queued, waiting)
+  true
 }
 
 // The new batch is waiting at the end. The latest that was waiting under its name, if there's one,
@@ -149,7 +130,7 @@ pub fn show_plan(folder: Path) -> List<Text> {
   opened = store.open(folder) else return []
   check_idle(opened)
   queued = opened.saved.queue
-  reviewed = review(opened.root, queued, opened.saved.own_times, opened.saved.notes.keys())
+  reviewed = review(opened.root, opened.saved)
   shorten(reviewed.future.items).map(change => change.describe())
     + reviewed.misfits.map((id, reason) => "would block {queued.batches[id].name}: {reason}")
 }

@@ -1,30 +1,60 @@
-// Compares a new batch's releases with the forecast, and collects what has to be saved and staged.
+// Takes in a new batch: checks it against the forecast, and prepares all that a start will need.
 import file_details
 import io
+import ./batches { Work }
 import ./fingerprints { Fingerprints }
-import ./forecast { BatchId, Edits, Item, Survey }
+import ./forecast { BatchId, Edits, Footprint, Item, Survey }
 import ./installs { Verdicts }
 import ./kept_paths { is_below }
 import ./operations { Install, Operation }
 import ./releases { Entry }
+import ./review { review }
 import ./sources { Sources }
+import ./staging
 import ./stamps { ExcusedTimes }
-import ./store { staged_path }
+import ./store { Store, staged_path }
+import ./writeback
 
-pub type Intake {
+// Fails with a refusal unless the operations fit after the waiting batches. Otherwise it makes
+// their copies, as the next batch's, and returns what's to be saved. Each SOURCE is below `from`.
+pub fn accept(opened: Store, operations: [Operation], from: Path) -> Work {
+  id = opened.saved.queue.batches.size
+  var reviewed = review(opened.root, opened.saved)
+  var intake = Intake { root: opened.root, batch: id, operations }, sources = Sources(from)
+  footprint = reviewed.future.apply(
+    id,
+    operations,
+    (index, install, survey) => intake.compare(edit sources, index, install, survey),
+    _ => {},
+  )
+
+  writeback.clean_pages(opened.root, footprint.destroyed)
+  staging.stage(opened.root, id, operations, intake.copies, edit sources)
+  intake.into_work(footprint)
+}
+
+// What comparing a batch's releases with the forecast has found so far.
+type Intake {
   root: read io.Folder,
   batch: BatchId,
   operations: [Operation],
-  pub readonly verdicts: Map<Size, Verdicts> = Map(),  // by the install's position in the batch
-  pub readonly copies: Map<Size, Entry> = Map(),       // numbered after the batch's operations
-  pub readonly fingerprints: Fingerprints = Map(),
+  verdicts: Map<Size, Verdicts> = Map(),  // by the install's position in the batch
+  copies: Map<Size, Entry> = Map(),       // numbered after the batch's operations
+  fingerprints: Fingerprints = Map(),
 }
 
-pub fn Intake.new(root: io.Folder, batch: BatchId, operations: [Operation]) -> Intake {
-  Intake { root, batch, operations }
+fn Intake.into_work(take self, footprint: Footprint) -> Work {
+  Work {
+    operations: @operations,
+    doomed: Map.of(footprint.destroyed, file => (file.stamp.inode, file.stamp)),
+    folder_deletions: Set.of(footprint.named_folders.keys()),
+    verdicts: @verdicts,
+    fingerprints: @fingerprints,
+    seen: footprint.seen.keys(),
+  }
 }
 
-pub fn Intake.compare(
+fn Intake.compare(
   edit self,
   edit sources: Sources,
   index: Size,

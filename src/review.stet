@@ -7,19 +7,19 @@ import ./forecast { BatchId, Footprint, Forecast }
 import ./installs
 import ./refusals { Problem, Refusal }
 import ./stamps { Doomed, OwnTimes, Stamp, is_as_accepted, may_destroy }
+import ./store { Saved }
 
 // `future` is the folder after the batches that still fit, and `misfits` says why the others don't.
 // `named_files` has the files on the disk that those batches delete or replace by name.
 pub data Review { future: Forecast, misfits: Map<BatchId, Text>, named_files: List<Text> }
 
-// `not_undone` has the batches that an earlier run began, and couldn't undo in full.
-pub fn review(root: io.Folder, queue: Queue, own: OwnTimes, not_undone: [BatchId]) -> Review {
+pub fn review(root: io.Folder, saved: Saved) -> Review {
   claim if succeeds { result.future.is_between_batches() }
 
   // A waiting batch is a misfit only if it was refused or relies on a misfit. Otherwise it's in
   // the forecast.
   claim if succeeds {
-    every id, batch in queue.batches {
+    every id, batch in saved.queue.batches {
       if result.misfits.has(id) {
         batch.is_waiting()
           and (Forecast.apply(batch: id) failed _
@@ -33,27 +33,31 @@ pub fn review(root: io.Folder, queue: Queue, own: OwnTimes, not_undone: [BatchId
   // Every file that the forecast deletes is one that a waiting batch was accepted to destroy.
   claim if succeeds {
     every item in result.future.items {
-      if item.deleted_file() is some(file) { is_accepted_by_any(queue, file.stamp, own) }
+      if item.deleted_file() is some(file) {
+        is_accepted_by_any(saved.queue, file.stamp, saved.own_times)
+      }
     }
   }
 
   claim if succeeds {
-    every id, batch in queue.batches {
-      if batch.is_waiting() and not_undone.has(id) { result.misfits.has(id) }
+    every id, batch in saved.queue.batches {
+      if batch.is_waiting() and saved.is_partly_done(id) { result.misfits.has(id) }
     }
   }
 
   // A deletion names a folder only if it was accepted for one.
   claim every Forecast.apply(_, id, _, _, _) returned footprint {
-    queue.batches.get(id)?.state is some(:waiting(work)) and keeps_to_folders(work, footprint)
+    saved.queue.batches.get(id)?.state is some(:waiting(work)) and keeps_to_folders(work, footprint)
   }
 
   claim before Forecast.apply(_, id, operations, _, _) {
-    id < queue.batches.size
-      and queue.batches[id].state is :waiting(work)
+    id < saved.queue.batches.size
+      and saved.queue.batches[id].state is :waiting(work)
       and work.operations == operations
   }
 
+  queue = saved.queue
+  own = saved.own_times
   var future = Forecast(root), misfits = Map<BatchId, Text>(), named_files = List<Text>()
   for id, batch in queue.batches {
     invariant every misfit, _ in misfits {
@@ -85,7 +89,9 @@ pub fn review(root: io.Folder, queue: Queue, own: OwnTimes, not_undone: [BatchId
       footprint => {
         check_seen(queue, work.seen_batches(), footprint)
         check_doomed(work.doomed, own, footprint)
-        if not_undone.has(BatchId(id)) {
+
+        // Run again, it would act on the files that it left out of place.
+        if saved.is_partly_done(BatchId(id)) {
           fail Refusal { reason: "it was begun, and couldn't be undone" }
         }
 

@@ -178,8 +178,7 @@ fn prepare_run(edit opened: Store) {
     }
   }
 
-  reviewed =
-    review(opened.root, opened.saved.queue, opened.saved.own_times, opened.saved.notes.keys())
+  reviewed = review(opened.root, opened.saved)
   opened.saved.queue.block(reviewed.misfits)
   opened.saved.run = opened.saved.run.checked_add(1)
     else fail store.Unusable { reason: "the saved count of runs is damaged" }

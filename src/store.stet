@@ -49,6 +49,9 @@ pub data Saved {
 
 pub Saved is Json { is_saved = true }
 
+// Whether a run began the batch, and couldn't undo it in full. Nothing else gives a batch a note.
+pub fn Saved.is_partly_done(self, id: BatchId) -> Bool { @notes.has(id) }
+
 pub data Unusable { reason: Text }
 
 // Other commands on the same folder wait until this is dropped.
