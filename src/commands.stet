@@ -10,7 +10,7 @@ import ./refusals { Refusal }
 import ./review { review }
 import ./staging
 import ./startup
-import ./store { Saved, Store }
+import ./store { Saved, Store, Unusable }
 import ./writeback
 
 // Checks a batch, makes its copies, and saves it at the end of the queue. A batch that it
@@ -135,19 +135,28 @@ pub fn show_plan(folder: Path) -> List<Text> {
     + reviewed.misfits.map((id, reason) => "would block {queued.batches[id].name}: {reason}")
 }
 
+// If `is_known_idle`, no update is half done. Otherwise only a look at the disk can tell.
+pub data FailedStart { cause: Cause, is_known_idle: Bool }
+pub type Cause = unusable(Unusable) | disk(io.Error)
+
 // The result is given again until there's a new one, since a start can be cut off just before it
-// prints. If it fails, and knows that no update is half done, it first calls `on_idle_failure`.
-pub fn finish(folder: Path, on_idle_failure: fn() = do_nothing) -> List<Text> {
-  var opened = store.open(folder) else return []
-  startup.finish(edit opened) catch e {
-    if opened.is_known_idle() { on_idle_failure() }
-    fail e
+// prints.
+pub fn finish(folder: Path) -> List<Text> {
+  var loaded: Store? = none
+  {
+    loaded = store.open(folder)
+    edit opened = loaded else return []
+    startup.finish(edit opened)
+    list_batches(opened.saved, first: opened.saved.result_start)
+  } catch failure {
+    cause: Cause = match failure {
+      Unusable(unusable) => :unusable(unusable)
+      io.Error(error) => :disk(error)
+    }
+
+    fail FailedStart { cause, is_known_idle: loaded is some(opened) and opened.is_known_idle() }
   }
-
-  list_batches(opened.saved, first: opened.saved.result_start)
 }
-
-pub fn do_nothing() {}
 
 pub fn status(folder: Path) -> List<Text> {
   opened = store.open(folder) else return []

@@ -1,8 +1,7 @@
 // Helpers that interrupt a start on a fake disk.
-import io
 import system { FakeDisk }
 import unix
-import ./commands
+import ./commands { FailedStart }
 
 with Fs, Disk, FileInfo, FileControl = FakeDisk.new()
 
@@ -26,7 +25,7 @@ pub JournaledTimes is FileInfo {
 // Returns true if the start ended before the power failed.
 pub fn start_until_power_cut(changes: Int, loss_seed: Int) -> Bool {
   Disk.power_loss_after = changes
-  _ = commands.finish("app") catch io.Error(_) { [] }
+  _ = commands.finish("app") catch FailedStart { cause: :disk(_), .. } { [] }
   has_ended = Disk.power_loss_after > 0
   Disk.restart(loss_seed)
   has_ended
@@ -45,7 +44,7 @@ pub fn start_until_planned() {
 // start had ended by then.
 pub fn start_until_killed(changes: Int, folder: Path = "app") -> Bool {
   Disk.power_loss_after = changes
-  _ = commands.finish(folder) catch io.Error(_) { [] }
+  _ = commands.finish(folder) catch FailedStart { cause: :disk(_), .. } { [] }
   has_ended = Disk.power_loss_after > 0
   Disk.power_loss_after = -1  // The power stays on, so nothing that was written is lost.
   Disk.kill_process()

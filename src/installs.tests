@@ -3,10 +3,9 @@ import io
 import system { FakeLog }
 import unix { FakeProcess }
 import ./bind_mounts { set_mounts }
-import ./commands
+import ./commands { FailedStart }
 import ./disks { lay_out, queue, sample_disk, tree, untouched }
 import ./refusals { Refusal }
-import ./store
 
 with Fs, Disk, FileInfo, FileControl = sample_disk(),
   Process = FakeProcess.new(),
@@ -251,6 +250,6 @@ test "a saved install that has lost its verdicts is reported as damaged" {
   queue("i", "install r .")
   state = io.read_text("app/.finish-updates/state.json")
   io.save("app/.finish-updates/state.json", state.replace(`"verdicts":[[0,`, `"verdicts":[[1,`))
-  expect commands.finish("app") fails store.Unusable { .. }
+  expect commands.finish("app") fails FailedStart { cause: :unusable(_), .. }
   expect tree() == untouched
 }

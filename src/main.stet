@@ -104,18 +104,42 @@ const failed: u8 = 3
 const half_done = "the update is half done, and files may be missing from their paths: "
   + "fix the cause, and run finish again"
 
-fn run(command: Command, edit is_known_idle: Bool) -> List<Text> {
+fn run(command: Command) -> u8 {
   match command {
     :queue(folder, name, batch, options) => {
       listed = operations.parse(io.reader_or_stdin(batch.path()).read_all())
       from: Path = if options.from is some(named) { named.path() } else { "." }
-      commands.queue(folder.path(), name, listed, from, options.supersede)
+      print(commands.queue(folder.path(), name, listed, from, options.supersede))
     }
-    :cancel(folder, name) => commands.cancel(folder.path(), name)
-    :plan(folder) => commands.show_plan(folder.path())
-    :finish(folder) => commands.finish(folder.path(), () => { is_known_idle = true })
-    :status(folder) => commands.status(folder.path())
+    :cancel(folder, name) => print(commands.cancel(folder.path(), name))
+    :plan(folder) => print(commands.show_plan(folder.path()))
+    :finish(folder) => finish(folder.path())
+    :status(folder) => print(commands.status(folder.path()))
   }
+}
+
+fn print(lines: [Text]) -> u8 {
+  for line in lines { Console.print(line) }
+  0
+}
+
+fn finish(folder: Path) -> u8 {
+  lines = commands.finish(folder) catch start {
+    exit_code = match start.cause {
+      :unusable(unusable) => report(failed, unusable.reason)
+      :disk(error) => report(failed, "{error}")
+    }
+
+    if start.is_known_idle or not store.may_be_half_done(folder) { return exit_code }
+    return report(exit_code, half_done)
+  }
+
+  // A session may wait for this to succeed, and the result can be asked for again.
+  io.write_stdout(lines.map(line => "{line}\n").join("")) catch e {
+    Log.line("finish-updates: warning: couldn't print the result: {e}")
+  }
+
+  0
 }
 
 fn report(exit_code: u8, message: Str) -> u8 {
@@ -130,32 +154,12 @@ fn main() -> u8 {
   }
 
   options = cli.read<Options>("finish-updates") catch e { return cli.report(e) }
-  var is_known_idle = false
-  lines = run(options.command, edit is_known_idle) catch failure {
-    exit_code = match failure {
+  run(options.command) catch failure {
+    match failure {
       Refusal(refusal) => report(refused, refusal.reason)
       BadLine(line) => report(bad_input, "line {line.number}: {line.reason}")
       Unusable(unusable) => report(failed, unusable.reason)
       io.Error(error) => report(failed, "{error}")
     }
-
-    if options.command is :finish(folder)
-        and not is_known_idle
-        and store.may_be_half_done(folder.path()) {
-      return report(exit_code, half_done)
-    }
-
-    return exit_code
   }
-
-  if options.command is :finish(_) {
-    // A session may wait for this to succeed, and the result can be asked for again.
-    io.write_stdout(lines.map(line => "{line}\n").join("")) catch e {
-      Log.line("finish-updates: warning: couldn't print the result: {e}")
-    }
-  } else {
-    for line in lines { Console.print(line) }
-  }
-
-  0
 }

@@ -3,7 +3,7 @@ import io
 import random
 import system { FakeLog }
 import unix { FakeProcess }
-import ./commands
+import ./commands { FailedStart }
 import ./disks { queue, sample_disk, tree }
 import ./faults { start_until_killed }
 import ./plain_model { Batch, is_within, run }
@@ -163,7 +163,7 @@ test "losing the saved state doesn't lose the files that a run is holding" {
   queue("rename", "move a c")
   interrupt_after(:lifting)
   io.remove("app/.finish-updates/state.json")
-  expect commands.finish("app") fails store.Unusable { .. }
+  expect commands.finish("app") fails FailedStart { cause: :unusable(_), .. }
   expect io.read_text("app/.finish-updates/run-1/0") == "A"
 }
 
@@ -184,7 +184,10 @@ test "a file that can't be set aside, since its name is taken, isn't swept away"
   queue("update", "move a c; add v2 f")
   interrupt_after(:lifting)
   for path in ["a", "f", ".finish-updates/kept-run-1-0"] { Fs.write_file("app/{path}", "other") }
-  expect commands.finish("app") fails io.Error { reason: :exists, .. }
+  expect commands.finish("app") fails FailedStart {
+    cause: :disk(io.Error { reason: :exists, .. }),
+    ..,
+  }
 
   io.remove("app/.finish-updates/kept-run-1-0")
   _ = commands.finish("app")
@@ -287,7 +290,7 @@ test "a damaged count of runs is reported" {
   queue("update", "replace v2 a")
   state = io.read_text("app/.finish-updates/state.json")
   io.save("app/.finish-updates/state.json", state.replace(`"run":0`, `"run":9223372036854775807`))
-  expect commands.finish("app") fails store.Unusable { .. }
+  expect commands.finish("app") fails FailedStart { cause: :unusable(_), .. }
   expect tree() == disks.untouched
 }
 
