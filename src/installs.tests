@@ -2,10 +2,10 @@ import file_details
 import io
 import system { FakeLog }
 import unix { FakeProcess }
-import ./bind_mounts { set_mounts }
 import ./commands { FailedStart }
-import ./disks { lay_out, queue, sample_disk, tree, untouched }
 import ./refusals { Refusal }
+import ./tests/helpers/disks { lay_out, queue, sample_disk, tree, untouched }
+import ./tests/helpers/fake_mounts { set_mounts }
 
 with Fs, Disk, FileInfo, FileControl = sample_disk(),
   Process = FakeProcess.new(),

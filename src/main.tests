@@ -1,9 +1,9 @@
-import sim
 import server/scenarios {
   CommandResult, check_all_or_nothing, check_concurrent, main_host, power_loss, read_file,
   remove_file, run_command, start_command, wait, write_file,
 }
-import ./scenes { complaint, files_in, printed, queue, sample_files, try_queue }
+import sim
+import ./tests/helpers/scenes { complaint, files_in, printed, queue, sample_files, try_queue }
 
 const untouched = "a=A b=B d/e/y=Y d/x=X"
 
@@ -171,7 +171,7 @@ test "whatever fails during a start, the next one finishes the job" with scenari
     queue("one", "replace v2 a; move d/e/y y; delete-tree d")
     queue("two", "move b d; mkdir b; add v3 b/new")
 
-    // interruptions.tests cuts the power.
+    // tests/power_cuts.tests cuts the power.
     _ = simulate(except: [:power_loss], () => run_command("finish app"))
     expect run_command("finish app") == printed(["applied one", "applied two"])
     power_loss()

@@ -4,10 +4,10 @@ import system { FakeLog }
 import unix { FakeProcess }
 import ./batches { Queue, Work }
 import ./commands
-import ./disks { lay_out, queue, sample_disk, tree, untouched }
-import ./faults { start_until_planned }
 import ./refusals { Refusal }
 import ./store
+import ./tests/helpers/disks { lay_out, queue, sample_disk, tree, untouched }
+import ./tests/helpers/faults { start_until_planned }
 
 with Fs, Disk, FileInfo, FileControl = sample_disk(),
   Process = FakeProcess.new(),

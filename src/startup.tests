@@ -4,11 +4,11 @@ import random
 import system { FakeLog }
 import unix { FakeProcess }
 import ./commands { FailedStart }
-import ./disks { queue, sample_disk, tree }
-import ./faults { start_until_killed }
-import ./plain_model { Batch, is_within, run }
-import ./random_queues { edit_random, queue_random, random_tree, read_tree }
 import ./refusals { Refusal }
+import ./tests/helpers/disks { queue, sample_disk, tree }
+import ./tests/helpers/faults { start_until_killed }
+import ./tests/helpers/plain_model { Batch, is_within, run }
+import ./tests/helpers/random_queues { edit_random, queue_random, random_tree, read_tree }
 
 with Fs, Disk, FileInfo, FileControl = sample_disk(),
   Process = FakeProcess.new(),

@@ -1,9 +1,9 @@
 import file_details
 import system { FakeDisk }
-import ./disks
 import ./forecast { Forecast }
 import ./operations { parse }
 import ./store { run_folder }
+import ./tests/helpers/disks
 
 fn sample_disk() -> FakeDisk {
   var disk = FakeDisk.new()

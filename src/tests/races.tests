@@ -3,8 +3,8 @@ import file_details
 import io
 import system { FakeLog, OpenFile }
 import unix { FakeProcess }
-import ./commands
-import ./disks { queue, sample_disk, tree }
+import ../commands
+import ./helpers/disks { queue, sample_disk, tree }
 
 with Fs, Disk, FileInfo, FileControl = sample_disk(),
   Process = FakeProcess.new(),

@@ -1,7 +1,7 @@
 // Helpers that interrupt a start on a fake disk.
 import system { FakeDisk }
 import unix
-import ./commands { FailedStart }
+import ../../commands { FailedStart }
 
 with Fs, Disk, FileInfo, FileControl = FakeDisk.new()
 

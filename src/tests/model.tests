@@ -2,11 +2,11 @@
 import random
 import system { FakeDisk, FakeLog }
 import unix { FakeProcess }
-import ./commands
-import ./disks
-import ./plain_model { Batch, Effect, Node, Tree, run, shown }
-import ./random_queues { pick, queue_random, random_tree }
-import ./refusals { Refusal }
+import ../commands
+import ../refusals { Refusal }
+import ./helpers/disks
+import ./helpers/plain_model { Batch, Effect, Node, Tree, run, shown }
+import ./helpers/random_queues { pick, queue_random, random_tree }
 
 with Fs, Disk, FileInfo, FileControl = FakeDisk.new(),
   Process = FakeProcess.new(),

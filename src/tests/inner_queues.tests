@@ -2,11 +2,11 @@
 import io
 import system { FakeLog }
 import unix { FakeProcess }
-import ./commands
-import ./disks { lay_out, queue, sample_disk }
-import ./faults { start_until_killed, start_until_planned }
-import ./operations { parse }
-import ./refusals { Refusal }
+import ../commands
+import ../operations { parse }
+import ../refusals { Refusal }
+import ./helpers/disks { lay_out, queue, sample_disk }
+import ./helpers/faults { start_until_killed, start_until_planned }
 
 with Fs, Disk, FileInfo, FileControl = sample_disk(),
   Process = FakeProcess.new(),

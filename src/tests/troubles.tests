@@ -4,11 +4,13 @@ import random
 import sim
 import system { FakeDisk, FakeLog }
 import unix { FakeProcess }
-import ./commands
-import ./disks
-import ./faults { JournaledTimes, start_until_killed, start_until_planned, start_until_power_cut }
-import ./plain_model { Batch, Effect, Node, Tree, is_within, run, shown }
-import ./random_queues {
+import ../commands
+import ./helpers/disks
+import ./helpers/faults {
+  JournaledTimes, start_until_killed, start_until_planned, start_until_power_cut,
+}
+import ./helpers/plain_model { Batch, Effect, Node, Tree, is_within, run, shown }
+import ./helpers/random_queues {
   link_random, lock_random, meddle, pick, queue_random, random_tree, read_tree, save_at_kept,
 }
 

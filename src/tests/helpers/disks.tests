@@ -2,10 +2,10 @@
 import file_details
 import io
 import system { FakeDisk }
-import ./commands
-import ./operations { parse }
+import ../../commands
+import ../../operations { parse }
+import ../../tree_paths { state_folder }
 import ./scenes { sample_files }
-import ./tree_paths { state_folder }
 
 pub const untouched = "a=A b=B d/ d/e/ d/e/y=Y d/x=X"
 

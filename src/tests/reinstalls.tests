@@ -4,9 +4,9 @@ import file_details
 import io
 import system { FakeLog }
 import unix { FakeProcess }
-import ./commands
-import ./disks { queue, sample_disk, tree }
-import ./faults { start_until_killed }
+import ../commands
+import ./helpers/disks { queue, sample_disk, tree }
+import ./helpers/faults { start_until_killed }
 
 with Fs, Disk, FileInfo, FileControl = sample_disk(),
   Process = FakeProcess.new(),

@@ -3,10 +3,10 @@ import file_details
 import io
 import system { FakeLog }
 import unix { FakeProcess }
-import ./commands
-import ./disks { queue, sample_disk, tree }
-import ./faults { JournaledTimes, start_until_power_cut }
-import ./stamps { stamp_at }
+import ../commands
+import ../stamps { stamp_at }
+import ./helpers/disks { queue, sample_disk, tree }
+import ./helpers/faults { JournaledTimes, start_until_power_cut }
 
 with Fs, Disk, FileInfo, FileControl = sample_disk(),
   Process = FakeProcess.new(),

@@ -3,10 +3,10 @@ import file_details
 import io
 import system { FakeLog }
 import unix { FakeProcess }
-import ./commands
-import ./disks { queue, sample_disk }
-import ./faults { start_until_killed }
-import ./stamps { stamp_at }
+import ../commands
+import ../stamps { stamp_at }
+import ./helpers/disks { queue, sample_disk }
+import ./helpers/faults { start_until_killed }
 
 with Fs, Disk, FileInfo, FileControl = sample_disk(),
   Process = FakeProcess.new(),

@@ -2,11 +2,11 @@
 import file_details
 import io
 import random
+import ../../refusals { Refusal }
 import ./disks
 import ./plain_model {
   Batch, Effect, Install, Node, Tree, Words, after, after_install, is_within, run,
 }
-import ./refusals { Refusal }
 
 // With so few names, operations often meet each other's work. One begins with another.
 const names: List<Text> = ["a", "ab", "c", "d"]

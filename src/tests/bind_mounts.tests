@@ -3,13 +3,13 @@ import io
 import random
 import system { FakeLog }
 import unix { FakeProcess }
-import ./bind_mounts { BindMounts, mounted, set_mounts }
-import ./commands
-import ./disks { queue, sample_disk, tree }
-import ./faults { start_until_killed, start_until_planned }
-import ./plain_model { Batch, Effect, Name, Tree, after, is_within, name_at, run, shown }
-import ./random_queues { queue_random, random_tree }
-import ./refusals { Refusal }
+import ../commands
+import ../refusals { Refusal }
+import ./helpers/disks { queue, sample_disk, tree }
+import ./helpers/fake_mounts { BindMounts, mounted, set_mounts }
+import ./helpers/faults { start_until_killed, start_until_planned }
+import ./helpers/plain_model { Batch, Effect, Name, Tree, after, is_within, name_at, run, shown }
+import ./helpers/random_queues { queue_random, random_tree }
 
 with Fs, Disk, FileInfo, FileControl = sample_disk(),
   Process = FakeProcess.new(),
