@@ -1,11 +1,4 @@
-import system { FakeDisk }
-import ./operations { parse }
-
-fn sample_disk() -> FakeDisk {
-  var disk = FakeDisk.new()
-  for path in ["app/a", "app/d/x", "app/d/e/y"] { disk.write_file(path, path) }
-  disk
-}
+import ./tests/helpers/disks { operations_of, sample_disk }
 
 with Fs, Disk, FileInfo, FileControl = sample_disk()
 
@@ -14,10 +7,9 @@ fn outcomes(batches: [Str]) -> List<Text> {
   root = io.Folder.open_to_read("app")
   var forecast = Forecast(root), results = List<Text>()
   for id, batch in batches {
-    operations = parse(batch.replace("; ", "\n"))
     footprint = forecast.apply(
       id,
-      operations,
+      operations_of(batch),
       (_, _, _) => panic("no install"),
       _ => {},
     ) catch Refusal(refusal) {
@@ -37,8 +29,8 @@ test outcome {
   "add s a"                      => "a already exists"
   "add s a/b"                    => "a isn't a folder"
   "delete a/b/c"                 => "a isn't a folder"
-  "mkdir b/c"                    => "b doesn't exist"
-  "replace s b"                  => "b doesn't exist"
+  "mkdir c/b"                    => "c doesn't exist"
+  "replace s c"                  => "c doesn't exist"
   "replace s d"                  => "d is a folder"
   "move a d/x"                   => "d/x already exists"
   "move a a"                     => "a already exists"
@@ -67,7 +59,7 @@ test "a batch sees those that freed a name or emptied a folder for it" {
 
 test "a batch doesn't see one that only worked beside or below it, or used a name in passing" {
   expect outcomes(["add s d/b", "add s d/c", "move d n"]) == ["sees []", "sees []", "sees []"]
-  expect outcomes(["move a t; move t b", "mkdir t"])[1] == "sees []"
+  expect outcomes(["move a t; move t c", "mkdir t"])[1] == "sees []"
 }
 
 test "a link isn't followed, and a mount is neither entered nor deleted" {

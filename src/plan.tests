@@ -1,13 +1,7 @@
 import io
-import system { FakeDisk }
 import ./forecast { Forecast }
 import ./operations { parse }
-
-fn sample_disk() -> FakeDisk {
-  var disk = FakeDisk.new()
-  for path in ["app/a", "app/b", "app/d/x", "app/d/e/y"] { disk.write_file(path, path) }
-  disk
-}
+import ./tests/helpers/disks { sample_disk }
 
 with Fs, Disk, FileInfo, FileControl = sample_disk()
 

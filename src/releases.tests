@@ -1,13 +1,13 @@
 import system { FakeDisk }
 import ./refusals { Refusal }
 
-fn sample_disk() -> FakeDisk {
+fn disk_with_release() -> FakeDisk {
   var disk = FakeDisk.new()
   for path in ["r2/.hidden", "r2/lib/core", "r2/lib.txt"] { disk.write_file(path, "same") }
   disk
 }
 
-with Fs, Disk, FileInfo, FileControl = sample_disk()
+with Fs, Disk, FileInfo, FileControl = disk_with_release()
 
 fn read_for(destination: Str, top: Str = "r2") -> Release {
   var sources = Sources(".")

@@ -1,23 +1,14 @@
 import file_details
-import system { FakeDisk }
 import ./forecast { Forecast }
-import ./operations { parse }
 import ./store { run_folder }
-import ./tests/helpers/disks
-
-fn sample_disk() -> FakeDisk {
-  var disk = FakeDisk.new()
-  for name in ["a", "b", "d/x"] { disk.write_file("app/{name}", name) }
-  disk
-}
+import ./tests/helpers/disks { operations_of, sample_disk }
 
 with Fs, Disk, FileInfo, FileControl = sample_disk()
 
 fn steps_for(root: io.Folder, batch: Str) -> Steps {
   root.make_folders(run_folder(1))
   var future = Forecast(root)
-  footprint =
-    future.apply(0, parse(batch.replace("; ", "\n")), (_, _, _) => panic("no install"), _ => {})
+  footprint = future.apply(0, operations_of(batch), (_, _, _) => panic("no install"), _ => {})
   Steps.of(root, future.items, footprint.named_files, LeftAlone {}, 1)
 }
 
@@ -27,7 +18,7 @@ test "a swap happens once, however often each half is repeated" {
   steps = steps_for(root, "move a t; move b a; move t b")
   for _ in 0..2 { steps.lift(root, edit own) }
   for _ in 0..2 { steps.place(root, edit own) }
-  expect root.read_text("a") == "b" and root.read_text("b") == "a"
+  expect root.read_text("a") == "B" and root.read_text("b") == "A"
 }
 
 test "a deletion that's repeated leaves the newer file at its path" {
@@ -57,7 +48,7 @@ test "a file that's only moved may grow after the plan is made" {
   root.open_to_write("a").write_at(1, "+")
   steps.lift(root, edit own)
   steps.place(root, edit own)
-  expect root.read_text("c") == "a+"
+  expect root.read_text("c") == "A+"
 }
 
 test "lifting one name of a file doesn't make its other names look newer" {
@@ -84,7 +75,7 @@ test "a lift that a power cut left under both names is completed" {
   }
 
   steps.place(root, edit own)
-  expect not root.exists("a") and root.read_text("c") == "a"
+  expect not root.exists("a") and root.read_text("c") == "A"
 }
 
 test "undoing a move doesn't hide a rewrite of the file from its other name" {

@@ -6,7 +6,7 @@ import unix { FakeProcess }
 import ../commands
 import ../stamps { stamp_at }
 import ./helpers/disks { queue, sample_disk }
-import ./helpers/faults { start_until_killed }
+import ./helpers/faults { kill_at_each_change, start_until_killed }
 
 with Fs, Disk, FileInfo, FileControl = sample_disk(),
   Process = FakeProcess.new(),
@@ -29,9 +29,7 @@ test "whatever is installed between starts stays, whether the update goes on or 
   file_details.make_hard_link("app/a", "cached")
   queue("update", each("delete a", "replace v2 a", "move a c") + each("", "; add v2 d/e/f"))
   file_details.chmod("app/d/e", 0o555)
-  changes = each(0..=90)
-  has_ended = start_until_killed(changes)
-  if changes == 90 { expect has_ended }  // So no point was left out.
+  has_ended = kill_at_each_change(90)
   name = each("a", "c")
   if has_ended or io.exists("app/{name}") { return }
 
@@ -45,9 +43,7 @@ test "whatever is installed between starts stays, whether the update goes on or 
 test "whatever takes the place of a folder that's gone, the resumed update is applied" {
   set_time_limit(120s)
   queue("update", "move d/e/y y; " + each("delete-tree d", "move d n"))
-  changes = each(0..=60)
-  has_ended = start_until_killed(changes)
-  if changes == 60 { expect has_ended }
+  _ = kill_at_each_change(60)
   if io.exists("app/d") { return }
 
   io.save("cached", "newer")
@@ -69,9 +65,7 @@ test "a resumed deletion of a file never removes a folder that has taken its pla
   )
 
   queue("update", batch)
-  changes = each(0..=50)
-  has_ended = start_until_killed(changes)
-  if changes == 50 { expect has_ended }
+  _ = kill_at_each_change(50)
   if not io.exists("app/d/x") { return }
 
   io.remove("app/d/x")

@@ -7,7 +7,7 @@ import ../commands
 import ../refusals { Refusal }
 import ./helpers/disks { queue, sample_disk, tree }
 import ./helpers/fake_mounts { BindMounts, mounted, set_mounts }
-import ./helpers/faults { start_until_killed, start_until_planned }
+import ./helpers/faults { kill_at_each_change, start_until_killed, start_until_planned }
 import ./helpers/plain_model { Batch, Effect, Name, Tree, after, is_within, name_at, run, shown }
 import ./helpers/random_queues { queue_random, random_tree }
 
@@ -129,9 +129,7 @@ test "no resumed deletion takes a mount, wherever the start was killed"
   set_time_limit(120s)
   queue("rename", "move d n; delete a")
   queue("remove", "delete-tree n")
-  changes = each(0..=50)
-  has_ended = start_until_killed(changes)
-  if changes == 50 { expect has_ended }  // So no point was left out.
+  _ = kill_at_each_change(50)
   if not io.exists("app/d") { return }
 
   name = each("e", "x", "e/y")

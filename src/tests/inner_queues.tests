@@ -6,7 +6,7 @@ import ../commands
 import ../operations { parse }
 import ../refusals { Refusal }
 import ./helpers/disks { lay_out, queue, sample_disk }
-import ./helpers/faults { start_until_killed, start_until_planned }
+import ./helpers/faults { kill_at_each_change, start_until_killed, start_until_planned }
 
 with Fs, Disk, FileInfo, FileControl = sample_disk(),
   Process = FakeProcess.new(),
@@ -21,9 +21,7 @@ fn queue_inner() {
 test "an inner update is finished after any install, wherever it was killed" {
   set_time_limit(120s)
   queue_inner()
-  changes = each(0..=50)
-  has_ended = start_until_killed(changes, folder: "app/d/e")
-  if changes == 50 { expect has_ended }  // So no point was left out.
+  _ = kill_at_each_change(50, folder: "app/d/e")
 
   lay_out("r", "f=R " + each("", "e=R", "e/", "e/.finish-updates/"))
   for place in [

@@ -6,7 +6,7 @@ import unix { FakeProcess }
 import ../commands
 import ../stamps { stamp_at }
 import ./helpers/disks { queue, sample_disk, tree }
-import ./helpers/faults { JournaledTimes, start_until_power_cut }
+import ./helpers/faults { JournaledTimes, interrupt_at_each_change, start_until_power_cut }
 
 with Fs, Disk, FileInfo, FileControl = sample_disk(),
   Process = FakeProcess.new(),
@@ -23,10 +23,7 @@ fn queue_update() {
 test "one power cut, at any point" with FileInfo = JournaledTimes {} {
   set_time_limit(120s)
   queue_update()
-  changes = each(0..=80)
-  has_ended = start_until_power_cut(changes, loss_seed: each(0..8))
-  if changes == 80 { expect has_ended }  // So no point was left out.
-
+  _ = interrupt_at_each_change(80, changes => start_until_power_cut(changes, loss_seed: each(0..8)))
   expect commands.finish("app") == ["applied one", "applied two"]
   Disk.restart(0)
   expect tree() == updated

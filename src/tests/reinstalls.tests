@@ -5,21 +5,12 @@ import io
 import system { FakeLog }
 import unix { FakeProcess }
 import ../commands
-import ./helpers/disks { queue, sample_disk, tree }
-import ./helpers/faults { start_until_killed }
+import ./helpers/disks { queue, queue_refused, refused, sample_disk, tree }
+import ./helpers/faults { kill_at_each_change, start_until_killed }
 
 with Fs, Disk, FileInfo, FileControl = sample_disk(),
   Process = FakeProcess.new(),
   Log = FakeLog.new()
-
-const refused = "blocked refused: d/e/f can't be changed: permission denied"
-
-// This batch is only found out once everything has been lifted, which then has to be put back.
-fn queue_refused() {
-  queue("refused", "add v2 d/e/f")
-  file_details.chmod("app/d/e", 0o555)
-  Fs.time += 1_000_000_000
-}
 
 fn holds(path: Str, contents: Str) -> Bool {
   root = io.Folder.open_to_read("app")
@@ -30,9 +21,7 @@ test "a file that was put back and then reinstalled is never deleted" {
   set_time_limit(120s)
   queue("remove", each("delete a; delete b", "replace v2 a; delete b"))
   queue_refused()
-  changes = each(0..=120)
-  has_ended = start_until_killed(changes)
-  if changes == 120 { expect has_ended }  // So no point was left out.
+  _ = kill_at_each_change(120)
   if not holds("b", "B") { return }
 
   // The second kill comes after further renames, which mustn't make the reinstall look older.
@@ -58,9 +47,7 @@ test "a file that was only put back is deleted, wherever the start is killed" {
   moved = if holds("m", "A") { "A" } else { "3" }
   queue("remove", "delete a; replace v2 b")
   queue_refused()
-  changes = each(0..=140)
-  has_ended = start_until_killed(changes)
-  if changes == 140 { expect has_ended }
+  _ = kill_at_each_change(140)
   _ = start_until_killed(each(0, 7, 9))
   expect commands.finish("app") == ["applied links", "applied remove", refused]
   expect tree() == "b=2 d/ d/e/ d/e/y=Y d/x=X n={moved}"
@@ -72,9 +59,7 @@ test "a file that's rewritten after another of its names was renamed is never de
   queue("other", each("delete d/z", "move d/z z"))
   queue("remove", "delete a")
   queue_refused()
-  changes = each(0..=120)
-  has_ended = start_until_killed(changes)
-  if changes == 120 { expect has_ended }
+  _ = kill_at_each_change(120)
   if not holds("a", "A") { return }
 
   disks.reinstall("a", "N")
@@ -87,9 +72,7 @@ test "undoing a batch never destroys a file that was reinstalled over the one th
   set_time_limit(120s)
   queue("install", "add v2 c; add v2 d/e/f")
   file_details.chmod("app/d/e", 0o555)
-  changes = each(0..=80)
-  has_ended = start_until_killed(changes)
-  if changes == 80 { expect has_ended }
+  _ = kill_at_each_change(80)
   is_reinstalled = holds("c", "2") and each(false, true)
   if is_reinstalled { disks.reinstall("c", "N") }
 

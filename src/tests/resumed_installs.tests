@@ -4,29 +4,12 @@ import io
 import system { FakeLog }
 import unix { FakeProcess }
 import ../commands
-import ./helpers/disks { lay_out, queue, sample_disk, tree }
-import ./helpers/faults { start_until_killed }
+import ./helpers/disks { lay_out, queue, queue_refused, refused, sample_disk, tree }
+import ./helpers/faults { kill_at_each_change, start_until_killed }
 
 with Fs, Disk, FileInfo, FileControl = sample_disk(),
   Process = FakeProcess.new(),
   Log = FakeLog.new()
-
-const refused = "blocked refused: d/e/f can't be changed: permission denied"
-
-// This batch is only found out once the others have been lifted, and placed as deep as it is.
-fn queue_refused() {
-  queue("refused", "add v2 d/e/f")
-  file_details.chmod("app/d/e", 0o555)
-  Fs.time += 1_000_000_000
-}
-
-// Returns true if the start ended first.
-fn kill_at_each_change() -> Bool {
-  changes = each(0..=140)
-  has_ended = start_until_killed(changes)
-  if changes == 140 { expect has_ended }  // So no point was left out.
-  has_ended
-}
 
 test "a start's own renames don't change a file that an install left alone" {
   set_time_limit(120s)
@@ -35,7 +18,7 @@ test "a start's own renames don't change a file that an install left alone" {
   lay_out("r", "a=A b=B f=F n=N")
   queue("i", "move a p/a; move b c; install r p; move p/f p/g")
   queue_refused()
-  _ = kill_at_each_change()
+  _ = kill_at_each_change(140)
   _ = start_until_killed(each(0, 7, 9))
   expect commands.finish("app") == ["applied i", refused]
   expect tree() == "c=B d/ d/e/ d/e/y=Y d/x=X p/ p/a=A p/b=B p/g=F p/n=N"
@@ -47,7 +30,7 @@ test "nor do they hide a rewrite of it" {
   queue("rename", "mkdir p; move a p/a")
   queue("i", "install r p")
   queue_refused()
-  _ = kill_at_each_change()
+  _ = kill_at_each_change(140)
 
   // Once the last plan has been saved, the rewrite needn't block the install.
   if commands.status("app").has(refused) or not tree().starts_with("a=A") { return }
@@ -60,7 +43,7 @@ test "what an install only deletes may go while the update is half done" {
   set_time_limit(120s)
   lay_out("r", "a=2 d/")
   queue("i", "install r .")
-  _ = kill_at_each_change()
+  _ = kill_at_each_change(140)
   lay_out("app", each("-b", "-d/e", "-b -d/e -d/x"))
   expect commands.finish("app") == ["applied i"]
   expect tree() == "a=2 d/"
@@ -70,7 +53,7 @@ test "a change that an install meets when it's half done is spared" {
   set_time_limit(120s)
   lay_out("r", "a=A b=2 c=2 d/")
   queue("i", "install r .")
-  _ = kill_at_each_change()
+  _ = kill_at_each_change(140)
   change = each("a=N", "b=N", "c=N", "d/n=N", "d/x=N")
   lay_out("app", change)
   _ = commands.finish("app")
@@ -83,7 +66,7 @@ test "a kept path that appears while its folders are being added blocks nothing"
   queue("i", "install r p q/saves")
   is_undone = each(false, true)
   if is_undone { queue_refused() }
-  _ = kill_at_each_change()
+  _ = kill_at_each_change(140)
   lay_out("app", "p/q/saves/ p/q/saves/1=N")
   _ = start_until_killed(each(0, 7, 12))
   expect commands.finish("app").join("; ")
@@ -95,7 +78,7 @@ test "nor does one whose folder takes the place of a file that was lifted" {
   set_time_limit(120s)
   lay_out("r", "a/ a/f=R")
   queue("i", "install r . a/saves")
-  _ = kill_at_each_change()
+  _ = kill_at_each_change(140)
   if tree().starts_with("a=A") { return }
   lay_out("app", "a/ a/saves=N")
   expect commands.finish("app") == ["applied i"]
@@ -105,7 +88,7 @@ test "nor does one whose folder takes the place of a file that was lifted" {
 test "a new folder that has more than kept paths in it is in the way" {
   lay_out("r", "f=R")
   queue("i", "install r p saves")
-  _ = kill_at_each_change()
+  _ = kill_at_each_change(140)
   if tree() != disks.untouched { return }
   lay_out("app", "p/ p/other=N p/saves=N")
   expect commands.finish("app") == ["blocked i: p/other has changed since the batch was queued"]

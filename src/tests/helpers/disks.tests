@@ -3,10 +3,13 @@ import file_details
 import io
 import system { FakeDisk }
 import ../../commands
-import ../../operations { parse }
+import ../../operations { Operation, parse }
 import ../../tree_paths { state_folder }
 import ./scenes { sample_files }
 
+with Fs, Disk, FileInfo, FileControl = sample_disk()
+
+// What `tree` gives for the sample files.
 pub const untouched = "a=A b=B d/ d/e/ d/e/y=Y d/x=X"
 
 pub fn sample_disk() -> FakeDisk {
@@ -16,9 +19,21 @@ pub fn sample_disk() -> FakeDisk {
 }
 
 // A batch is written on one line, with "; " between its operations.
+pub fn operations_of(batch: Str) -> List<Operation> { parse(batch.replace("; ", "\n")) }
+
 pub fn queue(name: Str, batch: Str, supersede: Bool = false) {
-  _ = commands.queue("app", name, parse(batch.replace("; ", "\n")), ".", supersede)
+  _ = commands.queue("app", name, operations_of(batch), ".", supersede)
 }
+
+// Queues a batch that's only found out once the others have been lifted, and placed as deep as it
+// is. They then have to be undone and run again. `refused` is its line in the result.
+pub fn queue_refused() {
+  queue("refused", "add v2 d/e/f")
+  file_details.chmod("app/d/e", 0o555)
+  Fs.time += 1_000_000_000
+}
+
+pub const refused = "blocked refused: d/e/f can't be changed: permission denied"
 
 // Lists every folder, every file with its contents, and every link with its target.
 pub fn tree() -> Text {

@@ -51,3 +51,16 @@ pub fn start_until_killed(changes: Int, folder: Path = "app") -> Bool {
   Fs.time += 1_000_000_000
   has_ended
 }
+
+// The rest of the test runs once for each change at which `start` can be interrupted, of which
+// there must be fewer than `most`. Like `start`, this returns true if the start had ended by then.
+pub fn interrupt_at_each_change(most: Int, start: fn(Int) -> Bool) -> Bool {
+  changes = each(0..=most)
+  has_ended = start(changes)
+  if changes == most { expect has_ended }  // So no point was left out.
+  has_ended
+}
+
+pub fn kill_at_each_change(most: Int, folder: Path = "app") -> Bool {
+  interrupt_at_each_change(most, changes => start_until_killed(changes, folder))
+}
