@@ -5,9 +5,17 @@ import system { FakeDisk }
 import ../../commands
 import ../../operations { Operation, parse }
 import ../../tree_paths { state_folder }
-import ./scenes { sample_files }
 
 with Fs, Disk, FileInfo, FileControl = sample_disk()
+
+pub const sample_files: [(Str, [u8])] = [
+  ("app/a", "A"),
+  ("app/b", "B"),
+  ("app/d/x", "X"),
+  ("app/d/e/y", "Y"),
+  ("v2", "2"),
+  ("v3", "3"),
+]
 
 // What `tree` gives for the sample files.
 pub const untouched = "a=A b=B d/ d/e/ d/e/y=Y d/x=X"

@@ -1,15 +1,7 @@
 // Helpers for the tests that run the real main on a simulated machine. They update the folder
 // "app".
 import server/scenarios { CommandResult, main_host, run_command }
-
-pub const sample_files: [(Str, [u8])] = [
-  ("app/a", "A"),
-  ("app/b", "B"),
-  ("app/d/x", "X"),
-  ("app/d/e/y", "Y"),
-  ("v2", "2"),
-  ("v3", "3"),
-]
+import ./disks
 
 // A batch is written on one line, with "; " between its operations.
 pub fn try_queue(name: Str, batch: Str, folder: Str = "app") -> CommandResult {
@@ -18,6 +10,10 @@ pub fn try_queue(name: Str, batch: Str, folder: Str = "app") -> CommandResult {
 
 pub fn queue(name: Str, batch: Str, folder: Str = "app") {
   expect try_queue(name, batch, folder) == printed(["queued {name}"])
+}
+
+pub fn try_supersede(name: Str, batch: Str) -> CommandResult {
+  try_queue("{name} --supersede", batch)
 }
 
 pub fn printed(lines: [Text]) -> CommandResult {
@@ -37,4 +33,12 @@ pub fn files_in(folder: Str) -> Text {
   })
 
   listed.sorted().join(" ")
+}
+
+// Describes "app" as `disks.tree` does.
+pub fn app_tree() -> Text {
+  snapshot = main_host().edit_disk(disk => copy disk)
+  with Fs, Disk, FileInfo, FileControl = take snapshot {
+    disks.tree() catch e { panic("{e}") }
+  }
 }
