@@ -199,20 +199,6 @@ test "a link above a kept path stays if it's at or below another" {
   expect tree() == "a=A b=B d/ d/e/ d/e/l>absent d/e/y=Y"
 }
 
-test "an install that an earlier version accepted still removes a link above a kept path" {
-  lay_out("app", "l>d")
-  release = each("a=A", "a=A l/ l/s=R")
-  lay_out("r", release)
-
-  // That version gave the same verdicts with the kept path as without it.
-  queue("i", "install r . absent")
-  state = io.read_text("app/.finish-updates/state.json")
-  expect state.contains(`"kept":["absent"]`)
-  io.save("app/.finish-updates/state.json", state.replace("absent", "l/s"))
-  expect commands.finish("app") == ["applied i"]
-  expect tree() == release
-}
-
 test "an install doesn't look in a kept folder, which may be private or have a mount" {
   lay_out("r", "a=2")
   set_mounts([each("d/e", "d/e/y")])

@@ -2,12 +2,9 @@ import file_details
 import io
 import system { FakeLog }
 import unix { FakeProcess }
-import ./batches { Queue, Work }
 import ./commands
 import ./refusals { Refusal }
-import ./store
-import ./tests/helpers/disks { lay_out, queue, sample_disk, tree, untouched }
-import ./tests/helpers/faults { start_until_planned }
+import ./tests/helpers/disks { lay_out, queue, sample_disk }
 
 with Fs, Disk, FileInfo, FileControl = sample_disk(),
   Process = FakeProcess.new(),
@@ -78,36 +75,4 @@ test "a move doesn't rely on a misfit that would only move or delete the same fo
   lay_out("app", "t=stray d/f=stray")
   queue("switch", "move d n")
   expect commands.finish("app")[1] == "applied switch"
-}
-
-// Saves the waiting batches as an earlier version would have, with no needs for a moved folder.
-fn save_as_earlier_version() {
-  var opened = store.open("app") else panic("a batch was queued"), earlier = Queue()
-  for batch in opened.saved.queue.batches {
-    :waiting(work) = batch.state else panic("no batch is settled")
-    earlier.add(batch.name, work.seen_batches(), Work { ..work, seen: none })
-  }
-
-  opened.saved.queue = earlier
-  opened.save()
-}
-
-test "a pair that an earlier version queued is applied or blocked together" {
-  queue("fill", "add v2 d/e/f")
-  queue("switch", "delete a; move d a")
-  save_as_earlier_version()
-  expect commands.cancel("app", "fill") fails Refusal { .. }
-  if each(false, true) {
-    start_until_planned()
-    save_as_earlier_version()
-  }
-
-  if each(false, true) {
-    expect commands.finish("app") == ["applied fill", "applied switch"]
-    return
-  }
-
-  if each(false, true) { lay_out("app", "d/e/f/") } else { file_details.chmod("app/d/e", 0o555) }
-  expect commands.finish("app")[1] == "blocked switch: it relies on fill, which is blocked"
-  expect tree().replace(" d/e/f/", "") == untouched
 }

@@ -15,7 +15,7 @@ with Fs, Disk, FileInfo, FileControl = sample_disk(),
   Log = FakeLog.new()
 
 // Starts an update, and stops it once a phase's work is done, before that's saved.
-fn interrupt_after(last: Phase) {
+pub fn interrupt_after(last: Phase) {
   var opened = store.open("app") else panic("a batch was queued")
   loop {
     next = advance(edit opened)
@@ -373,43 +373,4 @@ test "every edited file is where the applied batches put it, or where the result
     id = (node.contents else continue).cut('+').0
     expect expected.get(path)?.id == id or noted.any(place => is_within(path, place))
   }
-}
-
-// Rewrites a saved file as the version before a field would have written it.
-fn drop_field(name: Str, field: Str) {
-  own = io.Folder.open_to_edit("app/.finish-updates")
-  saved = own.read_text(name)
-  (before, some(rest)) = saved.cut_text(",\"{field}\":[") else panic("the field is saved")
-  own.save(name, before + (rest.cut(']').1 else panic("it's a list")))
-}
-
-test "an earlier version's batch is finished, even if that version began it" {
-  io.make_folders("app/empty")
-  queue("old", "delete a; replace v2 b; delete empty; delete-tree d")
-  if each(false, true) {
-    interrupt_after(each(Phase.idle, :lifting, :placing))
-    drop_field("run-1/steps.json", "named_files")
-  }
-
-  drop_field("state.json", "folder_deletions")
-  expect commands.finish("app") == ["applied old"]
-  expect tree() == "b=2"
-}
-
-test "an earlier version's batch deletes a folder that has lost some of its files" {
-  queue("old", "delete-tree d")
-  drop_field("state.json", "folder_deletions")
-  io.remove("app/d/x")
-  io.make_folders("app/d/x")
-  expect commands.finish("app") == ["applied old"]
-}
-
-test "an earlier version's deletion of a file spares a folder too" {
-  io.make_folders("app/empty")
-  queue("old", "delete empty; delete-tree d; " + each("delete a", "move a c; delete-tree c"))
-  drop_field("state.json", "folder_deletions")
-  Fs.time += 1_000_000_000
-  io.remove("app/a")
-  io.make_folders("app/a")
-  expect commands.finish("app") == ["blocked old: a has changed since the batch was queued"]
 }

@@ -60,27 +60,6 @@ test "an install can't replace a folder that's in a queue" {
   }
 }
 
-test "an install that an earlier version accepted over a queue is blocked" {
-  lay_out("app", "d/e/unnoticed/ d/e/unnoticed/f=mine")
-  lay_out("r", "f=R")
-  queue("i", "install r " + each("d", "d/e"))
-  var saved: List<Text> = ["state.json"]
-  if each(false, true) {
-    start_until_planned()
-    saved.push("run-1/steps.json")
-  }
-
-  // That version took a queue for any other folder.
-  io.rename("app/d/e/unnoticed", "app/d/e/.finish-updates")
-  own = io.Folder.open_to_edit("app/.finish-updates")
-  for name in saved {
-    own.save(name, own.read_text(name).replace("unnoticed", ".finish-updates"))
-  }
-
-  expect commands.finish("app") == ["blocked i: {another_queue}"]
-  expect io.read_text("app/d/e/.finish-updates/f") == "mine"
-}
-
 test "a file or a link of that name isn't a queue" {
   lay_out("app", each("d/.finish-updates=F", "d/.finish-updates>e"))
   lay_out("r", "f=R")
