@@ -151,6 +151,27 @@ test "a file's deletion is blocked if another installer has made it a folder" wi
   })
 }
 
+test "a swap, a passing folder and a quoted name are reduced to their net effect" with scenarios {
+  with_files([("app/a", "A"), ("app/b", "B"), ("app/my notes", "n"), ("v2", "v2")], () => {
+    queue(
+      "swap",
+      "move a t; move b a; move t b; ; mkdir tmp; add v2 tmp/f; delete-tree tmp; "
+        + `move 'my notes' "old notes"  # quoted`,
+    )
+    expect try_queue("swap", "add v2 c") == complaint(1, "swap is already waiting")
+    expect try_queue("extra", "add v2 c; move c ../c")
+      == complaint(2, "line 2: ../c isn't a relative path of valid names, without . or ..")
+    queue("extra", "add v2 c")
+    expect run_command("cancel app extra") == printed(["canceled extra"])
+    expect run_command("plan app")
+      == printed(["move a b", "move b a", "move 'my notes' 'old notes'"])
+    for _ in 0..2 {
+      expect run_command("finish app") == printed(["applied swap", "canceled extra"])
+      expect app_tree() == "a=B b=A old notes=n"
+    }
+  })
+}
+
 test "the next start has its own result, and status has them all" with scenarios {
   with_app(() => {
     expect run_command("finish app") == printed([])
