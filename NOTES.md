@@ -73,13 +73,3 @@
   that succeeds. What can't be removed gets a warning each time, and changes no batch's result.
 - If its state.json is removed, the queue starts afresh. But every command fails while a run's
   folder or a file that was set aside is still there.
-
-### Earlier versions
-- An earlier version's waiting move relies on the batches that are still waiting, but not on one
-  that the earlier version had already canceled or blocked, as its operations weren't kept.
-- An earlier version's `delete-tree old` is blocked if all of old's files have gone since, where a
-  new batch's is applied.
-- An install that an earlier version queued goes ahead even if its release has only folders, and
-  deletes or replaces a link where a folder above a KEPT belongs.
-- Rule 12 leaves out an install that an earlier version began, if that version had already taken
-  all of the old files from their paths.

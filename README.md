@@ -1,40 +1,60 @@
 # finish-updates
 
-An installer can't always replace files that are in use. With this Linux program it queues a batch
-of file operations for a folder instead. Each batch is checked against the folder as the earlier
-ones will leave it. At the next start, work that cancels out is dropped and the rest is performed,
-however often that start is interrupted.
+An installer can't always replace files that are in use. With this Linux program, it queues the
+update for the next start instead. The program checks the update at once, and carries it out before
+the session opens, however often that start is interrupted. An update is blocked, and not forced, if
+it would destroy a file that has changed in the meantime.
 
 Build it with `stet release -o out/finish-updates`, and put it on your PATH.
 
-## An example
+## Upgrading to a new release
+
+This example runs in an empty folder. It sets up an installed editor, which has the user's own
+config and saves in it, and a new release in r2:
 
 ```sh
-mkdir app && echo v1 > app/editor && echo dark > app/themes
-echo v2 > v2 && echo v3 > v3
-
-finish-updates queue app editor-2 - <<'END'
-replace v2 editor
-move themes old   # themes changes from a file to a folder
-mkdir themes
-move old themes/default
-END
-echo 'replace v3 editor' | finish-updates queue app editor-3 -
-echo 'delete-tree themes' | finish-updates queue app no-themes -
-
-finish-updates cancel app editor-2   # refused: no-themes relies on it
-finish-updates cancel app no-themes
-finish-updates plan app              # four changes, and v2 is never installed
-finish-updates finish app
+mkdir -p apps/editor/data/saves r2
+echo v1 > apps/editor/run && echo core > apps/editor/core && echo old > apps/editor/help
+echo mine > apps/editor/config && echo 1 > apps/editor/data/saves/one
+echo v2 > r2/run && echo core > r2/core && echo default > r2/config && ln -s run r2/start
 ```
 
-The last command prints:
+The installer queues a *batch* of operations for the folder apps, and names it e2. This batch has
+one line, which makes apps/editor hold the release, but keeps config and data/saves. The new files
+are copied at once, so the download can go. The editor itself isn't touched yet, and `plan` shows
+what will happen to it:
+
+```sh
+echo 'install r2 editor config data/saves' | finish-updates queue apps e2 -
+rm -r r2
+finish-updates plan apps
+```
 
 ```text
-applied editor-2
-applied editor-3
-canceled no-themes
+queued e2
+delete editor/help
+delete editor/run
+add editor/run
+add editor/start
 ```
+
+The plan leaves core alone, since that's the same in both releases. At the next start, before the
+editor is in use, `finish` makes the changes:
+
+```sh
+finish-updates finish apps
+cat apps/editor/run apps/editor/config
+```
+
+```text
+applied e2
+v2
+mine
+```
+
+To have that happen at every start, put `finish-updates finish ~/apps && exec my-session` in your
+session's start script, or [use the systemd unit](#at-startup). Before you rely on the program, read
+[its limits](#limits), and [what's proved and what's only tested](#whats-proved-and-what-isnt).
 
 ## Commands
 
@@ -51,6 +71,8 @@ be read or written. `finish` exits with 0 once no update is half done, even if a
 or the result couldn't be printed. If another command can't print, it still does its work, and exits
 with 101, or 141 for a closed pipe.
 
+## Batches
+
 A batch file has one operation on each line, with quotes and `#` comments as in a shell. A SOURCE is
 below DIR or the current folder, and is copied at once. It's a regular file, or for `install` a
 folder. Other paths are below FOLDER.
@@ -62,7 +84,27 @@ folder. Other paths are below FOLDER.
 | `move FROM TO` | FROM to exist, and TO to be free and outside it |
 | `delete PATH` | PATH to be a file or an empty folder |
 | `delete-tree PATH` | PATH to exist |
-| [`install SOURCE PATH [KEPT ...]`](#upgrading-to-a-new-release) | PATH to be a folder, or free in a folder that exists |
+| [`install SOURCE PATH [KEPT ...]`](#what-install-does) | PATH to be a folder, or free in a folder that exists |
+
+Each batch is checked against the folder as the earlier ones will leave it, and is **refused** if it
+doesn't fit. At the next start, work that cancels out is dropped. Here themes changes from a file to
+a folder, and the name old is never used:
+
+```sh
+mkdir app && echo dark > app/themes
+finish-updates queue app themes - <<'END'
+move themes old
+mkdir themes
+move old themes/default
+END
+finish-updates plan app
+```
+
+```text
+queued themes
+move themes themes/default
+mkdir themes
+```
 
 A batch is **blocked** if it no longer fits, if it would destroy a file that's new or changed since
 it was queued, if the system refuses one of its changes, or if it relies on a blocked batch. It's
@@ -71,36 +113,14 @@ then undone, and the others go ahead.
 A batch **relies** on an earlier waiting one if it looks at a name that the earlier one filled or
 freed. A batch that moves a folder also relies on each that filled or freed a name in it, at any
 depth, even one that has stopped fitting. So after `install r2 next`, a batch of `delete-tree cur`
-and `move next cur` is only applied if the install is.
+and `move next cur` is only applied if the install is. A batch can't be canceled while another
+relies on it.
 
 A batch is also blocked if what a `delete` or `delete-tree` names was a file or a link when it was
 queued, and is now a folder. Below a folder that was accepted for deletion, other new folders with
-no files in them go with it. A batch that an earlier version queued didn't record which were files,
-so it's blocked if one of its files has gone and it names a folder that has none of them. An update
-that an earlier version began is resumed by that version's plan.
+no files in them go with it.
 
-## Upgrading to a new release
-
-```sh
-mkdir -p apps/editor/data/saves r2
-echo v1 > apps/editor/run && echo core > apps/editor/core && echo old > apps/editor/help
-echo mine > apps/editor/config && echo 1 > apps/editor/data/saves/one
-echo v2 > r2/run && echo core > r2/core && echo default > r2/config && ln -s run r2/start
-
-echo 'install r2 editor config data/saves' | finish-updates queue apps e2 -
-rm -r r2
-finish-updates plan apps
-finish-updates finish apps
-```
-
-The plan leaves core alone, as well as the user's config and saves:
-
-```text
-delete editor/help
-delete editor/run
-add editor/run
-add editor/start
-```
+## What `install` does
 
 `install SOURCE PATH [KEPT ...]` makes PATH hold what SOURCE holds when the batch is queued. PATH
 may be `.`, for FOLDER itself. The release is compared with PATH as earlier batches and lines will
@@ -150,7 +170,8 @@ each file is taken as it is when it's compared or copied:
 
 ## Superseding a waiting batch
 
-Only one batch of a name can be waiting. With `--supersede`, a new download takes over from it:
+Only one batch of a name can be waiting. With `--supersede`, a new download takes over from it.
+This goes on from the first example:
 
 ```sh
 mkdir r3 r4 && echo v3 > r3/run && echo v4 > r4/run
@@ -187,6 +208,19 @@ queued editor
   had placed, ends up blocked and partly done, and the result says what's out of place.
 - A user other than root can't move or delete a read-only folder. The batch is blocked, even where
   `mv` would work, so make the folder writable first.
+- A KEPT isn't a pattern, and gets no warning if it matches nothing, so the files that a mistyped
+  one was meant for are deleted. A KEPT that's a link doesn't keep the link's target.
+- A superseding install goes last, so it can undo a batch that was queued after the old one, unless
+  a KEPT covers that batch's work. Both are listed as applied.
+- The copies that `queue` stages in .finish-updates aren't checked again. One that has been damaged
+  is installed, and its batch is listed as applied.
+- A `queue` that fails while saving leaves its copies, which can keep a nearly full disk full. Then
+  `finish` and `cancel` fail too, until you make room.
+- A start that's killed near its end leaves deleted files in .finish-updates, for a later command to
+  clear away. That can block a batch that's queued meanwhile, if it replaces a hard link to one.
+- If the group may write to .finish-updates, as after `chmod -R g+w` on FOLDER, every `finish` exits
+  with 3. The start script that's shown here then opens no session, until you undo that with
+  `chmod go-w FOLDER/.finish-updates`.
 - A rewrite that keeps a file's size and time can be [missed](#at-startup) while `finish` runs.
 - A write through a memory map [can't always be seen](#mapped-files), as on tmpfs.
 - A full disk [leaves the update half done](#if-finish-fails).
@@ -228,7 +262,7 @@ waits for other programs' unsaved data too.
 A write to a page that had been used through the same map before still **can't be seen**:
 - On a file system that never writes pages back, such as tmpfs, or that doesn't date mapped writes
   at once, as FUSE and network ones may not.
-- If it's made while `queue` is still running, or if an earlier version queued the batch.
+- If it's made while `queue` is still running.
 - In a file that `queue` may not open, where the file system can't be synced as a whole, as on an
   overlay or before Linux 5.17.
 - In a file that an install leaves alone. That file stays, but the install may not be blocked.
@@ -266,6 +300,22 @@ can't be recognized:
 
 A mount that's made while `finish` is running, between its look at the mounts and its rename of the
 folder above, does go into .finish-updates. It's found there and put back, and the batch is blocked.
+
+## Earlier versions
+
+You can upgrade this program while batches are waiting or half done. An update that an earlier
+version began is resumed by that version's plan. A batch that it queued may differ from a new one in
+these ways:
+- It didn't record which of its deletions named files. So it's blocked if one of its files has gone
+  and it names a folder that has none of them. Its `delete-tree old` is blocked if all of old's
+  files have gone, where a new batch's is applied.
+- If it moves a folder, it relies on the waiting batches that changed what's in it, as a new one
+  does. But it doesn't rely on one that the earlier version had already canceled or blocked.
+- Its files weren't written back, so a write through a [memory map](#mapped-files) may not be seen.
+- Its install goes ahead even if the release has only folders, and deletes or replaces a link where
+  a folder above a KEPT belongs.
+- Its install can remove another queue, but only if that version began it, and had already taken all
+  of the old files from their paths.
 
 ## What's proved, and what isn't
 
