@@ -70,6 +70,6 @@
 ### .finish-updates
 - It belongs to the first user who queues, and commands by any other are refused.
 - Deleted files and leftover copies are cleared out of it by each `finish`, `cancel` or superseding
-  that succeeds. What can't be removed gets a warning each time, and changes no batch's result.
+  that succeeds. What can't be removed gets a warning each time, and the command still succeeds.
 - If its state.json is removed, the queue starts afresh. But every command fails while a run's
   folder or a file that was set aside is still there.

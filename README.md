@@ -319,8 +319,13 @@ these ways:
 
 ## What's proved, and what isn't
 
-Each rule in [NOTES.md](NOTES.md) is proved only in part. These gaps apply to all of them, and are
-left to the tests:
+The program is written in Stet, whose compiler proves claims about the code for every input. In
+short, the proofs cover the program's main checks: of what it may delete, where it may write, and
+when it may call a batch applied. What happens on the disk, through kills, power cuts and other
+programs' changes, is only tested.
+
+So each of the rules in [NOTES.md](NOTES.md), whose numbers are used below, is proved only in part.
+These gaps apply to all of them, and are left to the tests:
 - **The disk.** The proofs are about the calls that the program makes and the answers that it gets.
   None covers what the disk or other programs do in between, or what a crash leaves.
 - **Reading and saving.** They start from the folders as the program has listed them, and the queue
@@ -335,16 +340,18 @@ Below, the *forecast* is the program's picture of the folder after the waiting b
 *slot* in .finish-updates, and then *places* each that's moved or added. A new item's copy is its
 slot.
 
-**1. The short plan gives the same tree as running every batch.** Proved:
+**1. The short plan gives the same tree as running every batch.** These are proved:
 - The plan leaves every item where the forecast has it. It handles none twice, and none that ends
   where it began. This needs the forecast to be a tree, which is checked at run time.
 - Each change in the plan gets the renames that it needs, in order of depth, and no others are
   planned. No two items are lifted to one slot.
 - A batch that doesn't fit changes no item in the forecast.
 
-Only tested: what each operation does to the forecast, and that the renames add up to that tree.
+Only the tests cover what each operation does to the forecast, and that the renames add up to that
+tree.
 
-**2. A newer file is never destroyed, and a file's deletion never removes a folder.** Proved:
+**2. A newer file is never destroyed, and a file's deletion never removes a folder.** These are
+proved:
 - The plan only deletes or replaces a file whose inode, size and times are as some waiting batch
   recorded them. Its change time may differ if that's noted as set by the program's own rename.
 - The file is checked again just before it's lifted, and once more in its slot, there without its
@@ -357,28 +364,28 @@ Only tested: what each operation does to the forecast, and that the renames add 
 - An item's checks, before it's lifted and in its slot, fail if it has changed between file and
   folder.
 
-Only tested: recording the files when a batch is queued, noting the program's own times and that
-span, looking at every file in a deleted folder, sparing newer files while a batch is undone, and
-that the sync makes a later write through a map show. So are noting what each deletion names, a file
-that's deleted by name inside a deleted folder, an earlier version's batches, and telling an
-install's files from its folders.
+Only the tests cover recording the files when a batch is queued, noting the program's own times and
+that span, looking at every file in a deleted folder, sparing newer files while a batch is undone,
+and that the sync makes a later write through a map show. They alone also cover noting what each
+deletion names, a file that's deleted by name inside a deleted folder, an earlier version's batches,
+and telling an install's files from its folders.
 
-**3. A batch is never applied without those that it relies on.** Proved:
+**3. A batch is never applied without those that it relies on.** These are proved:
 - Unless an update is half done, a waiting batch can be canceled exactly when no waiting batch is
   recorded as relying on it. None is marked as applied unless those that it relies on are.
 - A batch that looks up a name, or lists its folder, is noted as relying on the last batch that
   filled or freed that name.
 
-Only tested: that each operation looks at the right names, and finding the batches that changed
-what's in a moved folder.
+Only the tests cover that each operation looks at the right names, and finding the batches that
+changed what's in a moved folder.
 
-**4. The next start finishes an interrupted one.** Resuming is only tested. Proved:
+**4. The next start finishes an interrupted one.** Resuming is only tested, but these are proved:
 - When `finish` succeeds, no batch is waiting. It only goes on from lifting to placing, or from
   placing to the end, once that work has succeeded.
 - Leftovers in .finish-updates aren't cleared away while an update is half done, and are only
   the folders of past attempts and of batches that aren't waiting.
 
-**5. The result is true.** Proved:
+**5. The result is true.** These are proved:
 - Only `finish` blocks a batch, and only if it failed its check at startup, was blamed for a step
   that failed, or relies on a blocked batch.
 - Batches are marked as applied only after placing, and a sync. Each item was seen in its slot
@@ -391,35 +398,36 @@ what's in a moved folder.
 - `queue` and `cancel` don't add or cancel a batch while an update is half done.
 - A batch's line begins with `applied` exactly when it's marked so.
 
-Only tested: which batch is blamed, which folders are synced, taking back what was placed, noting
-what's out of place, using a folder that someone else made for a KEPT, and which batches are listed.
+Only the tests cover which batch is blamed, which folders are synced, taking back what was placed,
+noting what's out of place, using a folder that someone else made for a KEPT, and which batches are
+listed.
 
-**6. Nothing outside the folder is changed.** Proved:
+**6. Nothing outside the folder is changed.** These are proved:
 - The program only creates, writes or removes files in .finish-updates, and only sets the mode or
   time of a copy that it has just made there. Its only other changes are making that folder, and
   renames that can't replace anything.
 - A path that a batch file gives for FOLDER is relative, has no `.` or `..`, and isn't in FOLDER's
   .finish-updates. Only an install's PATH can be FOLDER itself.
 
-Checked at run time: no link below FOLDER is followed, and no write or rename leaves FOLDER. Only
-tested: which links a release may have.
+It's checked at run time that no link below FOLDER is followed, and that no write or rename leaves
+FOLDER. Only the tests cover which links a release may have.
 
-**7. No deletion moves or empties a mount.** Proved:
+**7. No deletion moves or empties a mount.** These are proved:
 - No operation moves or deletes an item that the forecast takes for a mount, though one goes along
   with a moved folder.
 - A deleted folder is checked before it's lifted and again in its slot. The check fails if anything
   that's seen in it is a known mount.
 
-Only tested: finding the mounts, and putting such a folder back.
+Only the tests cover finding the mounts, and putting such a folder back.
 
-**8. A failed `finish` says if the update is half done.** Proved: after an error, it says so unless
-it remembers that no update is under way, or looks at the disk and finds none. If the saved state
-can be read, that look agrees with it.
+**8. A failed `finish` says if the update is half done.** It's proved that after an error, it says
+so unless it remembers that no update is under way, or looks at the disk and finds none. If the
+saved state can be read, that look agrees with it.
 
-Only tested: what it remembers, what it says when the state can't be read, and that files are only
-missing while an update is under way.
+Only the tests cover what it remembers, what it says when the state can't be read, and that files
+are only missing while an update is under way.
 
-**9. An install leaves exactly the release, and never a mix of two.** Proved:
+**9. An install leaves exactly the release, and never a mix of two.** These are proved:
 - A release is only accepted if a file or a link was found in it.
 - When it's queued, each item of the release is recorded as added, as replacing what's there, or as
   staying, unless it's at or below a KEPT that exists. Nothing else is recorded but deletions.
@@ -429,57 +437,74 @@ missing while an update is under way.
   or is a folder above one.
 - DIR is only opened by the function that checks which folder it is.
 
-Only tested: comparing bytes and modes, telling that a file with several names is unchanged, making
-the copies and the changes, and that those checks catch each swap of a release.
+Only the tests cover comparing bytes and modes, telling that a file with several names is unchanged,
+making the copies and the changes, and that those checks catch each swap of a release.
 
-**10. An install leaves KEPT paths alone.** Proved:
+**10. An install leaves KEPT paths alone.** These are proved:
 - It never asks to delete anything at or below a KEPT, or a folder above one. Nor does it ask to add
   anything in place of a KEPT that exists.
 - A new install only passes its check if nothing above a KEPT was found to be a link, unless that's
   at or below another KEPT.
 
-Only tested: that it adds nothing inside a KEPT folder that exists, telling what's a link, and
-making just the changes that it asks for.
+Only the tests cover that it adds nothing inside a KEPT folder that exists, telling what's a link,
+and making just the changes that it asks for.
 
-**11. However superseding ends, exactly one of the two batches is waiting.** Proved:
+**11. However superseding ends, exactly one of the two batches is waiting.** These are proved:
 - `queue` saves the queue at most once. That save has the new batch waiting at the end, the one that
   was waiting under its name canceled, and every other as it was. Without `--supersede`, or with no
   operations, it cancels nothing.
 - The save only begins once copying the new batch's files has succeeded. The old copies are only
   cleared away, and success reported, once the save has succeeded.
 
-Only tested: that the new batch is checked without the old one, that copying makes every copy and
-touches no other batch's, and what a kill or a full disk leaves.
+Only the tests cover that the new batch is checked without the old one, that copying makes every
+copy and touches no other batch's, and what a kill or a full disk leaves.
 
-**12. An install never removes another queue.** Proved: an install's look at PATH's tree fails if it
-finds a folder named .finish-updates that isn't a KEPT.
+**12. An install never removes another queue.** It's proved that an install's look at PATH's tree
+fails if it finds a folder named .finish-updates that isn't a KEPT.
 
-Only tested: that it looks at the whole tree, a PATH inside a queue, and a queue that's made once
-the plan is saved.
+Only the tests cover that it looks at the whole tree, a PATH inside a queue, and a queue that's made
+once the plan is saved.
 
-**The tests** include:
-- Random trees and queues against a plain model, which says what's accepted, which cancels are
-  refused, what's blocked and what the tree is. They meet outside changes, hard links, a folder
-  that can't be changed, repeated kills and power cuts. When files are edited after an
-  interruption, each one's path is checked. When others also add and remove them between killed
-  starts, the test only accounts for each file, and not for its path. Installs are mixed into
-  the queues, except those that meet a change between starts.
-- An install that's killed at each change, and then meets a new file, a missing one or a new KEPT.
-- On a simulated disk: a kill, a power cut, a disk error, a second command or a newer file at each
-  file operation, and a reinstall, a new file, a folder or a link after a kill at each change. All
-  but one of the power-cut tests hide change times.
-- On a simulated disk too: a bind mount at each path of random queues, a folder in place of each of
-  their files, and what `finish` says after a full disk or an error at each file operation.
-- Superseding in random queues, against the plain model, and with a kill, a power cut, a full disk,
-  an error or a second command at each simulated file operation. On a real disk, it's killed or told
-  that the disk is full at each mkdir, link, rename, sync and removal.
-- Random queues in which batches stop fitting before a folder is moved, or that carry another queue
-  about, and installs over an inner update that was killed at each change.
-- A release that's swapped in four ways at each simulated file operation, and on a real disk.
-- Each way to destroy a mapped file, on ext4, with and without a later write.
-- On a real disk: repeated kills, a reinstall after a kill at each rename and sync, running
-  programs, and links that lead out of the folder. A run of 100,000 each of replacements, moves and
-  deletions took 24 s and 330 MB. Queuing a 1 GB release of 110,000 files and links took 5 s, or 2 s
-  as an upgrade with one changed file, in about 110 MB.
+### What's tested
 
-Not tested: the systemd unit, a real power cut, real mounts, and XFS or Btrfs.
+- Random trees and queues are compared with a plain model, which says what's accepted, which cancels
+  are refused, what's blocked and what the tree is. They meet outside changes, hard links, a folder
+  that can't be changed, repeated kills and power cuts. When files are edited after an interruption,
+  each one's path is checked. When others also add and remove them between killed starts, the test
+  only accounts for each file, and not for its path. Installs are mixed into the queues, except
+  those that meet a change between starts.
+- Other random queues have a bind mount at each path, a folder in place of each file, batches that
+  stop fitting before a folder is moved, or another queue that they carry about.
+- On a simulated disk, commands meet a kill, a power cut, a disk error, a second command or a newer
+  file at each file operation. What `finish` says is checked after a full disk or an error at each
+  one. All but one of the power-cut tests hide change times.
+- A start is killed at each change, and then meets a reinstall, a new file, a folder or a link. An
+  install that's killed so meets a new file, a missing one or a new KEPT. Installs are also tried
+  over an inner update that was killed at each change.
+- Superseding is compared with the plain model in random queues, and meets a kill, a power cut, a
+  full disk, an error or a second command at each simulated file operation. On a real disk, it's
+  killed or told that the disk is full at each mkdir, link, rename, sync and removal.
+- A release is swapped in four ways at each simulated file operation, and on a real disk too.
+- Each way to destroy a mapped file is tried on ext4, with and without a later write.
+- On a real disk, scripts try repeated kills, a reinstall after a kill at each rename and sync,
+  running programs, and links that lead out of the folder.
+
+The systemd unit, a real power cut, real mounts, XFS and Btrfs aren't tested.
+
+The largest run, of 100,000 each of replacements, moves and deletions, has taken as long as 120 s,
+in about 340 MB. Its time depends mostly on the disk, and other runs took from 20 s to 46 s. Queuing
+a 1 GB release of 110,000 files and links took 8 s, or 3 s as an upgrade with one changed file, in
+about 110 MB.
+
+## Working on the program
+
+Run `stet prove --thorough`, and then `stet test --thorough --scripts`.
+
+Start reading at src/commands.stet. A new batch goes through intake.stet, which checks it against
+the forecast in forecast.stet. A start is run by startup.stet: review.stet checks the waiting
+batches again, plan.stet finds their net effect, and steps.stet makes the renames. store.stet names
+the files in .finish-updates, and earlier_versions.stet makes up for what older queues lack.
+
+A module's tests are beside it. Those that span modules are in src/tests, by subject, with their
+helpers and the plain model in src/tests/helpers. The scripts in test/ run the built program on a
+real disk.
